@@ -1,0 +1,138 @@
+// The strength and the tallies of every bird. Other modules can only change them by these methods,
+// so the rules here hold however the birds are steered.
+import ./tallies { BirdId, Ledger }
+import ./wake { Pose }
+
+pub const moments_per_second = 20
+pub const full_strength = 100_000
+
+pub type Strength = Int where 0 <= it <= full_strength
+
+// The percentage of the strongest headwind that there can be.
+pub type Headwind = Int where 0 <= it <= 100
+
+// What a bird is doing for one moment. `following` is the bird whose wake it's trying to ride.
+pub data Flight { pose: Pose, following: BirdId? = none, headwind: Headwind = 0 }
+
+// `helpers` says whose wake each bird rode in the latest moment.
+pub type Flock {
+  pub readonly ledger: Ledger,
+  pub readonly strengths: List<Strength>,
+  pub readonly helpers: List<BirdId?>,
+  pub readonly moment: Int = 0,
+}
+  claim @strengths.size == @ledger.size() and @helpers.size == @ledger.size()
+
+pub fn Flock.new(limits: [Size], strength: Strength) -> Flock {
+  Flock {
+    ledger: Ledger(limits),
+    strengths: List.filled(limits.size, strength),
+    helpers: List.filled(limits.size, none),
+  }
+}
+
+pub fn Flock.size(self) -> Size { @strengths.size }
+
+// A tired bird catches its breath faster than a fresh one, so each way of flying has a strength at
+// which it levels off: 88% in a wake and 15% outside one, in still air.
+fn strength_after(strength: Strength, headwind: Headwind, is_helped: Bool) -> Strength {
+  effort = 170 + headwind * 4
+  recovery = (full_strength - strength) / 500
+  max(0, strength + recovery - (if is_helped { effort / 7 } else { effort }))
+}
+
+// A wake never leaves a bird worse off, and a headwind never leaves it better off.
+pub proof fn wakes_help_and_winds_hinder(strength: Strength, wind: Headwind, is_helped: Bool) {
+  claim strength_after(strength, wind, true) > strength_after(strength, wind, false)
+  claim strength_after(strength, wind, is_helped) <= strength_after(strength, 0, is_helped)
+}
+
+// Whether `giver` should help `bird`, in the words of the rules.
+spec fn is_help_due(ledger: Ledger, flights: [Flight], giver: BirdId, bird: BirdId) -> Bool {
+  flights[bird].following == some(giver)
+    and flights[giver].pose.shelters(flights[bird].pose)
+    and ledger.tally(giver, bird).given - ledger.tally(giver, bird).received <= ledger.limit(giver)
+}
+
+// Every bird flies for one moment.
+pub fn Flock.fly(edit self, flights: [Flight]) {
+  require flights.size == @size()
+  require flights.all(flight => (flight.following else 0) < flights.size)
+  spec before = old self
+
+  claim @size() == before.size()
+
+  // A bird is helped exactly when it's in the wake of the bird that it follows, and that bird isn't
+  // owed more than its limit.
+  claim every bird in 0..@size() {
+    every giver in 0..@size() {
+      (@helpers[bird] == some(giver)) == is_help_due(before.ledger, flights, giver, bird)
+    }
+  }
+
+  // A bird that has no wake to ride pays the full price.
+  claim every bird in 0..@size() {
+    @strengths[bird]
+      == strength_after(before.strengths[bird], flights[bird].headwind, any giver in 0..@size() {
+        @helpers[bird] == some(giver)
+      })
+  }
+
+  // Each moment of help is added to both tallies, and nothing else is.
+  claim every bird in 0..@size() {
+    every giver in 0..@size() {
+      help = if @helpers[bird] == some(giver) { 1 } else { 0 }
+      @ledger.tally(giver, bird).given == before.ledger.tally(giver, bird).given + help
+        and @ledger.tally(bird, giver).received == before.ledger.tally(bird, giver).received + help
+    }
+  }
+
+  @moment += 1
+  @helpers = List.filled_by(flights.size, bird => helper_of(@ledger, flights, bird))
+  record_help(edit @ledger, @helpers, @moment)
+  for bird, flight in flights {
+    @strengths[bird] = strength_after(@strengths[bird], flight.headwind, @helpers[bird] is not none)
+  }
+}
+
+fn helper_of(ledger: Ledger, flights: [Flight], bird: BirdId) -> BirdId? {
+  giver = try flights[bird].following
+  is_in_wake = flights[giver].pose.shelters(flights[bird].pose)
+  if is_in_wake and not ledger.refuses(giver, bird) { giver } else { none }
+}
+
+fn record_help(edit ledger: Ledger, helpers: [BirdId?], now: Int) {
+  proved require helpers.size == ledger.size()
+  proved require every bird in 0..helpers.size {
+    if helpers[bird] is some(giver) {
+      giver < helpers.size and giver != bird and not ledger.refuses(giver, bird)
+    }
+  }
+
+  spec before = old ledger
+
+  claim ledger.size() == helpers.size
+  claim has_recorded(before, ledger, helpers, helpers.size)
+
+  for bird, helper in helpers {
+    invariant ledger.size() == helpers.size and has_recorded(before, ledger, helpers, bird)
+
+    if helper is some(giver) { _ = ledger.help(giver, bird, now) }
+  }
+}
+
+// Whether `after` is `before` with the help that the first `count` birds received.
+spec fn has_recorded(before: Ledger, after: Ledger, helpers: [BirdId?], count: Int) -> Bool {
+  every giver in 0..helpers.size {
+    after.limit(giver) == before.limit(giver) and every bird in 0..helpers.size {
+      help = if bird < count and helpers[bird] == some(giver) { 1 } else { 0 }
+      after.tally(giver, bird).given == before.tally(giver, bird).given + help
+    }
+  }
+}
+
+pub fn Flock.make_room(edit self, bird: BirdId) {
+  require bird < @size()
+
+  @ledger.make_room(bird)
+}

@@ -1,0 +1,75 @@
+// One bird's body, and how it moves. Places are in meters, and are measured from the middle of the
+// migration, which travels toward greater x. So a bird that keeps pace with the rest has no
+// velocity.
+import math { tau }
+import shading { Vec2, vec2 }
+import ./flock
+import ./wake { Pose }
+
+pub const moment_seconds: F32 = 1.0 / F32(flock.moments_per_second)
+
+// How fast the migration moves through the air, in meters a second.
+const airspeed: F32 = 9
+const top_speed: F32 = 6
+
+// The spot in a formation that a bird tries to keep to. Posts follow each other and birds follow
+// posts, so two birds can trade places without dragging the rest of their line about.
+pub data Post { at: Vec2, velocity: Vec2 = Vec2.zero() }
+
+// `wingbeat` is the angle that the wings have reached in their cycle.
+pub data Ibis { at: Vec2, velocity: Vec2 = Vec2.zero(), post: Post, wingbeat: F32 = 0 }
+
+pub fn Ibis.new(at: Vec2, wingbeat: F32 = 0) -> Ibis { Ibis { at, post: Post { at }, wingbeat } }
+
+// A post takes up only half of its leader's velocity at once, so a turn ripples down the line.
+pub fn Post.trail(edit self, ahead: Post, offset: Vec2) {
+  @advance(limited(ahead.velocity * 0.5 + (ahead.at + offset - @at) * 3, top_speed - 1))
+}
+
+pub fn Post.advance(edit self, velocity: Vec2) {
+  @velocity = velocity
+  @at += velocity * moment_seconds
+}
+
+pub fn Ibis.fly(edit self) {
+  wanted = limited(@post.velocity + (@post.at - @at) * 1.7, top_speed)
+  @velocity = @velocity.mix(wanted, 7 * moment_seconds)
+  @at += @velocity * moment_seconds
+}
+
+// A bird that has no wake to ride beats its wings faster.
+pub fn beats_a_second(is_helped: Bool) -> F32 {
+  if is_helped { 1.3 } else { 2.6 }
+}
+
+pub fn Ibis.flap(edit self, is_helped: Bool) {
+  @wingbeat += beats_a_second(is_helped) * F32(tau) * moment_seconds
+  if @wingbeat > F32(tau) { @wingbeat -= F32(tau) }
+}
+
+// How far it goes sideways for each meter that it goes forward through the air.
+pub fn Ibis.slope(self) -> F32 { (@velocity.y / (airspeed + @velocity.x)).clamp(-0.5, 0.5) }
+
+pub fn Ibis.pose(self) -> Pose {
+  Pose {
+    x: centimeters(@at.x),
+    y: centimeters(@at.y),
+    slope: (@slope() * 100).to_int_clamped(-50, 50),
+  }
+}
+
+fn centimeters(meters: F32) -> i32 { i32((meters * 100).to_int_clamped(-1_000_000, 1_000_000)) }
+
+pub fn limited(velocity: Vec2, speed: F32) -> Vec2 {
+  length = velocity.length()
+  if length > speed { velocity * (speed / length) } else { velocity }
+}
+
+test "a bird flies to its post and settles there" {
+  var ibis = Ibis(vec2(0, 0))
+  ibis.post.at = vec2(8, -5)
+  for _ in 0..5 * flock.moments_per_second { ibis.fly() }
+  expect (ibis.at - ibis.post.at).length() < 0.05
+}
+
+expect Ibis(vec2(1.5, -2.25)).pose() == Pose { x: 150, y: -225 }

@@ -1,0 +1,58 @@
+// A skein is a line of birds that fly together, or one bird by itself.
+import shading { Vec2, noise, sin, smoothstep, vec2 }
+import ./ibis { Ibis, moment_seconds }
+import ./line { Line, Place }
+
+// How far behind the bird ahead, and how far to its side, the middle of its wake is.
+pub const spacing: Vec2 = vec2(1.35, 1.05)
+
+// The migration keeps within about this far of its middle.
+pub const sky_reach: Vec2 = vec2(175, 105)
+
+// `course` is the velocity that its leader is easing toward, and `whim` seeds its wandering.
+pub data Skein { line: Line, whim: F32, course: Vec2 = Vec2.zero() }
+
+// The circle of sky that a skein would like to have to itself.
+pub data Airspace { center: Vec2, radius: F32 }
+
+pub fn Skein.airspace(self, birds: [Ibis]) -> Airspace {
+  tips = birds[@line.birds[0]].at + birds[@line.birds[@line.size() - 1]].at
+  Airspace {
+    center: birds[@line.leader()].at * 0.4 + tips * 0.3,
+    radius: 2 + F32(@line.size()) * 0.52,
+  }
+}
+
+// It wanders, keeps clear of the other skeins, and turns back at the edge of the migration.
+pub fn Skein.roam(edit self, own: Airspace, others: [Airspace], time: F32) {
+  wander = vec2(noise(vec2(@whim, time * 0.06)), noise(vec2(@whim + 40, time * 0.09))) - 0.5
+  homeward =
+    -own.center.normalize_or_zero() * smoothstep(0.85, 1.25, (own.center / sky_reach).length())
+  var clearance = Vec2.zero()
+  for other in others { clearance += own.push_from(other) }
+  @course = ibis.limited(wander * 2.2 + homeward * 3 + clearance * 5, 2.2)
+}
+
+// The smaller of two skeins does most of the giving way.
+fn Airspace.push_from(self, other: Airspace) -> Vec2 {
+  (apart, reach) = (@center - other.center, @radius + other.radius)
+  if apart.length_squared() > reach * reach { return Vec2.zero() }
+  apart.normalize_or_zero() * ((1 - apart.length() / reach) * other.radius / reach)
+}
+
+// Moves the leader's post along the course, and then each arm's posts after it.
+pub fn Skein.move_posts(self, edit birds: [Ibis], time: F32) {
+  edit lead = birds[@line.leader()].post
+  weave = vec2(0, sin(time * 0.9 + @whim) * 0.5)
+  lead.advance(lead.velocity.mix(@course + weave, 1.5 * moment_seconds))
+  for place in reverse 0..@line.front { @trail(edit birds, place, place + 1, time) }
+  for place in @line.front + 1..@line.size() { @trail(edit birds, place, place - 1, time) }
+}
+
+fn Skein.trail(self, edit birds: [Ibis], place: Place, ahead: Place, time: F32) {
+  // The spacing swells and shrinks a little along the line, which bends its arms.
+  swell = sin(F32(place - @line.front) * 0.3 + time * 0.25 + @whim) * 0.2
+  offset = vec2(-spacing.x - swell, (spacing.y - swell * 0.6) * F32(place - ahead))
+  post_ahead = birds[@line.birds[ahead]].post
+  birds[@line.birds[place]].post.trail(post_ahead, offset)
+}

@@ -33,6 +33,11 @@ pub fn Flock.new(limits: [Size], strength: Strength) -> Flock {
 
 pub fn Flock.size(self) -> Size { @strengths.size }
 
+// From 0 when the bird is spent to 1 when it's fresh.
+pub fn Flock.share_of_strength(self, bird: BirdId) -> F32 {
+  F32(@strengths[bird]) / F32(full_strength)
+}
+
 // A tired bird catches its breath faster than a fresh one, so each way of flying has a strength at
 // which it levels off: 88% in a wake and 15% outside one, in still air.
 fn strength_after(strength: Strength, headwind: Headwind, is_helped: Bool) -> Strength {

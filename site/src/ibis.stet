@@ -4,6 +4,7 @@
 import math { tau }
 import shading { Vec2, vec2 }
 import ./flock
+import ./tallies { BirdId }
 import ./wake { Pose }
 
 pub const moment_seconds: F32 = 1.0 / F32(flock.moments_per_second)
@@ -16,8 +17,24 @@ const top_speed: F32 = 6
 // posts, so two birds can trade places without dragging the rest of their line about.
 pub data Post { at: Vec2, velocity: Vec2 = Vec2.zero() }
 
-// `wingbeat` is the angle that the wings have reached in their cycle.
-pub data Ibis { at: Vec2, velocity: Vec2 = Vec2.zero(), post: Post, wingbeat: F32 = 0 }
+// What a bird is busy with, and for how many seconds.
+pub table Act   | seconds: F32 {
+  cruising      | 0
+  moving_up     | 2
+  dropping_back | 2
+}
+
+pub data Ibis {
+  at: Vec2,
+  velocity: Vec2 = Vec2.zero(),
+  post: Post,
+  swerve: Vec2 = Vec2.zero(),  // It aims this far from its post, to get round another bird.
+  wingbeat: F32 = 0,           // This is the angle that the wings have reached in their cycle.
+  act: Act = :cruising,
+  act_left: F32 = 0,
+  leader: BirdId? = none,
+  hangs_back: Bool = false,
+}
 
 pub fn Ibis.new(at: Vec2, wingbeat: F32 = 0) -> Ibis { Ibis { at, post: Post { at }, wingbeat } }
 
@@ -31,8 +48,23 @@ pub fn Post.advance(edit self, velocity: Vec2) {
   @at += velocity * moment_seconds
 }
 
+pub fn Ibis.is_free(self) -> Bool { @act == :cruising }
+
+pub fn Ibis.begin(edit self, act: Act, swerve: Vec2 = Vec2.zero()) {
+  (@act, @act_left, @swerve) = (act, act.seconds, swerve)
+}
+
+// The bird whose wake it's trying to ride. The flock's rules decide whether it does.
+pub fn Ibis.wanted_wake(self) -> BirdId? {
+  if @hangs_back { none } else { @leader }
+}
+
 pub fn Ibis.fly(edit self) {
-  wanted = limited(@post.velocity + (@post.at - @at) * 1.7, top_speed)
+  @act_left = max(@act_left - moment_seconds, 0)
+  if @act_left == 0 { @act = :cruising }
+  @swerve *= 1 - 2 * moment_seconds
+
+  wanted = limited(@post.velocity + (@post.at + @swerve - @at) * 1.7, top_speed)
   @velocity = @velocity.mix(wanted, 7 * moment_seconds)
   @at += @velocity * moment_seconds
 }

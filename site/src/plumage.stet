@@ -2,7 +2,6 @@
 import graphics { Fragment }
 import math { tau }
 import shading { Quad, Rgb, Rgba, Vec2, abs, cos, mix, rgb, saturate, sin, smoothstep, sqrt, vec2 }
-import ./flock
 import ./ibis
 import ./sky { Sky }
 
@@ -21,7 +20,7 @@ pub fn figures(sky: Sky, lag: F32) -> List<Figure> {
       heading: vec2(1, bird.slope()).normalize_or_zero(),
       wingbeat: bird.wingbeat - ibis.beats_a_second(is_helped) * F32(tau) * lag,
       stroke: if is_helped { 0.13 } else { 0.22 },
-      strength: F32(sky.flock.strengths[id]) / F32(flock.full_strength),
+      strength: sky.flock.share_of_strength(id),
     }
   })
 }

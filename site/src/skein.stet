@@ -52,7 +52,8 @@ pub fn Skein.move_posts(self, edit birds: [Ibis], time: F32) {
 fn Skein.trail(self, edit birds: [Ibis], place: Place, ahead: Place, time: F32) {
   // The spacing swells and shrinks a little along the line, which bends its arms.
   swell = sin(F32(place - @line.front) * 0.3 + time * 0.25 + @whim) * 0.2
-  offset = vec2(-spacing.x - swell, (spacing.y - swell * 0.6) * F32(place - ahead))
+  gap: F32 = if birds[@line.birds[place]].hangs_back { 2 } else { 0 }
+  offset = vec2(-spacing.x - swell - gap, (spacing.y - swell * 0.6) * F32(place - ahead))
   post_ahead = birds[@line.birds[ahead]].post
   birds[@line.birds[place]].post.trail(post_ahead, offset)
 }

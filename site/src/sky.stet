@@ -5,25 +5,38 @@ import ./flock { Flight, Flock, moments_per_second }
 import ./ibis { Ibis, moment_seconds }
 import ./line { Line }
 import ./skein { Skein, sky_reach, spacing }
+import ./turns
 
 pub const bird_count = 2400
+
+const shortest_limit = 15 * moments_per_second
+const longest_limit = 24 * moments_per_second
 
 // `birds` and the lists in `flock` are in the same order. Every bird is in exactly one skein.
 pub data Sky { flock: Flock, birds: List<Ibis>, skeins: List<Skein>, rng: random.Rng }
 
 // A sky of chevrons of many sizes, which are spread like the seeds of a sunflower.
 pub fn Sky.new(seed: Int, count: Size = bird_count) -> Sky {
+  var rng = random.stream(seed, 1), chevrons = List<(Size, Vec2)>(), placed = 0
+  while placed < count {
+    size = Size(min(5 + rng.below(18) + rng.below(6) * rng.below(9), count - placed))
+    outward = sqrt(F32(placed) / F32(bird_count))
+    chevrons.push((size, direction(F32(chevrons.size) * golden_angle) * sky_reach * outward))
+    placed += size
+  }
+
+  Sky.of(seed, chevrons)
+}
+
+// A sky of chevrons that have these sizes and centers. Each bird has a limit of its own.
+pub fn Sky.of(seed: Int, chevrons: [(Size, Vec2)]) -> Sky {
   var rng = random.new(seed), birds = List<Ibis>(), skeins = List<Skein>()
-  while birds.size < count {
-    size = min(5 + rng.below(18) + rng.below(6) * rng.below(9), count - birds.size)
-    outward = sqrt(F32(birds.size) / F32(bird_count))
-    center = direction(F32(skeins.size) * golden_angle) * sky_reach * outward
+  for (size, center) in chevrons {
     line = add_chevron(edit birds, size, center)
     skeins.push(Skein { line, whim: F32(rng.float()) * 1000 })
   }
 
-  limits: List<Size> =
-    List.filled_by(count, _ => rng.between(15 * moments_per_second, 23 * moments_per_second))
+  limits: List<Size> = List.filled_by(birds.size, _ => rng.between(shortest_limit, longest_limit))
   Sky { flock: Flock(limits, flock.full_strength * 3 / 4), birds, skeins, rng }
 }
 
@@ -46,13 +59,33 @@ pub fn Sky.time(self) -> F32 { F32(@flock.moment) * moment_seconds }
 pub fn Sky.is_due(self, number: Int, period: Int) -> Bool { (@flock.moment + number) % period == 0 }
 
 pub fn Sky.step(edit self) {
+  @take_turns()
+  @choose_leaders()
   @steer()
   for skein in @skeins { skein.move_posts(edit @birds, @time()) }
   for edit bird in @birds { bird.fly() }
-  @flock.fly(@flights())
+  @flock.fly(@birds.map(bird => Flight { pose: bird.pose(), following: bird.wanted_wake() }))
   for id, helper in @flock.helpers { @birds[id].flap(helper is not none) }
   for id in 0..@birds.size {
     if @is_due(id, 5 * moments_per_second) { @flock.make_room(id) }
+  }
+}
+
+fn Sky.take_turns(edit self) {
+  for number in 0..@skeins.size {
+    turns.take_turns(edit @skeins[number].line, edit @birds, @flock)
+    if @is_due(number, moments_per_second) { turns.even_up(edit @skeins[number].line, edit @birds) }
+  }
+}
+
+// Tells each bird whom it follows, now that the lines are settled for this moment.
+fn Sky.choose_leaders(edit self) {
+  for skein in @skeins {
+    for place, id in skein.line.birds {
+      edit bird = @birds[id]
+      bird.leader = skein.line.ahead_of(place).map(ahead => skein.line.birds[ahead])
+      bird.hangs_back = bird.leader is some(leader) and turns.owes_too_much(@flock, leader, id)
+    }
   }
 }
 
@@ -61,18 +94,4 @@ fn Sky.steer(edit self) {
   for number, airspace in airspaces {
     if @is_due(number, 8) { @skeins[number].roam(airspace, airspaces, @time()) }
   }
-}
-
-// Where each bird is and whom it follows. The flock's rules decide what that earns it.
-fn Sky.flights(self) -> List<Flight> {
-  var flights = @birds.map(bird => Flight { pose: bird.pose() })
-  for skein in @skeins {
-    for place, id in skein.line.birds {
-      if skein.line.ahead_of(place) is some(ahead) {
-        flights[id].following = skein.line.birds[ahead]
-      }
-    }
-  }
-
-  flights
 }

@@ -1,6 +1,4 @@
-fn run_for(edit sky: Sky, seconds: Int) {
-  for _ in 0..seconds * moments_per_second { sky.step() }
-}
+import ./staging { run_for }
 
 test "most birds find a wake, and the migration stays together" {
   var sky = Sky(1, count: 300)

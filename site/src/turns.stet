@@ -1,0 +1,55 @@
+// Taking turns. A bird that has led its follower for long enough offers to swap places.
+import shading { mix, smoothstep, vec2 }
+import ./flock { Flock, moments_per_second }
+import ./ibis { Ibis }
+import ./line { Line, Place }
+import ./tallies { BirdId }
+
+// A bird offers a swap this many moments before a debt would reach its limit.
+const notice = 6 * moments_per_second
+
+// A fair bird stops taking help this many moments before its debt would reach its leader's limit.
+const tact = 2 * moments_per_second
+
+// How much a bird lets its follower owe before it offers a swap. A tired bird asks sooner.
+pub fn turn_length(flock: Flock, bird: BirdId) -> Int {
+  freshness = smoothstep(0.15, 0.65, flock.share_of_strength(bird))
+  (F32(flock.ledger.limit(bird) - notice) * mix(0.3, 1, freshness)).to_int_clamped()
+}
+
+pub fn take_turns(edit line: Line, edit birds: [Ibis], flock: Flock) {
+  for place in 0..line.size() {
+    ahead = line.ahead_of(place) else continue
+    (leader, follower) = (line.birds[ahead], line.birds[place])
+    is_due = flock.ledger.owed(leader, follower) >= turn_length(flock, leader)
+    if is_due and birds[leader].is_free() and birds[follower].is_free() {
+      swap_places(edit line, edit birds, place, ahead)
+    }
+  }
+}
+
+// The bird that moves up goes round the outside of the line, and the other round the inside.
+fn swap_places(edit line: Line, edit birds: [Ibis], place: Place, ahead: Place) {
+  (leader, follower) = (line.birds[ahead], line.birds[place])
+  outward = vec2(0.7, 0.9 * F32(place - ahead))
+  (birds[leader].post, birds[follower].post) = (birds[follower].post, birds[leader].post)
+  birds[follower].begin(:moving_up, swerve: outward)
+  birds[leader].begin(:dropping_back, swerve: -outward)
+  line.trade(place)
+}
+
+// Whether a bird would rather drop out of a wake than run up a debt that it can't yet repay.
+pub fn owes_too_much(flock: Flock, leader: BirdId, follower: BirdId) -> Bool {
+  flock.ledger.owed(leader, follower) >= flock.ledger.limit(leader) - tact
+}
+
+// If one arm is far longer than the other, its first bird takes over the front.
+pub fn even_up(edit line: Line, edit birds: [Ibis]) {
+  if line.lopsidedness().abs() <= line.size() / 3 { return }
+  place = line.evener_front() else return
+  (leader, successor) = (line.leader(), line.birds[place])
+  if not (birds[leader].is_free() and birds[successor].is_free()) { return }
+  birds[successor].begin(:moving_up)
+  birds[leader].begin(:dropping_back)
+  line.lead_from(place)
+}

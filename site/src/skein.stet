@@ -1,5 +1,5 @@
 // A skein is a line of birds that fly together, or one bird by itself.
-import shading { Vec2, noise, sin, smoothstep, vec2 }
+import shading { Vec2, mix, noise, sin, smoothstep, vec2 }
 import ./ibis { Ibis, moment_seconds }
 import ./line { Line, Place }
 
@@ -9,8 +9,17 @@ pub const spacing: Vec2 = vec2(1.35, 1.05)
 // The migration keeps within about this far of its middle.
 pub const sky_reach: Vec2 = vec2(175, 105)
 
-// `course` is the velocity that its leader is easing toward, and `whim` seeds its wandering.
-pub data Skein { line: Line, whim: F32, course: Vec2 = Vec2.zero() }
+pub data Skein {
+  line: Line,
+  whim: F32,                   // This seeds its wandering, and the size that it likes to be.
+  course: Vec2 = Vec2.zero(),  // Its leader is easing toward this velocity.
+  aloof_until: Int = 0,        // It joins no other skein before this moment.
+}
+
+// This drifts over the minutes, so the skeins never settle into one arrangement.
+pub fn Skein.liked_size(self, time: F32) -> Int {
+  mix(16, 90, noise(vec2(@whim + 80, time * 0.012)).powi(2)).to_int_clamped()
+}
 
 // The circle of sky that a skein would like to have to itself.
 pub data Airspace { center: Vec2, radius: F32 }

@@ -4,6 +4,7 @@ import shading { Vec2, direction, sqrt, vec2 }
 import ./flock { Flight, Flock, moments_per_second }
 import ./ibis { Ibis, moment_seconds }
 import ./line { Line }
+import ./meetings
 import ./skein { Skein, sky_reach, spacing }
 import ./turns
 
@@ -59,9 +60,9 @@ pub fn Sky.time(self) -> F32 { F32(@flock.moment) * moment_seconds }
 pub fn Sky.is_due(self, number: Int, period: Int) -> Bool { (@flock.moment + number) % period == 0 }
 
 pub fn Sky.step(edit self) {
+  @steer()
   @take_turns()
   @choose_leaders()
-  @steer()
   for skein in @skeins { skein.move_posts(edit @birds, @time()) }
   for edit bird in @birds { bird.fly() }
   @flock.fly(@birds.map(bird => Flight { pose: bird.pose(), following: bird.wanted_wake() }))
@@ -89,9 +90,21 @@ fn Sky.choose_leaders(edit self) {
   }
 }
 
+// Each skein looks about it a few times a second, and makes for another or else roams.
 fn Sky.steer(edit self) {
-  airspaces = @skeins.map(skein => skein.airspace(@birds))
-  for number, airspace in airspaces {
-    if @is_due(number, 8) { @skeins[number].roam(airspace, airspaces, @time()) }
+  var airspaces = @skeins.map(skein => skein.airspace(@birds))
+  for number in reverse 0..@skeins.size {
+    if not @is_due(number, 8) { continue }
+    match meetings.nearest_berth(self, number, airspaces) {
+      some(berth) if berth.is_reached() => {
+        meetings.join(edit self, number, berth)
+        _ = airspaces.swap_remove(number)
+      }
+      some(berth) => {
+        host_velocity = @birds[@skeins[berth.host].line.leader()].post.velocity
+        @skeins[number].course = berth.course(host_velocity, @skeins[number].line.size())
+      }
+      none => @skeins[number].roam(airspaces[number], airspaces, @time())
+    }
   }
 }

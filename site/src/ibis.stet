@@ -22,6 +22,9 @@ pub table Act   | seconds: F32 {
   cruising      | 0
   moving_up     | 2
   dropping_back | 2
+  refusing      | 2.5
+  shunned       | 2.5
+  leaving       | 3
 }
 
 pub data Ibis {

@@ -32,6 +32,7 @@ fn would_join(sky: Sky, guest_number: Size, host_number: Size) -> Bool {
 
   // Of two that are the same size only one may chase, or they'd circle each other.
   if (guest.line.size(), guest.whim) >= (host.line.size(), host.whim) { return false }
+  if guest.shuns is some(bird) and host.line.birds.has(bird) { return false }
   guest.line.size() == 1 or guest.line.size() + host.line.size() <= host.liked_size(sky.time())
 }
 
@@ -57,5 +58,6 @@ pub fn Berth.course(self, host_velocity: Vec2, guest_size: Size) -> Vec2 {
 pub fn join(edit sky: Sky, guest: Size, berth: Berth) {
   line = copy sky.skeins[guest].line
   sky.skeins[berth.host].line.absorb(line, berth.gap)
+  sky.skeins[berth.host].shuns = none
   _ = sky.skeins.swap_remove(guest)
 }

@@ -2,6 +2,7 @@
 import shading { Vec2, mix, noise, sin, smoothstep, vec2 }
 import ./ibis { Ibis, moment_seconds }
 import ./line { Line, Place }
+import ./tallies { BirdId }
 
 // How far behind the bird ahead, and how far to its side, the middle of its wake is.
 pub const spacing: Vec2 = vec2(1.35, 1.05)
@@ -14,6 +15,7 @@ pub data Skein {
   whim: F32,                   // This seeds its wandering, and the size that it likes to be.
   course: Vec2 = Vec2.zero(),  // Its leader is easing toward this velocity.
   aloof_until: Int = 0,        // It joins no other skein before this moment.
+  shuns: BirdId? = none,       // It won't join the line that this bird is in.
 }
 
 // This drifts over the minutes, so the skeins never settle into one arrangement.

@@ -5,6 +5,7 @@ import ./flock { Flight, Flock, moments_per_second }
 import ./ibis { Ibis, moment_seconds }
 import ./line { Line }
 import ./meetings
+import ./partings
 import ./skein { Skein, sky_reach, spacing }
 import ./turns
 
@@ -14,7 +15,13 @@ const shortest_limit = 15 * moments_per_second
 const longest_limit = 24 * moments_per_second
 
 // `birds` and the lists in `flock` are in the same order. Every bird is in exactly one skein.
-pub data Sky { flock: Flock, birds: List<Ibis>, skeins: List<Skein>, rng: random.Rng }
+pub data Sky {
+  flock: Flock,
+  birds: List<Ibis>,
+  skeins: List<Skein>,
+  rng: random.Rng,
+  refusals: Int = 0,
+}
 
 // A sky of chevrons of many sizes, which are spread like the seeds of a sunflower.
 pub fn Sky.new(seed: Int, count: Size = bird_count) -> Sky {
@@ -62,6 +69,7 @@ pub fn Sky.is_due(self, number: Int, period: Int) -> Bool { (@flock.moment + num
 pub fn Sky.step(edit self) {
   @steer()
   @take_turns()
+  @part()
   @choose_leaders()
   for skein in @skeins { skein.move_posts(edit @birds, @time()) }
   for edit bird in @birds { bird.fly() }
@@ -77,6 +85,15 @@ fn Sky.take_turns(edit self) {
     turns.take_turns(edit @skeins[number].line, edit @birds, @flock)
     if @is_due(number, moments_per_second) { turns.even_up(edit @skeins[number].line, edit @birds) }
   }
+}
+
+fn Sky.part(edit self) {
+  for number in 0..@skeins.size {
+    if @is_due(number, moments_per_second / 2) { partings.consider_leaving(edit self, number) }
+    if @is_due(number, 5 * moments_per_second) { partings.thin_out(edit self, number) }
+  }
+
+  partings.break_refused_lines(edit self)
 }
 
 // Tells each bird whom it follows, now that the lines are settled for this moment.

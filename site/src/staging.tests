@@ -1,7 +1,9 @@
 // Small skies for tests.
 import shading { vec2 }
-import ./flock { moments_per_second }
+import ./flock { Flight, moments_per_second }
 import ./sky { Sky }
+import ./tallies { BirdId }
+import ./wake { Pose }
 
 // One chevron of each size, side by side. Birds are numbered from the first one's left tip.
 pub fn sky_of(sizes: [Size]) -> Sky {
@@ -10,4 +12,13 @@ pub fn sky_of(sizes: [Size]) -> Sky {
 
 pub fn run_for(edit sky: Sky, seconds: Int) {
   for _ in 0..seconds * moments_per_second { sky.step() }
+}
+
+pub fn sizes_in(sky: Sky) -> List<Int> { sky.skeins.map(skein => Int(skein.line.size())) }
+
+// Has one bird lead another for some moments, without moving any of the bodies in the sky.
+pub fn make_debt(edit sky: Sky, leader: BirdId, follower: BirdId, moments: Int) {
+  var flights = List.filled(sky.birds.size, Flight { pose: Pose { x: 0, y: 0 } })
+  flights[follower] = Flight { pose: Pose { x: -130, y: 100 }, following: leader }
+  for _ in 0..moments { sky.flock.fly(flights) }
 }

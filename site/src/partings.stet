@@ -1,0 +1,84 @@
+// How lines come apart.
+import shading { vec2 }
+import ./flock { moments_per_second }
+import ./line { Line, Place }
+import ./skein { Skein }
+import ./sky { Sky }
+import ./tallies { BirdId }
+
+// A tired bird leaves once its line as a whole owes it this much.
+const grievance = 22 * moments_per_second
+
+// A skein puts up with this many more birds than it likes.
+const crowding = 14
+
+// Afterward, no bird is ahead of one that it refuses.
+pub fn break_refused_lines(edit sky: Sky) {
+  // Each break adds a skein to the end of the list, where it's looked at in its turn.
+  var number = 0
+  while number < sky.skeins.size {
+    if sky.skeins[number].line.refused_place(sky.flock.ledger) is some(place) {
+      refuse(edit sky, number, place)
+    } else {
+      number += 1
+    }
+  }
+}
+
+fn refuse(edit sky: Sky, number: Size, place: Place) {
+  line = sky.skeins[number].line
+  ahead = line.ahead_of(place) else panic("the front bird has nobody to refuse it")
+  sky.birds[line.birds[ahead]].begin(:refusing)
+  sky.birds[line.birds[place]].begin(:shunned)
+  sky.refusals += 1
+  break_off(edit sky, number, place)
+}
+
+// One bird of the skein looks over its tallies, and leaves for another line if it's been ill used.
+pub fn consider_leaving(edit sky: Sky, number: Size) {
+  line = sky.skeins[number].line
+  place = sky.rng.below(line.size())
+  bird = line.birds[place]
+  if sky.flock.share_of_strength(bird) > 0.65 or not sky.birds[bird].is_free() { return }
+  if line.birds.sum(other => sky.flock.ledger.owed(bird, other)) < grievance { return }
+  sky.birds[bird].begin(:leaving)
+  drop_out(edit sky, number, place)
+}
+
+// A skein that has grown too long loses the outer part of its longer arm.
+pub fn thin_out(edit sky: Sky, number: Size) {
+  line = sky.skeins[number].line
+  if line.size() <= sky.skeins[number].liked_size(sky.time()) + crowding { return }
+  rank = 2 + sky.rng.below(line.size() / 4)
+  break_off(
+    edit sky,
+    number,
+    if line.lopsidedness() > 0 { line.front + rank } else { line.front - rank },
+  )
+}
+
+// The bird at this place veers away, with all those behind it.
+pub fn break_off(edit sky: Sky, number: Size, place: Place) {
+  side = F32(place - sky.skeins[number].line.front).sign()
+  tail = sky.skeins[number].line.cut(place)
+  set_off(edit sky, tail, side, aloof_seconds: 9)
+}
+
+// The bird at this place goes off by itself, and won't come back to the same line.
+fn drop_out(edit sky: Sky, number: Size, place: Place) {
+  side = F32(place - sky.skeins[number].line.front).sign()
+  bird = sky.skeins[number].line.remove(place)
+  set_off(edit sky, Line([bird]), side, aloof_seconds: 2, shuns: sky.skeins[number].line.leader())
+}
+
+fn set_off(edit sky: Sky, take line: Line, side: F32, aloof_seconds: Int, shuns: BirdId? = none) {
+  veer = vec2(-1.6, side * 2.6)
+  sky.birds[line.leader()].post.velocity += veer
+  sky.skeins.push(Skein {
+    line,
+    whim: F32(sky.rng.float()) * 1000,
+    course: veer,
+    aloof_until: sky.flock.moment + aloof_seconds * moments_per_second,
+    shuns,
+  })
+}

@@ -1,0 +1,49 @@
+import ./staging { make_debt, run_for, sizes_in, sky_of }
+
+test "a line breaks just behind a bird that's owed more than its limit" {
+  var sky = sky_of([9])
+  make_debt(edit sky, 5, 6, sky.flock.ledger.limit(5))
+  break_refused_lines(edit sky)
+  expect sizes_in(sky) == [9]
+
+  make_debt(edit sky, 5, 6, 1)
+  break_refused_lines(edit sky)
+  expect sky.skeins.map(skein => skein.line.birds) == [[0, 1, 2, 3, 4, 5], [6, 7, 8]]
+  expect sky.birds[5].act == :refusing and sky.birds[6].act == :shunned and sky.refusals == 1
+}
+
+test "several refusals in one line all take effect at once" {
+  var sky = sky_of([9])
+  for (leader, follower) in [(3, 2), (1, 0), (4, 5), (7, 8)] {
+    make_debt(edit sky, leader, follower, 999)
+  }
+
+  break_refused_lines(edit sky)
+  expect sizes_in(sky).sorted() == [1, 1, 2, 2, 3]
+}
+
+test "a tired bird that its line owes too much leaves for another" {
+  var sky = sky_of([5, 30])
+  make_debt(edit sky, 2, 1, 290)
+  make_debt(edit sky, 2, 3, 290)
+  for _ in 0..50 { consider_leaving(edit sky, 0) }
+  expect sky.skeins[0].line.birds == [0, 1, 3, 4]
+
+  sky.skeins[0].aloof_until = 9999
+  run_for(edit sky, 12)
+  expect sky.skeins.any(skein => skein.line.birds.has(2) and skein.line.size() > 20)
+}
+
+test "a bird that's just as tired, but is owed less, stays" {
+  var sky = sky_of([5, 30])
+  make_debt(edit sky, 2, 1, 290)
+  make_debt(edit sky, 2, 20, 290)
+  for _ in 0..50 { consider_leaving(edit sky, 0) }
+  expect sizes_in(sky) == [5, 30]
+}
+
+test "an overgrown chevron sheds part of an arm" {
+  var sky = sky_of([120])
+  run_for(edit sky, 6)
+  expect sky.skeins.size > 1
+}

@@ -3,7 +3,7 @@
 // velocity.
 import math { tau }
 import shading { Vec2, vec2 }
-import ./flock
+import ./flock { Flight }
 import ./tallies { BirdId }
 import ./wake { Pose }
 
@@ -37,6 +37,7 @@ pub data Ibis {
   act_left: F32 = 0,
   leader: BirdId? = none,
   hangs_back: Bool = false,
+  headwind: F32 = 0,
 }
 
 pub fn Ibis.new(at: Vec2, wingbeat: F32 = 0) -> Ibis { Ibis { at, post: Post { at }, wingbeat } }
@@ -57,17 +58,13 @@ pub fn Ibis.begin(edit self, act: Act, swerve: Vec2 = Vec2.zero()) {
   (@act, @act_left, @swerve) = (act, act.seconds, swerve)
 }
 
-// The bird whose wake it's trying to ride. The flock's rules decide whether it does.
-pub fn Ibis.wanted_wake(self) -> BirdId? {
-  if @hangs_back { none } else { @leader }
-}
-
-pub fn Ibis.fly(edit self) {
+// `gust` is how far the wind is throwing it off its post just now.
+pub fn Ibis.fly(edit self, gust: Vec2 = Vec2.zero()) {
   @act_left = max(@act_left - moment_seconds, 0)
   if @act_left == 0 { @act = :cruising }
   @swerve *= 1 - 2 * moment_seconds
 
-  wanted = limited(@post.velocity + (@post.at + @swerve - @at) * 1.7, top_speed)
+  wanted = limited(@post.velocity + (@post.at + @swerve + gust - @at) * 1.7, top_speed)
   @velocity = @velocity.mix(wanted, 7 * moment_seconds)
   @at += @velocity * moment_seconds
 }
@@ -85,7 +82,15 @@ pub fn Ibis.flap(edit self, is_helped: Bool) {
 // How far it goes sideways for each meter that it goes forward through the air.
 pub fn Ibis.slope(self) -> F32 { (@velocity.y / (airspeed + @velocity.x)).clamp(-0.5, 0.5) }
 
-pub fn Ibis.pose(self) -> Pose {
+pub fn Ibis.flight(self) -> Flight {
+  Flight {
+    pose: @pose(),
+    following: if @hangs_back { none } else { @leader },
+    headwind: (@headwind * 100).to_int_clamped(0, 100),
+  }
+}
+
+fn Ibis.pose(self) -> Pose {
   Pose {
     x: centimeters(@at.x),
     y: centimeters(@at.y),

@@ -53,9 +53,9 @@ fn Airspace.push_from(self, other: Airspace) -> Vec2 {
 
 // Moves the leader's post along the course, and then each arm's posts after it.
 pub fn Skein.move_posts(self, edit birds: [Ibis], time: F32) {
-  edit lead = birds[@line.leader()].post
-  weave = vec2(0, sin(time * 0.9 + @whim) * 0.5)
-  lead.advance(lead.velocity.mix(@course + weave, 1.5 * moment_seconds))
+  edit leader = birds[@line.leader()]
+  drift = vec2(leader.headwind * -1.6, sin(time * 0.9 + @whim) * 0.5)
+  leader.post.advance(leader.post.velocity.mix(@course + drift, 1.5 * moment_seconds))
   for place in reverse 0..@line.front { @trail(edit birds, place, place + 1, time) }
   for place in @line.front + 1..@line.size() { @trail(edit birds, place, place - 1, time) }
 }
@@ -63,7 +63,8 @@ pub fn Skein.move_posts(self, edit birds: [Ibis], time: F32) {
 fn Skein.trail(self, edit birds: [Ibis], place: Place, ahead: Place, time: F32) {
   // The spacing swells and shrinks a little along the line, which bends its arms.
   swell = sin(F32(place - @line.front) * 0.3 + time * 0.25 + @whim) * 0.2
-  gap: F32 = if birds[@line.birds[place]].hangs_back { 2 } else { 0 }
+  bird = birds[@line.birds[place]]
+  gap = bird.headwind * 0.5 + (if bird.hangs_back { 2 } else { 0 })
   offset = vec2(-spacing.x - swell - gap, (spacing.y - swell * 0.6) * F32(place - ahead))
   post_ahead = birds[@line.birds[ahead]].post
   birds[@line.birds[place]].post.trail(post_ahead, offset)

@@ -1,13 +1,14 @@
 // The whole migration, which moves on one moment at a time.
 import random
-import shading { Vec2, direction, sqrt, vec2 }
-import ./flock { Flight, Flock, moments_per_second }
+import shading { Vec2, direction, noise, sqrt, vec2 }
+import ./flock { Flock, moments_per_second }
 import ./ibis { Ibis, moment_seconds }
 import ./line { Line }
 import ./meetings
 import ./partings
 import ./skein { Skein, sky_reach, spacing }
 import ./turns
+import ./wind { Wind }
 
 pub const bird_count = 2400
 
@@ -20,6 +21,7 @@ pub data Sky {
   birds: List<Ibis>,
   skeins: List<Skein>,
   rng: random.Rng,
+  wind: Wind = Wind(),
   refusals: Int = 0,
 }
 
@@ -67,13 +69,14 @@ pub fn Sky.time(self) -> F32 { F32(@flock.moment) * moment_seconds }
 pub fn Sky.is_due(self, number: Int, period: Int) -> Bool { (@flock.moment + number) % period == 0 }
 
 pub fn Sky.step(edit self) {
+  @wind.make_weather(@time())
+  @wind.step()
   @steer()
   @take_turns()
   @part()
   @choose_leaders()
-  for skein in @skeins { skein.move_posts(edit @birds, @time()) }
-  for edit bird in @birds { bird.fly() }
-  @flock.fly(@birds.map(bird => Flight { pose: bird.pose(), following: bird.wanted_wake() }))
+  @move_birds()
+  @flock.fly(@birds.map(bird => bird.flight()))
   for id, helper in @flock.helpers { @birds[id].flap(helper is not none) }
   for id in 0..@birds.size {
     if @is_due(id, 5 * moments_per_second) { @flock.make_room(id) }
@@ -90,6 +93,7 @@ fn Sky.take_turns(edit self) {
 fn Sky.part(edit self) {
   for number in 0..@skeins.size {
     if @is_due(number, moments_per_second / 2) { partings.consider_leaving(edit self, number) }
+    if @is_due(number, moments_per_second / 2) { partings.tear(edit self, number) }
     if @is_due(number, 5 * moments_per_second) { partings.thin_out(edit self, number) }
   }
 
@@ -124,4 +128,20 @@ fn Sky.steer(edit self) {
       none => @skeins[number].roam(airspaces[number], airspaces, @time())
     }
   }
+}
+
+fn Sky.move_birds(edit self) {
+  time = @time()
+  for skein in @skeins { skein.move_posts(edit @birds, time) }
+  for edit bird in @birds {
+    bird.headwind = @wind.strength_at(bird.at)
+    bird.fly(
+      if bird.headwind > 0 { turbulence(bird.at, time) * bird.headwind } else { Vec2.zero() }
+    )
+  }
+}
+
+fn turbulence(at: Vec2, time: F32) -> Vec2 {
+  eddy = at * 0.35 + vec2(time * 1.2, 0)
+  (vec2(noise(eddy), noise(eddy + 31)) - 0.5) * 3
 }

@@ -1,0 +1,76 @@
+// Headwinds, which drift back through the migration and slowly die away.
+import shading { Vec2, direction, mix, random, saturate, sin, smoothstep, vec2 }
+import ./ibis { moment_seconds }
+
+pub const columns = 140
+pub const rows = 90
+const cell_meters: F32 = 4
+
+// The grid is centered on the migration, and reaches well beyond it.
+pub const extent: Vec2 = vec2(F32(columns), F32(rows)) * cell_meters
+
+const drift_speed: F32 = 1.8
+const lifetime_seconds: F32 = 28
+const squall_period: F32 = 55
+
+// Each cell runs from 0 for still air to 1 for a gale. They come in rows from the top.
+pub type Wind { pub readonly cells: List<F32> } where cells.size == columns * rows
+
+pub fn Wind.new() -> Wind { Wind { cells: List.filled(columns * rows, 0) } }
+
+fn center_of(column: Int, row: Int) -> Vec2 {
+  (vec2(F32(column), F32(row)) + 0.5) * cell_meters - extent / 2
+}
+
+pub fn Wind.strength_at(self, at: Vec2) -> F32 { strength_in(@cells, at) }
+
+// Blends the four nearest cells. The shaders call this too, so the wind is drawn where it's felt.
+pub fn strength_in(cells: [F32], at: Vec2) -> F32 {
+  spot = (at + extent / 2) / cell_meters - 0.5
+  if not (0 <= spot.x < F32(columns - 1) and 0 <= spot.y < F32(rows - 1)) { return 0 }
+  (column, row) = (spot.x.to_int_clamped(0, columns - 2), spot.y.to_int_clamped(0, rows - 2))
+  (first, across) = (row * columns + column, spot.x - F32(column))
+  above = mix(cells[first], cells[first + 1], across)
+  below = mix(cells[first + columns], cells[first + columns + 1], across)
+  mix(above, below, spot.y - F32(row))
+}
+
+// Raises a wind along a stroke.
+pub fn Wind.blow(edit self, from: Vec2, to: Vec2, radius: F32, strength: F32 = 1) {
+  low = (from.min(to) - radius + extent / 2) / cell_meters
+  high = (from.max(to) + radius + extent / 2) / cell_meters + 1
+  for row in low.y.to_int_clamped(0, rows)..high.y.to_int_clamped(0, rows) {
+    for column in low.x.to_int_clamped(0, columns)..high.x.to_int_clamped(0, columns) {
+      distance = distance_to_stroke(center_of(column, row), from, to)
+      edit cell = @cells[row * columns + column]
+      cell = max(cell, strength * smoothstep(radius, radius * 0.35, distance))
+    }
+  }
+}
+
+fn distance_to_stroke(at: Vec2, from: Vec2, to: Vec2) -> F32 {
+  along = saturate((at - from).dot(to - from) / max((to - from).length_squared(), 1e-6))
+  (at - from.mix(to, along)).length()
+}
+
+pub fn Wind.step(edit self) {
+  (carried, loss) = (drift_speed * moment_seconds / cell_meters, moment_seconds / lifetime_seconds)
+  for row in 0..rows {
+    for column in 0..columns {
+      cell = row * columns + column
+      upwind: F32 = if column + 1 < columns { @cells[cell + 1] } else { 0 }
+      @cells[cell] = max(mix(@cells[cell], upwind, carried) - loss, 0)
+    }
+  }
+}
+
+// About once a minute, the weather spends four seconds drawing a mild headwind of its own.
+pub fn Wind.make_weather(edit self, time: F32) {
+  squall = (time / squall_period).to_int_clamped(0, 1_000_000)
+  progress = (time - F32(squall) * squall_period - 20) / 2 - 1
+  if progress.abs() > 1 { return }
+  middle = vec2(random(squall * 3) * 130 - 40, random(squall * 3 + 1) * 80 - 40)
+  along = direction(1 + random(squall * 3 + 2) * 1.1)
+  at = middle + along * (progress * 45) + vec2(sin(progress * 3) * 7, 0)
+  @blow(at, at, 17, strength: 0.7)
+}

@@ -22,6 +22,8 @@ pub table Act   | seconds: F32 {
   cruising      | 0
   moving_up     | 2
   dropping_back | 2
+  asking        | 0.5
+  ignoring      | 0.5
   refusing      | 2.5
   shunned       | 2.5
   leaving       | 3
@@ -37,6 +39,7 @@ pub data Ibis {
   act_left: F32 = 0,
   leader: BirdId? = none,
   hangs_back: Bool = false,
+  is_shirker: Bool = false,
   headwind: F32 = 0,
 }
 

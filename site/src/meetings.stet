@@ -4,23 +4,32 @@ import ./ibis { Ibis }
 import ./line { Gap, Line }
 import ./skein { Airspace, Skein, spacing }
 import ./sky { Sky }
+import ./tallies { BirdId }
 
 // A guest looks this many meters beyond a host's airspace, and falls in once it's this near.
 const sight: F32 = 32
 const docking_distance: F32 = 4.5
 
-// A way to join the skein numbered `host`. The guest opens at `gap`, and has `approach` left to go.
-pub data Berth { host: Size, gap: Gap, approach: Vec2 }
+// A guest opens at one of its own gaps to lengthen the host's arms, unless it's a shirker, which
+// cuts in at one of the host's.
+type Way = lengthen(Gap) | cut_in(Gap)
+
+// A way to join the skein numbered `host`, and how far the guest has left to go.
+pub type Berth { pub readonly host: Size, way: Way, approach: Vec2 }
 
 pub fn Berth.is_reached(self) -> Bool { @approach.length() < docking_distance }
 
 pub fn nearest_berth(sky: Sky, guest: Size, airspaces: [Airspace]) -> Berth? {
   if sky.flock.moment < sky.skeins[guest].aloof_until { return none }
+  line = sky.skeins[guest].line
   var berths = List<Berth>()
   for host, airspace in airspaces {
     distance = (airspace.center - airspaces[guest].center).length() - airspace.radius
-    if distance < sight and would_join(sky, guest, host) {
-      add_berths(edit berths, sky.birds, sky.skeins[guest].line, host, sky.skeins[host].line)
+    if distance > sight or not would_join(sky, guest, host) { continue }
+    if sky.birds[line.leader()].is_shirker {
+      add_cuts(edit berths, sky.birds, line.leader(), host, sky.skeins[host].line)
+    } else {
+      add_berths(edit berths, sky.birds, line, host, sky.skeins[host].line)
     }
   }
 
@@ -33,7 +42,24 @@ fn would_join(sky: Sky, guest_number: Size, host_number: Size) -> Bool {
   // Of two that are the same size only one may chase, or they'd circle each other.
   if (guest.line.size(), guest.whim) >= (host.line.size(), host.whim) { return false }
   if guest.shuns is some(bird) and host.line.birds.has(bird) { return false }
+  if sky.birds[host.line.leader()].is_shirker or is_barred(sky, guest.line.leader(), host.line) {
+    return false
+  }
+
   guest.line.size() == 1 or guest.line.size() + host.line.size() <= host.liked_size(sky.time())
+}
+
+// One bird's grudge is enough to keep a shirker out of a whole line.
+fn is_barred(sky: Sky, bird: BirdId, line: Line) -> Bool {
+  sky.birds[bird].is_shirker and line.birds.any(member => sky.flock.ledger.refuses(member, bird))
+}
+
+// A shirker makes for the middle of an arm, well away from the front.
+fn add_cuts(edit berths: List<Berth>, birds: [Ibis], shirker: BirdId, number: Size, host: Line) {
+  for gap in [host.front / 2, (host.front + host.size()) / 2 + 1] {
+    approach = birds[host.bird_before(gap)].at - birds[shirker].at
+    berths.push(Berth { host: number, way: :cut_in(gap), approach })
+  }
 }
 
 // A guest can hang on to either of the host's tips, or come up between them and open out to both.
@@ -41,11 +67,11 @@ fn add_berths(edit berths: List<Berth>, birds: [Ibis], guest: Line, number: Size
   left = birds[host.birds[0]].at + spacing * vec2(-1, -1)
   right = birds[host.birds[host.size() - 1]].at + spacing * vec2(-1, 1)
   (first, last) = (birds[guest.birds[0]].at, birds[guest.birds[guest.size() - 1]].at)
-  berths.push(Berth { host: number, gap: 0, approach: right - first })
-  berths.push(Berth { host: number, gap: guest.size(), approach: left - last })
+  berths.push(Berth { host: number, way: :lengthen(0), approach: right - first })
+  berths.push(Berth { host: number, way: :lengthen(guest.size()), approach: left - last })
   if guest.size() > 5 {
     approach = left.mix(right, 0.5) - birds[guest.leader()].at
-    berths.push(Berth { host: number, gap: guest.front, approach })
+    berths.push(Berth { host: number, way: :lengthen(guest.front), approach })
   }
 }
 
@@ -57,7 +83,16 @@ pub fn Berth.course(self, host_velocity: Vec2, guest_size: Size) -> Vec2 {
 // The last skein takes the guest's number.
 pub fn join(edit sky: Sky, guest: Size, berth: Berth) {
   line = copy sky.skeins[guest].line
-  sky.skeins[berth.host].line.absorb(line, berth.gap)
-  sky.skeins[berth.host].shuns = none
+  edit host = sky.skeins[berth.host]
+  host.shuns = none
+  match berth.way {
+    :lengthen(gap) => host.line.absorb(line, gap)
+    :cut_in(gap) => {
+      // Its post starts on the line, so the birds behind make room without swinging out to meet it.
+      sky.birds[line.leader()].post = sky.birds[host.line.bird_before(gap)].post
+      host.line.insert(gap, line.leader())
+    }
+  }
+
   _ = sky.skeins.swap_remove(guest)
 }

@@ -12,12 +12,15 @@ const grievance = 22 * moments_per_second
 // A skein puts up with this many more birds than it likes.
 const crowding = 14
 
-// Afterward, no bird is ahead of one that it refuses.
+// Afterward, no bird is ahead of one that it refuses, and no shirker is in front of a line.
 pub fn break_refused_lines(edit sky: Sky) {
   // Each break adds a skein to the end of the list, where it's looked at in its turn.
   var number = 0
   while number < sky.skeins.size {
-    if sky.skeins[number].line.refused_place(sky.flock.ledger) is some(place) {
+    line = sky.skeins[number].line
+    if line.size() > 1 and sky.birds[line.leader()].is_shirker {
+      drop_out(edit sky, number, line.front)
+    } else if line.refused_place(sky.flock.ledger) is some(place) {
       refuse(edit sky, number, place)
     } else {
       number += 1

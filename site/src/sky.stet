@@ -6,7 +6,9 @@ import ./ibis { Ibis, moment_seconds }
 import ./line { Line }
 import ./meetings
 import ./partings
+import ./shirkers
 import ./skein { Skein, sky_reach, spacing }
+import ./tallies { BirdId }
 import ./turns
 import ./wind { Wind }
 
@@ -68,6 +70,11 @@ pub fn Sky.time(self) -> F32 { F32(@flock.moment) * moment_seconds }
 // Whether it's this one's turn, when each of many things is to be done once in `period` moments.
 pub fn Sky.is_due(self, number: Int, period: Int) -> Bool { (@flock.moment + number) % period == 0 }
 
+pub fn Sky.nearest_bird(self, at: Vec2, is_wanted: fn(Ibis) -> Bool) -> BirdId? {
+  ids: List<BirdId> = List.filled_by(@birds.size, id => id)
+  ids.filter(id => is_wanted(@birds[id])).min_by(id => (@birds[id].at - at).length_squared())
+}
+
 pub fn Sky.step(edit self) {
   @wind.make_weather(@time())
   @wind.step()
@@ -77,8 +84,9 @@ pub fn Sky.step(edit self) {
   @choose_leaders()
   @move_birds()
   @flock.fly(@birds.map(bird => bird.flight()))
-  for id, helper in @flock.helpers { @birds[id].flap(helper is not none) }
   for id in 0..@birds.size {
+    @birds[id].flap(@flock.helpers[id] is not none)
+    if @birds[id].is_shirker { shirkers.give_in_if_spent(edit self, id) }
     if @is_due(id, 5 * moments_per_second) { @flock.make_room(id) }
   }
 }
@@ -106,7 +114,9 @@ fn Sky.choose_leaders(edit self) {
     for place, id in skein.line.birds {
       edit bird = @birds[id]
       bird.leader = skein.line.ahead_of(place).map(ahead => skein.line.birds[ahead])
-      bird.hangs_back = bird.leader is some(leader) and turns.owes_too_much(@flock, leader, id)
+      bird.hangs_back = not bird.is_shirker
+        and bird.leader is some(leader)
+        and turns.owes_too_much(@flock, leader, id)
     }
   }
 }

@@ -21,11 +21,20 @@ pub fn take_turns(edit line: Line, edit birds: [Ibis], flock: Flock) {
   for place in 0..line.size() {
     ahead = line.ahead_of(place) else continue
     (leader, follower) = (line.birds[ahead], line.birds[place])
-    is_due = flock.ledger.owed(leader, follower) >= turn_length(flock, leader)
-    if is_due and birds[leader].is_free() and birds[follower].is_free() {
+    if flock.ledger.owed(leader, follower) < turn_length(flock, leader) { continue }
+    if not can_talk(birds[leader], birds[follower]) { continue }
+    if birds[follower].is_shirker {
+      birds[leader].begin(:asking)
+      birds[follower].begin(:ignoring)
+    } else {
       swap_places(edit line, edit birds, place, ahead)
     }
   }
+}
+
+// A bird that's being ignored goes on asking, and neither of the two has time for anyone else.
+fn can_talk(leader: Ibis, follower: Ibis) -> Bool {
+  (leader.is_free() or leader.act == :asking) and (follower.is_free() or follower.act == :ignoring)
 }
 
 // The bird that moves up goes round the outside of the line, and the other round the inside.
@@ -48,7 +57,10 @@ pub fn even_up(edit line: Line, edit birds: [Ibis]) {
   if line.lopsidedness().abs() <= line.size() / 3 { return }
   place = line.evener_front() else return
   (leader, successor) = (line.leader(), line.birds[place])
-  if not (birds[leader].is_free() and birds[successor].is_free()) { return }
+  if birds[successor].is_shirker or not (birds[leader].is_free() and birds[successor].is_free()) {
+    return
+  }
+
   birds[successor].begin(:moving_up)
   birds[leader].begin(:dropping_back)
   line.lead_from(place)

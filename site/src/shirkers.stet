@@ -1,0 +1,33 @@
+// A shirker rides any wake that it can, ignores every offer to swap, and never flies in front.
+import shading { Camera2d, vec2 }
+import ./sky { Sky }
+import ./tallies { BirdId }
+
+pub const most_shirkers = 30
+
+// A shirker that's left to fly alone until it's this weak gives in, and takes its turns.
+const breaking_point: F32 = 0.22
+
+pub fn count(sky: Sky) -> Size { sky.birds.count(bird => bird.is_shirker) }
+
+// Returns false if there are too many already.
+pub fn corrupt(edit sky: Sky, bird: BirdId) -> Bool {
+  if count(sky) >= most_shirkers { return false }
+  sky.birds[bird].is_shirker = true
+  true
+}
+
+// Makes a shirker of a fair bird near the middle of the view, where the viewer will see it.
+pub fn introduce(edit sky: Sky, view: Camera2d) -> Bool {
+  (across, down) = sky.rng.float32_pair()
+  spot = view.top_left + view.size * (vec2(across, down) * 0.5 + 0.25)
+  bird = sky.nearest_bird(spot, bird => not bird.is_shirker) else return false
+  corrupt(edit sky, bird)
+}
+
+pub fn give_in_if_spent(edit sky: Sky, bird: BirdId) {
+  is_alone = sky.birds[bird].leader is none
+  if is_alone and sky.flock.share_of_strength(bird) < breaking_point {
+    sky.birds[bird].is_shirker = false
+  }
+}

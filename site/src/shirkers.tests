@@ -1,0 +1,65 @@
+import ./flock { moments_per_second }
+import ./staging { make_debt, run_for, sizes_in, sky_of }
+
+fn is_alone(sky: Sky, bird: BirdId) -> Bool { sky.skeins.any(skein => skein.line.birds == [bird]) }
+
+test "a shirker is asked to swap, ignores it, and is thrown out just past the limit" {
+  var sky = sky_of([2]), was_asked = false
+  expect corrupt(edit sky, 0)
+  while sky.refusals == 0 {
+    expect sky.skeins[0].line.leader() == 1 and sky.time() < 30
+    was_asked = was_asked or (sky.birds[1].act == :asking and sky.birds[0].act == :ignoring)
+    sky.step()
+  }
+
+  expect was_asked and is_alone(sky, 0)
+  expect sky.flock.ledger.owed(1, 0) == sky.flock.ledger.limit(1) + 1
+}
+
+test "a shirker in front drops out at once" {
+  var sky = sky_of([9])
+  expect corrupt(edit sky, 4)
+  sky.step()
+  expect sizes_in(sky) == [8, 1] and is_alone(sky, 4)
+}
+
+test "a lone shirker cuts in partway along an arm" {
+  var sky = sky_of([17, 1])
+  expect corrupt(edit sky, 17)
+  while sky.skeins.size > 1 and sky.time() < 15 { sky.step() }
+  line = sky.skeins[0].line
+  expect line.birds.find(17) is some(place) and 0 < place < 17 and place != line.front
+}
+
+test "a line remembers a shirker and keeps it out, until it's spent and gives in" {
+  var sky = sky_of([9, 1])
+  expect corrupt(edit sky, 9)
+  make_debt(edit sky, 0, 9, 490)
+  while sky.birds[9].is_shirker {
+    expect is_alone(sky, 9) and sky.time() < 150
+    sky.step()
+  }
+
+  expect sky.flock.share_of_strength(9) < 0.22
+  run_for(edit sky, 25)
+  expect not is_alone(sky, 9)
+}
+
+test "a shirker that keeps its place in a line doesn't give in" {
+  var sky = sky_of([2, 2])
+  expect corrupt(edit sky, 0)
+  sky.step()
+  make_debt(edit sky, 3, 2, 80 * moments_per_second)
+  give_in_if_spent(edit sky, 0)
+  expect sky.flock.share_of_strength(0) < 0.22 and sky.birds[0].is_shirker
+}
+
+test "shirkers are introduced in view, and only a few" {
+  var sky = Sky(1)
+  view = Camera2d { top_left: vec2(20, -60), size: vec2(100, 80) }
+  for _ in 0..most_shirkers { expect introduce(edit sky, view) }
+  expect not introduce(edit sky, view) and count(sky) == most_shirkers
+  expect sky.birds.all(
+    bird => not bird.is_shirker or (20 < bird.at.x < 120 and -60 < bird.at.y < 20)
+  )
+}

@@ -45,3 +45,11 @@ test "birds are drawn where they fly, and not in the gaps between them" {
 test "a browser with no GPU is told so" {
   expect open_tab("/").is_visible("This page needs WebGPU.")
 }
+
+test "the flight begins over a coast, with blue sea behind and green land ahead" {
+  tab = open_sky(width: 1000, height: 300)
+  sea = List.filled_by(9, k => color_at(tab, vec2(20 + F32(k) * 5, 150)))
+  land = List.filled_by(9, k => color_at(tab, vec2(940 + F32(k) * 5, 60)))
+  expect sea.count(color => color.b > color.g > color.r) > 5
+  expect land.count(color => color.g > color.b + 5 and color.g > 30) > 5
+}

@@ -8,8 +8,9 @@ pub fn Camera.pixels_per_meter(self) -> F32 {
   (sqrt(@window.x * @window.y) / 135).clamp(6, 11) * @zoom
 }
 
-pub fn Camera.view(self) -> Camera2d {
-  size = @window / @pixels_per_meter()
+// More can be seen of a layer that's `depth` below the birds, and zooming in changes it less.
+pub fn Camera.view(self, depth: F32 = 0) -> Camera2d {
+  size = @window / @pixels_per_meter() * (1 + depth * @zoom)
   Camera2d { top_left: @center - size / 2, size }
 }
 

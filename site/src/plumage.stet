@@ -41,18 +41,21 @@ pub fn Figure.quad(self, pixel_size: F32) -> Quad {
 // The quad leaves room for the edges to fade.
 fn margin(pixel_size: F32) -> F32 { 1.05 + pixel_size * 1.5 }
 
-// `pixel_size` is in meters.
-pub fn Figure.color_at(self, pixel: Fragment, pixel_size: F32) -> Rgba? {
+// How much of a pixel the bird hides. `pixel_size` is in meters.
+pub fn Figure.coverage(self, pixel: Fragment, pixel_size: F32) -> F32 {
   at = (pixel.uv * 2 - 1) * margin(pixel_size)
-  (wing, trunk, bill) = (@wing_distance(at), trunk_distance(at), bill_and_legs_distance(at))
+  feathered = min(@wing_distance(at), trunk_distance(at))
+  outside = min(feathered, bill_and_legs_distance(at) + pixel_size * 0.4)
 
   // A far bird is drawn a little plump, or its wings would be thinner than a pixel.
-  coverage = smoothstep(
-    pixel_size * 0.85,
-    pixel_size * -0.45,
-    min(min(wing, trunk), bill + pixel_size * 0.4),
-  )
+  smoothstep(pixel_size * 0.85, pixel_size * -0.45, outside)
+}
+
+pub fn Figure.color_at(self, pixel: Fragment, pixel_size: F32) -> Rgba? {
+  coverage = @coverage(pixel, pixel_size)
   if coverage <= 0 { return none }
+  at = (pixel.uv * 2 - 1) * margin(pixel_size)
+  (wing, trunk, bill) = (@wing_distance(at), trunk_distance(at), bill_and_legs_distance(at))
 
   // Details that are smaller than a pixel would only muddy the tint.
   detail = smoothstep(0.16, 0.04, pixel_size)

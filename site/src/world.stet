@@ -8,6 +8,9 @@ pub data World { sky: Sky, camera: Camera = Camera {}, lag: F32 = 0 }
 
 pub fn World.new(seed: Int) -> World { World { sky: Sky(seed) } }
 
+// The time of what's drawn, in seconds.
+pub fn World.time(self) -> F32 { @sky.time() - @lag }
+
 pub fn World.advance(edit self, seconds: F32) {
   @lag -= seconds
   while @lag < 0 {

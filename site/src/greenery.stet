@@ -11,9 +11,9 @@ pub fn farming(terrain: Terrain) -> F32 {
     * smoothstep(2.2, 2.6, terrain.ashore)
 }
 
-// Woods grow in patches, and along the river, but not on the shore or the tops.
-pub fn woodiness(terrain: Terrain, patches: F32) -> F32 {
-  smoothstep(0.56, 0.63, patches + smoothstep(5, 1.5, abs(terrain.from_river - 2)) * 0.13)
+// Woods grow on rich soil, and along the river, but not on the shore or the tops.
+pub fn woodiness(terrain: Terrain) -> F32 {
+  smoothstep(0.56, 0.63, terrain.richness + smoothstep(5, 1.5, abs(terrain.from_river - 2)) * 0.13)
     * smoothstep(0.6, 1.8, terrain.ashore) * smoothstep(0.02, 0.04, terrain.height)
     * smoothstep(0.46, 0.4, terrain.height)
 }

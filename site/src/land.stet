@@ -40,9 +40,11 @@ fn water(at: Vec2, ashore: F32, day: Daylight, sunshine: F32) -> Rgb {
 
 fn ground(at: Vec2, terrain: Terrain, day: Daylight, sunshine: F32, pixel_size: F32) -> Rgb {
   grain = noise(turned(at) * 1.3)
-  patches = noise(turned(at) / 42 + 50) * 0.68 + noise(at / 9) * 0.29 + grain * 0.03
-  woods = greenery.woodiness(terrain, patches)
-  soil = wilderness(terrain.height + (patches - 0.5) * 0.1, patches)
+  woods = greenery.woodiness(terrain)
+  soil = wilderness(
+    terrain.height + (terrain.richness - 0.5) * 0.1 + grain * 0.008,
+    terrain.richness,
+  )
     .mix(greenery.fields(at, pixel_size), greenery.farming(terrain))
     .mix(rgb(0.15, 0.145, 0.1), smoothstep(0.9, 0.2, terrain.ashore) * 0.8)
     .mix(rgb(0.009, 0.03, 0.026), smoothstep(0.25, 0.7, woods))
@@ -53,9 +55,9 @@ fn ground(at: Vec2, terrain: Terrain, day: Daylight, sunshine: F32, pixel_size: 
 }
 
 // Meadow gives way to bracken, then heather, and then bare rock.
-fn wilderness(height: F32, patches: F32) -> Rgb {
+fn wilderness(height: F32, richness: F32) -> Rgb {
   rgb(0.03, 0.08, 0.05)
-    .mix(rgb(0.065, 0.1, 0.04), patches)
+    .mix(rgb(0.065, 0.1, 0.04), richness)
     .mix(rgb(0.075, 0.08, 0.042), smoothstep(0.345, 0.35, height))
     .mix(rgb(0.062, 0.052, 0.066), smoothstep(0.425, 0.43, height))
     .mix(rgb(0.06, 0.072, 0.095), smoothstep(0.525, 0.53, height))

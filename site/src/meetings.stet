@@ -1,8 +1,9 @@
 // How skeins find each other and join up. The smaller one is the guest, and flies to its host.
 import shading { Vec2, vec2 }
+import ./airspace { Airspace, spacing }
 import ./ibis { Ibis }
 import ./line { Gap, Line }
-import ./skein { Airspace, Skein, spacing }
+
 import ./sky { Sky }
 import ./tallies { BirdId }
 

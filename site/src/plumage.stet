@@ -6,7 +6,7 @@ import ./ibis
 import ./sky { Sky }
 
 // Half a wingspan, in meters. Shapes here are measured in these, with x toward the bill.
-const reach: F32 = 0.92
+const reach: F32 = 0.88
 
 // A bird as it's drawn. `heading` has a length of 1, and `strength` runs from 0 to 1.
 pub data Figure { at: Vec2, heading: Vec2, wingbeat: F32, stroke: F32, strength: F32 }
@@ -28,9 +28,9 @@ pub fn figures(sky: Sky, lag: F32) -> List<Figure> {
 // From crimson when it's spent, through orange and gold, to white. The legend in style.css matches.
 pub fn tint(strength: F32) -> Rgb {
   rgb(0.8, 0.015, 0.05)
-    .mix(rgb(1, 0.2, 0.04), smoothstep(0.1, 0.4, strength))
-    .mix(rgb(1, 0.66, 0.16), smoothstep(0.38, 0.64, strength))
-    .mix(rgb(1, 0.98, 0.92), smoothstep(0.6, 0.82, strength))
+    .mix(rgb(1, 0.2, 0.04), smoothstep(0.2, 0.55, strength))
+    .mix(rgb(1, 0.66, 0.16), smoothstep(0.52, 0.76, strength))
+    .mix(rgb(1, 0.98, 0.92), smoothstep(0.72, 0.88, strength))
 }
 
 pub fn Figure.quad(self, pixel_size: F32) -> Quad {

@@ -1,14 +1,12 @@
 // A skein is a line of birds that fly together, or one bird by itself.
 import shading { Vec2, mix, noise, sin, smoothstep, vec2 }
+import ./airspace { Airspace, spacing }
 import ./ibis { Ibis, moment_seconds }
 import ./line { Line, Place }
 import ./tallies { BirdId }
 
-// How far behind the bird ahead, and how far to its side, the middle of its wake is.
-pub const spacing: Vec2 = vec2(1.35, 1.05)
-
 // The migration keeps within about this far of its middle.
-pub const sky_reach: Vec2 = vec2(175, 105)
+pub const sky_reach: Vec2 = vec2(205, 125)
 
 pub data Skein {
   line: Line,
@@ -20,18 +18,12 @@ pub data Skein {
 
 // This drifts over the minutes, so the skeins never settle into one arrangement.
 pub fn Skein.liked_size(self, time: F32) -> Int {
-  mix(16, 90, noise(vec2(@whim + 80, time * 0.012)).powi(2)).to_int_clamped()
+  mix(15, 80, noise(vec2(@whim + 80, time * 0.012)).powi(2)).to_int_clamped()
 }
 
-// The circle of sky that a skein would like to have to itself.
-pub data Airspace { center: Vec2, radius: F32 }
-
 pub fn Skein.airspace(self, birds: [Ibis]) -> Airspace {
-  tips = birds[@line.birds[0]].at + birds[@line.birds[@line.size() - 1]].at
-  Airspace {
-    center: birds[@line.leader()].at * 0.4 + tips * 0.3,
-    radius: 2 + F32(@line.size()) * 0.52,
-  }
+  (left_tip, right_tip) = (@line.birds[0], @line.birds[@line.size() - 1])
+  Airspace(birds[@line.leader()].at, birds[left_tip].at, birds[right_tip].at)
 }
 
 // It wanders, keeps clear of the other skeins, and turns back at the edge of the migration.
@@ -41,14 +33,7 @@ pub fn Skein.roam(edit self, own: Airspace, others: [Airspace], time: F32) {
     -own.center.normalize_or_zero() * smoothstep(0.85, 1.25, (own.center / sky_reach).length())
   var clearance = Vec2.zero()
   for other in others { clearance += own.push_from(other) }
-  @course = ibis.limited(wander * 2.2 + homeward * 3 + clearance * 5, 2.2)
-}
-
-// The smaller of two skeins does most of the giving way.
-fn Airspace.push_from(self, other: Airspace) -> Vec2 {
-  (apart, reach) = (@center - other.center, @radius + other.radius)
-  if apart.length_squared() > reach * reach { return Vec2.zero() }
-  apart.normalize_or_zero() * ((1 - apart.length() / reach) * other.radius / reach)
+  @course = ibis.limited(wander * 1.8 + homeward * 3 + clearance, 2.2)
 }
 
 // Moves the leader's post along the course, and then each arm's posts after it.

@@ -1,13 +1,14 @@
 // The whole migration, which moves on one moment at a time.
 import random
 import shading { Vec2, direction, noise, sqrt, vec2 }
+import ./airspace { spacing }
 import ./flock { Flock, moments_per_second }
 import ./ibis { Ibis, moment_seconds }
 import ./line { Line }
 import ./meetings
 import ./partings
 import ./shirkers
-import ./skein { Skein, sky_reach, spacing }
+import ./skein { Skein, sky_reach }
 import ./tallies { BirdId }
 import ./turns
 import ./wind { Wind }
@@ -37,7 +38,10 @@ pub fn Sky.new(seed: Int, count: Size = bird_count) -> Sky {
     placed += size
   }
 
-  Sky.of(seed, chevrons)
+  // They keep to themselves at first, or they'd all be merging at once as the viewer arrives.
+  var sky = Sky.of(seed, chevrons)
+  for edit skein in sky.skeins { skein.aloof_until = rng.between(11, 30) * moments_per_second }
+  sky
 }
 
 // A sky of chevrons that have these sizes and centers. Each bird has a limit of its own.
@@ -49,7 +53,7 @@ pub fn Sky.of(seed: Int, chevrons: [(Size, Vec2)]) -> Sky {
   }
 
   limits: List<Size> = List.filled_by(birds.size, _ => rng.between(shortest_limit, longest_limit))
-  Sky { flock: Flock(limits, flock.full_strength * 3 / 4), birds, skeins, rng }
+  Sky { flock: Flock(limits, flock.full_strength * 4 / 5), birds, skeins, rng }
 }
 
 const golden_angle: F32 = 2.4

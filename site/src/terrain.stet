@@ -3,12 +3,13 @@ import shading { Vec2, abs, exp, mix, noise, random, sin, smoothstep, vec2 }
 
 // Heights run from about -0.4 to 0.8, with the sea below 0. `from_river` is the distance to the
 // river's bank, and `ashore` is roughly that to any water's edge. Both are negative in the water.
-pub data Terrain { height: F32, slope: Vec2, from_river: F32, ashore: F32 }
+// The soil's `richness` runs from 0 to 1.
+pub data Terrain { height: F32, slope: Vec2, from_river: F32, ashore: F32, richness: F32 }
 
 pub fn Terrain.new(at: Vec2) -> Terrain {
   bent = at + (vec2(noise(turned(at) / 34), noise(turned(at) / 34 + 17)) - 0.5) * 27
   from_channel = abs(bent.y - sin(bent.x / 43) * 17 - sin(bent.x / 150 + 2) * 40)
-  continent = 0.2 + sin(at.x / 310 - 0.3) * 0.3 + sin(at.x / 113) * 0.1
+  continent = 0.2 + sin(at.x / 310 - 0.45) * 0.3 + sin(at.x / 113 - 0.45) * 0.1
 
   // The river has worn a valley, and it widens toward the sea.
   valley = 1 - exp(from_channel / -22) * 0.85
@@ -25,6 +26,7 @@ pub fn Terrain.new(at: Vec2) -> Terrain {
     slope: rise * (smoothstep(0, 0.6, height) * 60),
     from_river,
     ashore: min((height - pools * 0.07) * 150, from_river),
+    richness: noise(turned(at) / 42 + 50) * 0.7 + noise(at / 9) * 0.3,
   }
 }
 

@@ -2,8 +2,8 @@
 import shading { Vec2, direction, mix, random, saturate, sin, smoothstep, vec2 }
 import ./ibis { moment_seconds }
 
-pub const columns = 140
-pub const rows = 90
+pub const columns = 150
+pub const rows = 100
 const cell_meters: F32 = 4
 
 // The grid is centered on the migration, and reaches well beyond it.

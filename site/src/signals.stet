@@ -1,0 +1,57 @@
+// Rings that mark the shirkers, and show what the birds are saying to each other.
+import graphics { Fragment }
+import shading { Quad, Rgb, Rgba, Vec2, abs, fract, mix, rgb, smoothstep, sqrt }
+import ./ibis { Ibis }
+import ./plumage { Figure }
+import ./sky { Sky }
+
+// The legend in style.css has these colors too.
+const shirker_violet: Rgb = rgb(0.62, 0.16, 1)
+const offer_green: Rgb = rgb(0.2, 1, 0.5)
+const refusal_red: Rgb = rgb(1, 0.08, 0.14)
+
+// `fill` is how opaque its inside is, compared with its rim.
+pub data Ring { at: Vec2, radius: F32, color: Rgb, opacity: F32, fill: F32 = 0 }
+
+pub fn rings(sky: Sky, figures: [Figure], time: F32, lag: F32) -> List<Ring> {
+  var rings = List<Ring>()
+  for id, bird in sky.birds {
+    at = figures[id].at
+    if bird.is_shirker {
+      rings.push(Ring { at, radius: 1.3, color: shirker_violet, opacity: 1, fill: 0.4 })
+    }
+
+    if call_of(bird, at, time, lag) is some(ring) { rings.push(ring) }
+  }
+
+  rings
+}
+
+// An offer that's taken is one small ripple, and one that's ignored is repeated, louder.
+fn call_of(bird: Ibis, at: Vec2, time: F32, lag: F32) -> Ring? {
+  elapsed = bird.act.seconds - bird.act_left - lag
+  match bird.act {
+    :dropping_back if elapsed < 0.9 => ripple(at, elapsed / 0.9, 1.5, offer_green, 0.35)
+    :asking => ripple(at, fract(time * 1.1), 3.6, offer_green, 1)
+    :refusing => Ring { ..ripple(at, elapsed / bird.act.seconds, 11, refusal_red, 1), fill: 0.2 }
+    else => none
+  }
+}
+
+fn ripple(at: Vec2, progress: F32, reach: F32, color: Rgb, opacity: F32) -> Ring {
+  radius = mix(0.4, reach, sqrt(max(progress, 0)))
+  Ring { at, radius, color, opacity: opacity * smoothstep(1, 0.15, progress) }
+}
+
+fn rim_width(pixel_size: F32) -> F32 { 0.03 + pixel_size * 1.2 }
+
+pub fn Ring.quad(self, pixel_size: F32) -> Quad {
+  Quad.square(@at, @radius + rim_width(pixel_size))
+}
+
+pub fn Ring.color_at(self, pixel: Fragment, pixel_size: F32) -> Rgba {
+  distance = (pixel.position_2d() - @at).length()
+  rim = smoothstep(rim_width(pixel_size), 0, abs(distance - @radius))
+  inside = if distance < @radius { mix(0.4, 1, (distance / @radius).powi(2)) * @fill } else { 0 }
+  @color.with_alpha(max(rim, inside) * @opacity)
+}

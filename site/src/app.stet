@@ -3,7 +3,10 @@ import browser
 import gpu
 import graphics
 import shading { vec2 }
+import widgets/tooltips
+import ./controls
 import ./scene
+import ./toolbar { Toolbar }
 import ./world { World }
 
 // A hidden tab gets no frames, and the world shouldn't race to catch up afterward.
@@ -39,18 +42,30 @@ task play {
 
     graphics.resize_to_display(canvas)
     world.camera.window = vec2(F32(max(canvas.client_width, 1)), F32(max(canvas.client_height, 1)))
-    world.advance(seconds)
+    for request in controls.take_requests() { world.obey(request) }
+    world.advance(seconds, is_paused: controls.is_paused)
     scene.draw(world, canvas)
   }
 }
 
 view Page() {
-  <main>
+  <main class="dark" on.keydown={controls.press_key(event)}>
     <canvas
       role="img"
       aria-label="Thousands of ibises, flying in chevrons over the land."
       on.mount={@screen = element}
+      on.pointerdown={controls.press(event)}
+      on.pointermove={controls.move(event)}
+      on.pointerup={controls.lift(event)}
+      on.pointercancel={controls.cancel(event)}
+      on.wheel.prevent={controls.turn_wheel(event)}
+      on.contextmenu={event.prevent_default()}
     ></canvas>
-    if @has_gpu == false { <p role="alert">"This page needs WebGPU."</p> }
+    if @has_gpu == false {
+      <p class="no-gpu panel" role="alert">"This page needs WebGPU."</p>
+    } else {
+      <Toolbar/>
+    }
+    <tooltips.Tooltips/>
   </main>
 }

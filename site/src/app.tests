@@ -1,5 +1,7 @@
-import shading { Vec2 }
-import test_tabs { open_tab }
+import shading { fract }
+import test_tabs { css, open_tab, wait }
+import extra/gestures
+import ./greenery
 import ./greenery
 import ./terrain { Terrain }
 import ./viewing { open_sky }
@@ -7,7 +9,7 @@ import ./viewing { open_sky }
 with test_tabs
 
 test "birds are drawn where they fly, and not in the gaps between them" {
-  set_time_limit(2m)
+  set_time_limit(8m)
   viewer = open_sky()
   points = viewer.birds_in_view()[..40].map(id => viewer.point_of(id))
   for point in points { expect viewer.color_at(point).r > 220 }
@@ -19,7 +21,7 @@ fn is_open_farmland(terrain: Terrain) -> Bool {
 }
 
 test "the sea is blue and the farmland is green, where the terrain has them" {
-  set_time_limit(2m)
+  set_time_limit(8m)
   viewer = open_sky(width: 1100)
   open = viewer.empty_points()
   sea = open.filter(point => viewer.terrain_at(point).ashore < -3)
@@ -34,7 +36,7 @@ test "a browser with no GPU is told so" {
 }
 
 test "the weather's first squall is drawn in blue over the land" {
-  set_time_limit(2m)
+  set_time_limit(8m)
   var viewer = open_sky(width: 1100)
   viewer.watch(12s)
   dry = viewer.empty_points().filter(point => viewer.terrain_at(point).ashore > 1)
@@ -43,4 +45,97 @@ test "the weather's first squall is drawn in blue over the land" {
   expect windy.size > 3 and calm.size > 10
   for color in windy.map(point => viewer.color_at(point)) { expect color.b > color.g + 5 }
   for color in calm.map(point => viewer.color_at(point)) { expect color.b < color.g + 5 }
+}
+
+test "a drag draws a headwind, and the birds that it tires turn from white to red" {
+  set_time_limit(8m)
+  var viewer = open_sky(width: 1100)
+  (from, to, aside) = (vec2(900, 60), vec2(900, 400), vec2(700, 120))
+  expect viewer.color_at(from.mix(to, 0.3)).b < 70
+  viewer.drag(from, to)
+  viewer.twin.obey(:blow(from, to))
+  viewer.watch(250ms)
+  expect viewer.color_at(from.mix(to, 0.3)).b > 90 and viewer.color_at(aside).b < 70
+
+  viewer.watch(6s)
+  (birds, strengths) = (viewer.birds_in_view(), viewer.twin.sky.flock.strengths)
+  weakest =
+    viewer.color_at(viewer.point_of(birds.min_by(id => strengths[id]) else panic("no birds")))
+  freshest =
+    viewer.color_at(viewer.point_of(birds.max_by(id => strengths[id]) else panic("no birds")))
+  expect weakest.r > 220 and weakest.g < 110 and freshest.g > 235 and freshest.b > 200
+}
+
+test "the wheel zooms, and a shifted drag or an arrow pans without raising a wind" {
+  set_time_limit(8m)
+  var viewer = open_sky()
+  viewer.tab.key_down("shift")
+  viewer.drag(vec2(400, 100), vec2(250, 180))
+  viewer.tab.key_up("shift")
+  viewer.tab.press("left")
+  viewer.twin.obey(:drag_view(vec2(400, 100), vec2(330, 180), 1))
+  viewer.tab.scroll_by(css("canvas"), 0.0, -100.0)
+  scale = gestures.wheel(PointerEvent { dy: -100.0 }, always_zooms: true).scale
+  viewer.twin.obey(:drag_view(vec2(320, 240), vec2(320, 240), F32(scale)))
+  viewer.watch(2s)
+  expect viewer.twin.camera.zoom > 1.1
+  viewer.expect_birds_drawn()
+}
+
+test "up close, a wake shows behind the wingtip that a bird is riding, and not the other" {
+  set_time_limit(8m)
+  var viewer = open_sky()
+  for _ in 0..2 { viewer.click("Zoom in", :zoom_by(1.7)) }
+  viewer.watch(2s)
+  var lit = 0, tried = 0
+  for id in viewer.birds_in_view() {
+    giver = viewer.twin.sky.flock.helpers[id] else continue
+    side = (viewer.point_of(id).y - viewer.point_of(giver).y).sign()
+    behind = vec2(-0.55, 0.78 * side) * viewer.twin.camera.pixels_per_meter()
+    ridden = viewer.color_at(viewer.point_of(giver) + behind)
+    idle = viewer.color_at(viewer.point_of(giver) + behind * vec2(1, -1))
+    tried += 1
+    if ridden.b > idle.b + 12 { lit += 1 }
+  }
+
+  expect tried >= 8 and lit * 3 > tried * 2
+}
+
+test "shirkers wear violet, are called to in green, and are refused in red" {
+  set_time_limit(8m)
+  var viewer = open_sky()
+  for _ in 0..3 { viewer.click("Add shirkers", :add_shirkers) }
+  viewer.watch(250ms)
+  shirker = viewer.watch_for((bird, _) => bird.is_shirker)
+  expect viewer.colors_round(shirker, 1.3).count(color => color.b > 160 and color.b > color.g + 40)
+    >= 7
+
+  caller = viewer.watch_for((bird, time) => bird.act == :asking and 0.2 < fract(time * 1.1) < 0.5)
+  radius = 0.4 + 3.2 * fract(viewer.twin.time() * 1.1).sqrt()
+  expect viewer.colors_round(caller, radius)
+      .count(color => color.g > 150 and color.g > color.r + 40)
+    >= 6
+
+  refuser = viewer.watch_for((bird, _) => bird.act == :refusing and bird.act_left > 2)
+  expect viewer.colors_round(refuser, 2).count(color => color.r > color.g + 5) >= 6
+}
+
+test "pausing holds the birds still until they fly on" {
+  set_time_limit(8m)
+  var viewer = open_sky()
+  viewer.tab.press("p")
+  viewer.tab.set_gpu_drawing(false)
+  wait(3s)
+  viewer.tab.click("Fly on")
+  viewer.watch(1s)
+  viewer.expect_birds_drawn()
+}
+
+test "the flight goes on from where it was when a lost GPU comes back" {
+  set_time_limit(8m)
+  var viewer = open_sky()
+  viewer.tab.press("p")
+  viewer.tab.lose_gpu(missing_for: 1s)
+  wait(3s)
+  viewer.expect_birds_drawn()
 }

@@ -1,8 +1,19 @@
 // The part of the sky that the window shows.
-import shading { Camera2d, Vec2, sqrt, vec2 }
+import shading { Camera2d, Vec2, exp, sqrt, vec2 }
+import ./skein { sky_reach }
 
-// `window` is its size in CSS pixels. At a `zoom` of 1, it shows about a third of the birds.
-pub data Camera { center: Vec2 = Vec2.zero(), zoom: F32 = 1, window: Vec2 = vec2(1280, 800) }
+// At a zoom of 1 the window shows about a quarter of the birds, and at the widest it shows them
+// all.
+pub const widest_zoom: F32 = 0.35
+const closest_zoom: F32 = 9
+
+// `window` is its size in CSS pixels. `zoom` eases toward `wanted_zoom`.
+pub data Camera {
+  center: Vec2 = Vec2.zero(),
+  zoom: F32 = 1,
+  wanted_zoom: F32 = 1,
+  window: Vec2 = vec2(1280, 800),
+}
 
 pub fn Camera.pixels_per_meter(self) -> F32 {
   (sqrt(@window.x * @window.y) / 135).clamp(6, 11) * @zoom
@@ -17,4 +28,36 @@ pub fn Camera.view(self, depth: F32 = 0) -> Camera2d {
 // The place in the sky that's under a point of the window.
 pub fn Camera.place_under(self, point: Vec2) -> Vec2 {
   @center + (point - @window / 2) / @pixels_per_meter()
+}
+
+// What was under `from` comes to be under `to`, and everything grows about it by `scale`.
+pub fn Camera.drag(edit self, from: Vec2, to: Vec2, scale: F32) {
+  held = @place_under(from)
+  @zoom = (@zoom * scale).clamp(widest_zoom, closest_zoom)
+  @wanted_zoom = @zoom
+  @center += held - @place_under(to)
+}
+
+pub fn Camera.zoom_to(edit self, zoom: F32) { @wanted_zoom = zoom.clamp(widest_zoom, closest_zoom) }
+
+// Eases toward the wanted zoom, and back toward the migration if too much of the view is empty.
+pub fn Camera.glide(edit self, seconds: F32) {
+  ease = 1 - exp(seconds * -4)
+  @zoom *= (@wanted_zoom / @zoom).pow(ease)
+  slack = (sky_reach * 1.2 - @view().size / 2).max(Vec2.zero())
+  @center = @center.mix(@center.min(slack).max(-slack), ease)
+}
+
+test "a drag or a pinch keeps hold of the place under it" {
+  var camera = Camera {}
+  held = camera.place_under(vec2(100, 700))
+  camera.drag(vec2(100, 700), vec2(300, 650), F32(each(1.0, 2.5, 0.001, 1000.0)))
+  expect (camera.place_under(vec2(300, 650)) - held).length() < 0.001
+  expect widest_zoom <= camera.zoom <= closest_zoom
+}
+
+test "a view that's dragged far from the birds comes back" {
+  var camera = Camera { center: vec2(5000, -5000) }
+  camera.glide(5)
+  expect (camera.center / sky_reach).max_abs_component() < 1
 }

@@ -1,9 +1,10 @@
 // Helpers for tests that look at the page's picture.
-import shading { Vec2, vec2 }
+import shading { Vec2, direction, vec2 }
 import test_tabs { BrowserTab, TestColor, css, open_blank_tab, wait }
+import ./ibis { Ibis }
 import ./tallies { BirdId }
 import ./terrain { Terrain }
-import ./world { World }
+import ./world { Request, World }
 
 // `twin` is a copy of the page's world that's kept in step with it, and says where to look.
 pub data Viewer { tab: BrowserTab, twin: World }
@@ -64,4 +65,44 @@ pub fn Viewer.terrain_at(self, point: Vec2) -> Terrain {
 
 pub fn Viewer.wind_at(self, point: Vec2) -> F32 {
   @twin.sky.wind.strength_at(@twin.camera.place_under(point))
+}
+
+// Clicks a button, and gives the twin the request that it should make.
+pub fn Viewer.click(edit self, button: Str, request: Request) {
+  @tab.click(button)
+  @twin.obey(request)
+}
+
+pub fn Viewer.drag(self, from: Vec2, to: Vec2) {
+  @tab.point_at(css("canvas"), F64(from.x), F64(from.y))
+  @tab.pointer_down()
+  @tab.point_at(css("canvas"), F64(to.x), F64(to.y))
+  @tab.pointer_up()
+}
+
+// The colors of twelve points on a circle, whose radius is in meters, round a bird.
+pub fn Viewer.colors_round(self, id: BirdId, radius: F32) -> List<TestColor> {
+  pixels = radius * @twin.camera.pixels_per_meter()
+  List.filled_by(12, k => @color_at(@point_of(id) + direction(F32(k) * 0.5236) * pixels))
+}
+
+pub fn Viewer.expect_birds_drawn(self) {
+  birds = @birds_in_view()
+  expect birds.size >= 10
+  for id in birds[..10] { expect @color_at(@point_of(id)).r > 200 }
+}
+
+// Watches until a bird in view is as wanted, given the time, and returns that bird.
+pub fn Viewer.watch_for(edit self, is_wanted: fn(Ibis, F32) -> Bool) -> BirdId {
+  var ahead = copy self
+  for frames in 1..=240 {
+    ahead.twin.advance(0.25)
+    (birds, time) = (ahead.twin.sky.birds, ahead.twin.time())
+    if ahead.birds_in_view().first_where(id => is_wanted(birds[id], time)) is some(id) {
+      @watch(250ms * frames)
+      return id
+    }
+  }
+
+  panic("no such bird came within a minute")
 }

@@ -1,0 +1,74 @@
+// Turns the pointer, the keys and the buttons into requests, which wait for the next frame.
+import shading { Vec2, vec2 }
+import extra/gestures { Motion }
+import widgets/shortcuts { Command }
+import ./world { Request }
+
+pub var is_paused = false
+
+var requests: List<Request> = []
+var pointers = gestures.Pointers.new()
+var is_panning = false
+var listener = shortcuts.Listener()
+
+pub fn ask(request: Request) { @requests.push(request) }
+
+pub fn take_requests() -> List<Request> { replace(edit @requests, []) }
+
+// ## The pointer
+
+// A second finger makes the whole gesture a pan, so no wind is drawn as the fingers lift.
+pub fn press(event: PointerEvent) {
+  @is_panning = event.shift or event.button != 0 or @pointers.count() > 0
+  @pointers.press(event)
+}
+
+pub fn move(event: PointerEvent) {
+  motion = @pointers.move(event) else return
+  ask(if @is_panning { dragging(motion) } else { :blow(start_of(motion), end_of(motion)) })
+}
+
+pub fn lift(event: PointerEvent) { @pointers.lift(event) }
+
+pub fn cancel(event: PointerEvent) { @pointers.cancel(event) }
+
+pub fn turn_wheel(event: PointerEvent) { ask(dragging(gestures.wheel(event, always_zooms: true))) }
+
+fn dragging(motion: Motion) -> Request {
+  :drag_view(start_of(motion), end_of(motion), F32(motion.scale))
+}
+
+fn start_of(motion: Motion) -> Vec2 { end_of(motion) - vec2(F32(motion.dx), F32(motion.dy)) }
+
+fn end_of(motion: Motion) -> Vec2 { vec2(F32(motion.x), F32(motion.y)) }
+
+// ## Buttons and keys
+
+pub type Action = add_shirkers | raise_wind | pause | zoom_in | zoom_out
+
+pub const commands: List<Command<Action>> = [
+  Command { id: :add_shirkers, label: "Add shirkers", keys: "s" },
+  Command { id: :raise_wind, label: "Raise a headwind", keys: "w" },
+  Command { id: :pause, label: "Pause or fly on", keys: "p" },
+  Command { id: :zoom_in, label: "Zoom in", keys: "i" },
+  Command { id: :zoom_out, label: "Zoom out", keys: "o" },
+]
+
+pub fn run(chosen: Action) {
+  match chosen {
+    :add_shirkers => ask(:add_shirkers)
+    :raise_wind => ask(:blow_across)
+    :pause => @is_paused = not @is_paused
+    :zoom_in => ask(:zoom_by(1.7))
+    :zoom_out => ask(:zoom_by(1 / 1.7))
+  }
+}
+
+// The arrow keys pan, as they would in a window 800 pixels on a side.
+pub fn press_key(event: KeyEvent) {
+  if @listener.press(event, commands) is some(chosen) {
+    run(chosen)
+  } else if gestures.key(event, 800.0, 800.0) is some(motion) {
+    ask(if motion.scale == 1.0 { dragging(motion) } else { :zoom_by(F32(motion.scale)) })
+  }
+}

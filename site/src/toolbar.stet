@@ -1,0 +1,26 @@
+// The buttons along the bottom of the window.
+import icons { Icon }
+import ./controls { Action }
+
+pub view Toolbar() {
+  <div class="toolbar panel" role="group" aria-label="Controls">
+    <button class="primary" on.click={controls.run(:add_shirkers)}>
+      <Icon name={icons.bird}/>
+      "Add shirkers"
+    </button>
+    <Tool does={:raise_wind} label="Raise a headwind" icon={icons.wind}/>
+    <Tool does={:zoom_out} label="Zoom out" icon={icons.zoom_out}/>
+    <Tool does={:zoom_in} label="Zoom in" icon={icons.zoom_in}/>
+    <Tool
+      does={:pause}
+      label={if controls.is_paused { "Fly on" } else { "Pause" }}
+      icon={if controls.is_paused { icons.play } else { icons.pause }}
+    />
+  </div>
+}
+
+view Tool(does: Action, label: Str, icon: icons.Drawing) {
+  <button class="ghost icon" aria-label={label} data-tip={label} on.click={controls.run(does)}>
+    <Icon name={icon}/>
+  </button>
+}

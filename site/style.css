@@ -24,3 +24,42 @@ canvas { position: fixed; inset: 0; width: 100%; height: 100%; touch-action: non
 .toolbar .primary { margin-right: 6px; }
 
 .no-gpu { top: 45%; left: 50%; translate: -50%; padding: 1rem 1.5rem; }
+
+.hint {
+  position: fixed;
+  inset: auto 1rem 4.9rem;
+  margin: 0;
+  text-align: center;
+  color: #fff;
+  text-shadow: 0 0 3px #000, 0 1px 10px #000;
+  pointer-events: none;
+}
+
+/* The readout lets the pointer through, so that a wind can be drawn behind it. */
+.readout { top: 1rem; left: 1rem; width: 17.5rem; padding: 0.8rem 1rem; pointer-events: none; }
+.readout h1 { margin: 0; font-size: 1.45rem; font-weight: 500; letter-spacing: 0; }
+.readout p { margin: 0; }
+
+.strengths { margin: 0.3rem 0 0.6rem; }
+.strengths div { display: flex; align-items: end; gap: 2px; height: 2.2rem; }
+.strengths div span { flex: 1; min-height: 3px; border-radius: 1px; transition: height 0.25s linear; }
+.strengths figcaption { display: flex; justify-content: space-between; margin-top: 2px; }
+
+.census { display: flex; justify-content: space-between; margin: 0; }
+.census dd { margin: 0; font-size: 1.1rem; font-variant-numeric: tabular-nums; }
+.census dt, .strengths figcaption, .key { font-size: 0.75rem; color: var(--muted-foreground); }
+
+.key { display: flex; justify-content: space-between; margin: 0.6rem 0 0; padding: 0; list-style: none; }
+.key li { display: flex; align-items: center; gap: 5px; margin: 0; }
+.key li::before { content: ""; width: 11px; height: 11px; border: 2px solid var(--ring-color); border-radius: 50%; }
+.offer { --ring-color: #7cffbc; }
+.shirker { --ring-color: #ce6fff; }
+.refusal { --ring-color: #ff5069; }
+
+@media (max-width: 700px), (max-height: 500px) {
+  .readout { top: 0.5rem; left: 0.5rem; width: 15rem; padding: 0.5rem 0.75rem; }
+  .readout h1 { font-size: 1.15rem; }
+  .readout p, .key { display: none; }
+  .strengths { margin-bottom: 0.2rem; }
+  .strengths div { height: 1.1rem; }
+}

@@ -4,7 +4,10 @@ import gpu
 import graphics
 import shading { vec2 }
 import widgets/tooltips
+import ./census { Census }
 import ./controls
+import ./readout { Readout }
+import ./shirkers
 import ./scene
 import ./toolbar { Toolbar }
 import ./world { World }
@@ -12,8 +15,12 @@ import ./world { World }
 // A hidden tab gets no frames, and the world shouldn't race to catch up afterward.
 const longest_frame_ms = 250.0
 
+// Figures that changed at every frame couldn't be read.
+const report_period_ms = 240.0
+
 var screen: HTMLCanvasElement? = none
 var has_gpu: Bool? = none
+var census: Census? = none
 
 // A browser may take its GPU away, as after a long sleep, and then have none for a while.
 task find_gpu {
@@ -33,7 +40,7 @@ task play {
   run while @screen is some(canvas)
 
   var world = World(1)
-  var last_frame = await Window.next_frame()
+  var last_frame = await Window.next_frame(), next_report = 0.0
   loop {
     now = await Window.next_frame()
     seconds = F32(min(now - last_frame, longest_frame_ms) / 1000.0)
@@ -45,6 +52,10 @@ task play {
     for request in controls.take_requests() { world.obey(request) }
     world.advance(seconds, is_paused: controls.is_paused)
     scene.draw(world, canvas)
+    if now >= next_report {
+      @census = Census.of(world.sky)
+      next_report = now + report_period_ms
+    }
   }
 }
 
@@ -63,8 +74,10 @@ view Page() {
     ></canvas>
     if @has_gpu == false {
       <p class="no-gpu panel" role="alert">"This page needs WebGPU."</p>
-    } else {
-      <Toolbar/>
+    } else if @census is some(census) {
+      <Readout census={census}/>
+      <p class="hint">"Drag across the sky to draw a headwind."</p>
+      <Toolbar has_room={census.shirkers < shirkers.most_shirkers}/>
     }
     <tooltips.Tooltips/>
   </main>

@@ -139,3 +139,21 @@ test "the flight goes on from where it was when a lost GPU comes back" {
   wait(3s)
   viewer.expect_birds_drawn()
 }
+
+test "the readout gives the census, and shirkers can be added until there are thirty" {
+  set_time_limit(8m)
+  var viewer = open_sky(width: 800, height: 520)
+  expect viewer.tab.is_visible("2,400 ibises, sharing the work")
+  expect viewer.tab.is_enabled("Add shirkers")
+  for _ in 0..10 { viewer.click("Add shirkers", :add_shirkers) }
+  viewer.watch(15s)
+  expected = Census.of(viewer.twin.sky)
+  expect expected.refusals > 0
+  expect viewer.tab.texts(css(".census div")) == [
+    "In a wake {expected.percent_in_wakes}%",
+    "Longest {expected.longest_line}",
+    "Shirkers 30",
+    "Refusals {expected.refusals}",
+  ]
+  expect viewer.tab.is_disabled("Add shirkers")
+}

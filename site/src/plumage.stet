@@ -25,7 +25,7 @@ pub fn figures(sky: Sky, lag: F32) -> List<Figure> {
   })
 }
 
-// From crimson when it's spent, through orange and gold, to white. The legend in style.css matches.
+// From crimson when it's spent, through orange and gold, to white.
 pub fn tint(strength: F32) -> Rgb {
   rgb(0.8, 0.015, 0.05)
     .mix(rgb(1, 0.2, 0.04), smoothstep(0.2, 0.55, strength))

@@ -5,7 +5,7 @@ import ./ibis { Ibis }
 import ./plumage { Figure }
 import ./sky { Sky }
 
-// The legend in style.css has these colors too.
+// The key in style.css has these colors too.
 const shirker_violet: Rgb = rgb(0.62, 0.16, 1)
 const offer_green: Rgb = rgb(0.2, 1, 0.5)
 const refusal_red: Rgb = rgb(1, 0.08, 0.14)

@@ -2,9 +2,10 @@
 import icons { Icon }
 import ./controls { Action }
 
-pub view Toolbar() {
+// `has_room` is whether the flock can take any more shirkers.
+pub view Toolbar(has_room: Bool) {
   <div class="toolbar panel" role="group" aria-label="Controls">
-    <button class="primary" on.click={controls.run(:add_shirkers)}>
+    <button class="primary" disabled={not has_room} on.click={controls.run(:add_shirkers)}>
       <Icon name={icons.bird}/>
       "Add shirkers"
     </button>

@@ -16,7 +16,7 @@ canvas { position: fixed; inset: 0; width: 100%; height: 100%; touch-action: non
   position: fixed;
   border: 1px solid #ffffff1c;
   border-radius: 14px;
-  background: #0a141cd9;
+  background: #0a141cee;
   box-shadow: 0 6px 24px #0005;
 }
 
@@ -55,6 +55,33 @@ canvas { position: fixed; inset: 0; width: 100%; height: 100%; touch-action: non
 .offer { --ring-color: #7cffbc; }
 .shirker { --ring-color: #ce6fff; }
 .refusal { --ring-color: #ff5069; }
+
+.portrait {
+  top: 1rem;
+  right: 1rem;
+  display: flex;
+  flex-direction: column;
+  gap: 0.4rem;
+  width: 21.5rem;
+  max-height: calc(100dvh - 6rem);
+  padding: 0.6rem 1rem 1rem;
+}
+
+.portrait header { display: flex; align-items: center; gap: 0.5rem; }
+.portrait header button { margin: 0 -0.5rem 0 auto; }
+.portrait h2 { margin: 0; font: 500 1.45rem var(--font-heading); }
+.portrait p { margin: 0; }
+.portrait .vitals { font-size: 0.8rem; }
+.portrait > button { flex: none; }
+.shirks { color: #e3b5ff; background: #ce6fff30; }
+.grudge { margin-left: 0.5rem; font-size: 0.75rem; color: #ff8d9c; }
+
+.tallies { min-height: 0; overflow: auto; --row-background: transparent; }
+.tallies :is(th, td) { height: auto; padding-block: 0.2rem; }
+
+@media (max-width: 700px) {
+  .portrait { inset: auto 0.5rem 4.6rem; width: auto; max-height: 36dvh; gap: 0.2rem; padding: 0.2rem 0.75rem 0.6rem; }
+}
 
 @media (max-width: 700px), (max-height: 500px) {
   .readout { top: 0.5rem; left: 0.5rem; width: 15rem; padding: 0.5rem 0.75rem; }

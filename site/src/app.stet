@@ -4,10 +4,12 @@ import gpu
 import graphics
 import shading { vec2 }
 import widgets/tooltips
+import ./card { Card }
 import ./census { Census }
 import ./controls
+import ./portrait { Portrait }
 import ./readout { Readout }
-import ./shirkers
+
 import ./scene
 import ./toolbar { Toolbar }
 import ./world { World }
@@ -21,6 +23,7 @@ const report_period_ms = 240.0
 var screen: HTMLCanvasElement? = none
 var has_gpu: Bool? = none
 var census: Census? = none
+var followed: Portrait? = none
 
 // A browser may take its GPU away, as after a long sleep, and then have none for a while.
 task find_gpu {
@@ -49,11 +52,13 @@ task play {
 
     graphics.resize_to_display(canvas)
     world.camera.window = vec2(F32(max(canvas.client_width, 1)), F32(max(canvas.client_height, 1)))
-    for request in controls.take_requests() { world.obey(request) }
+    requests = controls.take_requests()
+    for request in requests { world.obey(request) }
     world.advance(seconds, is_paused: controls.is_paused)
     scene.draw(world, canvas)
-    if now >= next_report {
+    if now >= next_report or not requests.is_empty() {
       @census = Census.of(world.sky)
+      @followed = world.followed.map(id => Portrait.of(world.sky, id))
       next_report = now + report_period_ms
     }
   }
@@ -76,8 +81,12 @@ view Page() {
       <p class="no-gpu panel" role="alert">"This page needs WebGPU."</p>
     } else if @census is some(census) {
       <Readout census={census}/>
-      <p class="hint">"Drag across the sky to draw a headwind."</p>
-      <Toolbar has_room={census.shirkers < shirkers.most_shirkers}/>
+      if @followed is some(bird) {
+        <Card bird={bird} has_room={census.has_room()}/>
+      } else {
+        <p class="hint">"Drag to draw a headwind. Tap a bird to see its tallies."</p>
+      }
+      <Toolbar census={census}/>
     }
     <tooltips.Tooltips/>
   </main>

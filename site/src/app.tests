@@ -157,3 +157,38 @@ test "the readout gives the census, and shirkers can be added until there are th
   ]
   expect viewer.tab.is_disabled("Add shirkers")
 }
+
+test "tapping a bird follows it, and its card gives its tallies" {
+  set_time_limit(8m)
+  var viewer = open_sky(width: 900, height: 600)
+  id = viewer.twin.sky.nearest_bird(vec2(5, 5), bird => bird.is_free() and bird.leader is not none)
+    else panic("no birds")
+  viewer.drag(viewer.point_of(id), viewer.point_of(id))
+  viewer.twin.obey(:follow(id))
+  viewer.watch(8s)
+  viewer.expect_birds_drawn()
+  expect viewer.colors_round(id, 1.1).count(color => color.r > 150 and color.b > 150) >= 8
+
+  bird = Portrait.of(viewer.twin.sky, id)
+  expect viewer.tab.texts(css(".portrait h2, .doing")) == [bird.name, bird.doing]
+  expect viewer.tab.texts(css(".vitals")) == [
+    "{bird.percent_strength}% strength. Refuses anyone who owes it over {bird.limit_seconds} s.",
+  ]
+  expect bird.companions.any(row => row.given != row.received)
+  expect viewer.tab.texts(css(".tallies tbody tr"))
+    == bird.companions.map(row => "{row.name} {row.given} s {row.received} s")
+
+  expect not viewer.tab.overflows_horizontally(css(".tallies"))
+
+  viewer.tab.click(bird.companions[0].name)
+  viewer.tab.click("Make it shirk")
+  viewer.watch(250ms)
+  expect viewer.tab.texts(css(".portrait h2, .badge")) == [bird.companions[0].name, "shirker"]
+
+  viewer.tab.press("escape")
+  viewer.watch(250ms)
+  expect viewer.tab.count(css(".portrait")) == 0
+  viewer.tab.click("Follow a shirker")
+  viewer.watch(250ms)
+  expect viewer.tab.is_visible("Make it play fair")
+}

@@ -40,12 +40,13 @@ pub fn Camera.drag(edit self, from: Vec2, to: Vec2, scale: F32) {
 
 pub fn Camera.zoom_to(edit self, zoom: F32) { @wanted_zoom = zoom.clamp(widest_zoom, closest_zoom) }
 
-// Eases toward the wanted zoom, and back toward the migration if too much of the view is empty.
-pub fn Camera.glide(edit self, seconds: F32) {
+// Eases toward the wanted zoom and the subject. With no subject, it eases back toward the migration
+// if too much of the view is empty.
+pub fn Camera.glide(edit self, seconds: F32, subject: Vec2? = none) {
   ease = 1 - exp(seconds * -4)
   @zoom *= (@wanted_zoom / @zoom).pow(ease)
   slack = (sky_reach * 1.2 - @view().size / 2).max(Vec2.zero())
-  @center = @center.mix(@center.min(slack).max(-slack), ease)
+  @center = @center.mix(subject else @center.min(slack).max(-slack), ease)
 }
 
 test "a drag or a pinch keeps hold of the place under it" {

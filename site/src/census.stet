@@ -27,6 +27,9 @@ pub fn Census.of(sky: Sky) -> Census {
   }
 }
 
+// Whether the flock can take any more shirkers.
+pub fn Census.has_room(self) -> Bool { @shirkers < shirkers.most_shirkers }
+
 fn bands_of(strengths: [flock.Strength]) -> List<Int> {
   var bands = List.filled(band_count, 0)
   for strength in strengths {

@@ -28,7 +28,9 @@ pub fn move(event: PointerEvent) {
   ask(if @is_panning { dragging(motion) } else { :blow(start_of(motion), end_of(motion)) })
 }
 
-pub fn lift(event: PointerEvent) { @pointers.lift(event) }
+pub fn lift(event: PointerEvent) {
+  if @pointers.lift(event) and not @is_panning { ask(:tap(vec2(F32(event.x), F32(event.y)))) }
+}
 
 pub fn cancel(event: PointerEvent) { @pointers.cancel(event) }
 
@@ -44,10 +46,12 @@ fn end_of(motion: Motion) -> Vec2 { vec2(F32(motion.x), F32(motion.y)) }
 
 // ## Buttons and keys
 
-pub type Action = add_shirkers | raise_wind | pause | zoom_in | zoom_out
+pub type Action = add_shirkers | find_shirker | raise_wind | let_go | pause | zoom_in | zoom_out
 
 pub const commands: List<Command<Action>> = [
   Command { id: :add_shirkers, label: "Add shirkers", keys: "s" },
+  Command { id: :find_shirker, label: "Follow a shirker", keys: "f" },
+  Command { id: :let_go, label: "Stop following", keys: "escape" },
   Command { id: :raise_wind, label: "Raise a headwind", keys: "w" },
   Command { id: :pause, label: "Pause or fly on", keys: "p" },
   Command { id: :zoom_in, label: "Zoom in", keys: "i" },
@@ -57,6 +61,8 @@ pub const commands: List<Command<Action>> = [
 pub fn run(chosen: Action) {
   match chosen {
     :add_shirkers => ask(:add_shirkers)
+    :find_shirker => ask(:find_shirker)
+    :let_go => ask(:let_go)
     :raise_wind => ask(:blow_across)
     :pause => @is_paused = not @is_paused
     :zoom_in => ask(:zoom_by(1.7))

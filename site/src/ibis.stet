@@ -55,6 +55,8 @@ pub fn Post.advance(edit self, velocity: Vec2) {
   @at += velocity * moment_seconds
 }
 
+pub fn Ibis.place_before(self, seconds: F32) -> Vec2 { @at - @velocity * seconds }
+
 pub fn Ibis.is_free(self) -> Bool { @act == :cruising }
 
 pub fn Ibis.begin(edit self, act: Act, swerve: Vec2 = Vec2.zero()) {

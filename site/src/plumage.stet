@@ -16,7 +16,7 @@ pub fn figures(sky: Sky, lag: F32) -> List<Figure> {
   List.filled_by(sky.birds.size, id => {
     (bird, is_helped) = (sky.birds[id], sky.flock.helpers[id] is not none)
     Figure {
-      at: bird.at - bird.velocity * lag,
+      at: bird.place_before(lag),
       heading: vec2(1, bird.slope()).normalize_or_zero(),
       wingbeat: bird.wingbeat - ibis.beats_a_second(is_helped) * F32(tau) * lag,
       stroke: if is_helped { 0.13 } else { 0.22 },

@@ -52,8 +52,10 @@ fn draw_air(edit pass: RenderPass, world: World, figures: [Figure], pixel_size: 
 }
 
 fn draw_signals(edit pass: RenderPass, world: World, figures: [Figure], pixel_size: F32) {
+  var rings = signals.rings(world.sky, figures, world.time(), world.lag)
+  if world.followed is some(bird) { rings.push(signals.followed_ring(figures[bird])) }
   pass.draw_quads(
-    gpu.Buffer.of(signals.rings(world.sky, figures, world.time(), world.lag)),
+    gpu.Buffer.of(rings),
     :alpha,
     ring => ring.quad(pixel_size),
     (pixel, ring) => ring.color_at(pixel, pixel_size),

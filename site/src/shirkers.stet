@@ -25,6 +25,20 @@ pub fn introduce(edit sky: Sky, view: Camera2d) -> Bool {
   corrupt(edit sky, bird)
 }
 
+pub fn change_ways(edit sky: Sky, bird: BirdId) {
+  if sky.birds[bird].is_shirker {
+    sky.birds[bird].is_shirker = false
+  } else {
+    _ = corrupt(edit sky, bird)
+  }
+}
+
+// The first shirker after this bird, going round to the start if need be.
+pub fn next(sky: Sky, after: BirdId?) -> BirdId? {
+  all = sky.ids().filter(id => sky.birds[id].is_shirker)
+  all.first_where(id => after is some(last) and id > last) else all.first()
+}
+
 pub fn give_in_if_spent(edit sky: Sky, bird: BirdId) {
   is_alone = sky.birds[bird].leader is none
   if is_alone and sky.flock.share_of_strength(bird) < breaking_point {

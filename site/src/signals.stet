@@ -1,6 +1,6 @@
 // Rings that mark the shirkers, and show what the birds are saying to each other.
 import graphics { Fragment }
-import shading { Quad, Rgb, Rgba, Vec2, abs, fract, mix, rgb, smoothstep, sqrt }
+import shading { Quad, Rgb, Rgba, Vec2, abs, fract, mix, rgb, smoothstep, sqrt, white }
 import ./ibis { Ibis }
 import ./plumage { Figure }
 import ./sky { Sky }
@@ -25,6 +25,10 @@ pub fn rings(sky: Sky, figures: [Figure], time: F32, lag: F32) -> List<Ring> {
   }
 
   rings
+}
+
+pub fn followed_ring(figure: Figure) -> Ring {
+  Ring { at: figure.at, radius: 1.1, color: white, opacity: 0.8 }
 }
 
 // An offer that's taken is one small ripple, and one that's ignored is repeated, louder.

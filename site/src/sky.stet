@@ -74,9 +74,10 @@ pub fn Sky.time(self) -> F32 { F32(@flock.moment) * moment_seconds }
 // Whether it's this one's turn, when each of many things is to be done once in `period` moments.
 pub fn Sky.is_due(self, number: Int, period: Int) -> Bool { (@flock.moment + number) % period == 0 }
 
+pub fn Sky.ids(self) -> List<BirdId> { List.filled_by(@birds.size, id => id) }
+
 pub fn Sky.nearest_bird(self, at: Vec2, is_wanted: fn(Ibis) -> Bool) -> BirdId? {
-  ids: List<BirdId> = List.filled_by(@birds.size, id => id)
-  ids.filter(id => is_wanted(@birds[id])).min_by(id => (@birds[id].at - at).length_squared())
+  @ids().filter(id => is_wanted(@birds[id])).min_by(id => (@birds[id].at - at).length_squared())
 }
 
 pub fn Sky.step(edit self) {

@@ -1,14 +1,20 @@
 // The buttons along the bottom of the window.
 import icons { Icon }
+import ./census { Census }
 import ./controls { Action }
 
-// `has_room` is whether the flock can take any more shirkers.
-pub view Toolbar(has_room: Bool) {
+pub view Toolbar(census: Census) {
   <div class="toolbar panel" role="group" aria-label="Controls">
-    <button class="primary" disabled={not has_room} on.click={controls.run(:add_shirkers)}>
+    <button class="primary" disabled={not census.has_room()} on.click={controls.run(:add_shirkers)}>
       <Icon name={icons.bird}/>
       "Add shirkers"
     </button>
+    <Tool
+      does={:find_shirker}
+      label="Follow a shirker"
+      icon={icons.binoculars}
+      disabled={census.shirkers == 0}
+    />
     <Tool does={:raise_wind} label="Raise a headwind" icon={icons.wind}/>
     <Tool does={:zoom_out} label="Zoom out" icon={icons.zoom_out}/>
     <Tool does={:zoom_in} label="Zoom in" icon={icons.zoom_in}/>
@@ -20,8 +26,8 @@ pub view Toolbar(has_room: Bool) {
   </div>
 }
 
-view Tool(does: Action, label: Str, icon: icons.Drawing) {
-  <button class="ghost icon" aria-label={label} data-tip={label} on.click={controls.run(does)}>
+view Tool(does: Action, label: Str, icon: icons.Drawing, ...button) {
+  <button class="ghost icon" aria-label={label} data-tip={label} on.click={controls.run(does)} ...>
     <Icon name={icon}/>
   </button>
 }

@@ -41,8 +41,8 @@ pub fn Viewer.point_of(self, id: BirdId) -> Vec2 {
 }
 
 pub fn Viewer.birds_in_view(self) -> List<BirdId> {
-  ids: List<BirdId> = List.filled_by(@twin.sky.birds.size, id => id)
-  ids.filter(id => (@point_of(id) / @twin.camera.window - 0.5).max_abs_component() < 0.44)
+  @twin.sky.ids()
+    .filter(id => (@point_of(id) / @twin.camera.window - 0.5).max_abs_component() < 0.44)
 }
 
 // Points all over the window that have no bird near them.

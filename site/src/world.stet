@@ -4,12 +4,17 @@ import ./camera { Camera }
 import ./ibis { moment_seconds }
 import ./shirkers
 import ./sky { Sky }
+import ./tallies { BirdId }
 
 const head_start_seconds: F32 = 12
 const shirkers_at_a_time = 3
+const following_zoom: F32 = 3.6
+
+// A tap picks the nearest bird within this many pixels.
+const tap_reach: F32 = 40
 
 // The sky moves in whole moments, so it's kept `lag` seconds ahead of what's drawn.
-pub data World { sky: Sky, camera: Camera = Camera {}, lag: F32 = 0 }
+pub data World { sky: Sky, camera: Camera = Camera {}, lag: F32 = 0, followed: BirdId? = none }
 
 // What the viewer can do. Points are in CSS pixels, from the window's top left corner.
 pub type Request =
@@ -18,6 +23,11 @@ pub type Request =
   | drag_view(from: Vec2, to: Vec2, scale: F32)
   | zoom_by(F32)
   | add_shirkers
+  | tap(Vec2)
+  | follow(BirdId)
+  | find_shirker
+  | let_go
+  | change_ways
 
 // The viewer arrives a little way into the flight, when the leaders have begun to tire and swap.
 pub fn World.new(seed: Int) -> World {
@@ -37,18 +47,26 @@ pub fn World.advance(edit self, seconds: F32, is_paused: Bool = false) {
     @lag += moment_seconds
   }
 
-  @camera.glide(seconds)
+  @camera.glide(seconds, @followed.map(id => @sky.birds[id].place_before(@lag)))
 }
 
 pub fn World.obey(edit self, request: Request) {
   match request {
     :blow(from, to) => @blow(from, to)
     :blow_across => @blow(@camera.window * vec2(0.7, 0.15), @camera.window * vec2(0.62, 0.85))
-    :drag_view(from, to, scale) => @camera.drag(from, to, scale)
+    :drag_view(from, to, scale) => {
+      if scale == 1 and from != to { @followed = none }
+      @camera.drag(from, to, scale)
+    }
     :zoom_by(scale) => @camera.zoom_to(@camera.wanted_zoom * scale)
     :add_shirkers => {
       for _ in 0..shirkers_at_a_time { _ = shirkers.introduce(edit @sky, @camera.view()) }
     }
+    :tap(point) => if @bird_near(point) is some(bird) { @follow(bird) } else { @let_go() }
+    :follow(bird) => @follow(bird)
+    :find_shirker => if shirkers.next(@sky, @followed) is some(bird) { @follow(bird) }
+    :let_go => @let_go()
+    :change_ways => if @followed is some(bird) { shirkers.change_ways(edit @sky, bird) }
   }
 }
 
@@ -56,4 +74,18 @@ pub fn World.obey(edit self, request: Request) {
 fn World.blow(edit self, from: Vec2, to: Vec2) {
   radius = (95 / @camera.pixels_per_meter()).clamp(7, 30)
   @sky.wind.blow(@camera.place_under(from), @camera.place_under(to), radius)
+}
+
+fn World.bird_near(self, point: Vec2) -> BirdId? {
+  (at, reach) = (@camera.place_under(point), tap_reach / @camera.pixels_per_meter())
+  @sky.nearest_bird(at, bird => (bird.at - at).length() < reach)
+}
+
+fn World.follow(edit self, bird: BirdId) {
+  if @followed is none { @camera.zoom_to(max(@camera.wanted_zoom, following_zoom)) }
+  @followed = bird
+}
+
+fn World.let_go(edit self) {
+  if @followed.take() is not none { @camera.zoom_to(min(@camera.wanted_zoom, 1)) }
 }

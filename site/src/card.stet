@@ -1,0 +1,62 @@
+// The card for the bird that's being followed, with its tallies.
+import icons { Icon }
+import extra/data_table
+import ./controls
+import ./portrait { Companion, Portrait }
+
+pub view Card(bird: Portrait, has_room: Bool) {
+  <section class="portrait panel" aria-label="The bird that you're following">
+    <header>
+      <h2>{bird.name}</h2>
+      if bird.is_shirker { <span class="badge shirks">"shirker"</span> }
+      <button class="ghost icon" aria-label="Stop following" on.click={controls.ask(:let_go)}>
+        <Icon name={icons.x}/>
+      </button>
+    </header>
+    <p class="doing">{bird.doing}</p>
+    <p class="muted vitals">
+      "{bird.percent_strength}% strength. Refuses anyone who owes it over {bird.limit_seconds} s."
+    </p>
+    <Tallies companions={bird.companions}/>
+    <button
+      class="small"
+      disabled={not (has_room or bird.is_shirker)}
+      on.click={controls.ask(:change_ways)}
+    >
+      if bird.is_shirker { "Make it play fair" } else { "Make it shirk" }
+    </button>
+  </section>
+}
+
+view Tallies(companions: List<Companion>) {
+  live columns = [
+    data_table.column("name", "Companion", width: 160),
+    data_table.column("given", "Gave", width: 62, numeric: true),
+    data_table.column("received", "Got", width: 62, numeric: true),
+  ]
+  live rows = data_table.table(companions, companion => "{companion.id}", @columns, is_paged: false)
+
+  <data_table.Table
+    table={@rows}
+    label="Tallies"
+    empty="No companions yet."
+    cards={false}
+    class="tallies"
+  >
+    view cell(companion, field) {
+      match field {
+        "given" => "{companion.given} s"
+        "received" => "{companion.received} s"
+        else => <Name companion={companion}/>
+      }
+    }
+  </data_table.Table>
+}
+
+view Name(companion: Companion) {
+  <button class="link" on.click={controls.ask(:follow(Size(companion.id)))}>
+    {companion.name}
+  </button>
+  if companion.is_refused { <span class="grudge">"refused"</span> }
+  if companion.refuses { <span class="grudge">"won’t lead it"</span> }
+}

@@ -1,0 +1,96 @@
+// What the page says about the bird that the viewer is following.
+import fields
+import ./flock { full_strength, moments_per_second }
+import ./sky { Sky }
+import ./tallies { BirdId }
+
+// One tally, in whole seconds. `is_refused` means that the followed bird won't lead this companion,
+// and `refuses` that the companion won't lead it.
+pub data Companion {
+  id: Int,
+  name: Text,
+  given: Int,
+  received: Int,
+  is_refused: Bool,
+  refuses: Bool,
+}
+
+pub Companion is fields.Fields
+
+pub data Portrait {
+  name: Text,
+  doing: Text,
+  is_shirker: Bool,
+  percent_strength: Int,
+  limit_seconds: Int,
+  companions: List<Companion>,
+}
+
+pub fn Portrait.of(sky: Sky, id: BirdId) -> Portrait {
+  Portrait {
+    name: name_of(id),
+    doing: doing(sky, id),
+    is_shirker: sky.birds[id].is_shirker,
+    percent_strength: sky.flock.strengths[id] * 100 / full_strength,
+    limit_seconds: sky.flock.ledger.limit(id) / moments_per_second,
+    companions: companions_of(sky.flock.ledger, id),
+  }
+}
+
+// Grudges come first, and then the companions that it has flown with most lately.
+fn companions_of(ledger: tallies.Ledger, id: BirdId) -> List<Companion> {
+  ledger.memories[id].tallies.keys()
+    .sorted_by(other => (not ledger.is_grudge(id, other), -ledger.tally(id, other).last_moment))
+    .map(other => Companion {
+      id: other,
+      name: name_of(other),
+      given: ledger.tally(id, other).given / moments_per_second,
+      received: ledger.tally(id, other).received / moments_per_second,
+      is_refused: ledger.refuses(id, other),
+      refuses: ledger.refuses(other, id),
+    })
+}
+
+fn doing(sky: Sky, id: BirdId) -> Text {
+  bird = sky.birds[id]
+  match bird.act {
+    :moving_up => "Moving up to take a turn."
+    :dropping_back => "Dropping back for a rest."
+    :asking => "Asking a shirker to take a turn."
+    :ignoring => "Ignoring an offer to swap."
+    :refusing => "Refusing to lead a debtor any longer."
+    :shunned => "Refused, and out of the line."
+    :leaving => "Leaving a line that owes it too much."
+    :cruising => cruising(sky, id)
+  }
+}
+
+fn cruising(sky: Sky, id: BirdId) -> Text {
+  if sky.flock.helpers[id] is some(helper) { return "Riding {name_of(helper)}’s wake." }
+  if sky.birds[id].leader is some(leader) {
+    if sky.birds[id].hangs_back { return "Hanging back until it can repay {name_of(leader)}." }
+    return "Reaching for {name_of(leader)}’s wake."
+  }
+
+  followers = (sky.skeins.first_where(skein => skein.line.leader() == id)?.line.size() else 1) - 1
+  if followers == 0 {
+    "Alone, and looking for a line."
+  } else {
+    "In front, leading {followers.with_noun("bird", "birds")}."
+  }
+}
+
+const openings: List<Text> = [
+  "Al", "Bel", "Cor", "Dal", "El", "Fen", "Gal", "Hal", "Is", "Jor",
+  "Kel", "Lum", "Mar", "Nef", "Or", "Pal", "Ros", "Sel", "Tam", "Ver",
+]
+
+const middles: List<Text> = ["a", "e", "i", "o", "u", "ia", "io", "ai", "ei", "y"]
+const endings: List<Text> = ["", "n", "na", "ra", "s", "l", "th", "no", "sa", "m", "ko", "dy"]
+
+// The multiplier shares no factor with the 2,400 names, so neighbors differ and no two birds match.
+pub fn name_of(id: BirdId) -> Text {
+  n = id * 1031 % (openings.size * middles.size * endings.size)
+  rest = n / openings.size
+  openings[n % openings.size] + middles[rest % middles.size] + endings[rest / middles.size]
+}

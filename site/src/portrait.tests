@@ -1,0 +1,26 @@
+import ./staging { make_debt, sky_of }
+
+test "every bird has a name of its own" {
+  expect Set.of(List.filled_by(sky.bird_count, id => name_of(id))).size == sky.bird_count
+}
+
+test "a portrait gives each tally in seconds, with a grudge before the latest companion" {
+  var scene = sky_of([5])
+  make_debt(edit scene, 2, 0, 999)
+  make_debt(edit scene, 2, 3, 60)
+  make_debt(edit scene, 2, 1, 100)
+  make_debt(edit scene, 1, 2, 40)
+  portrait = Portrait.of(scene, 2)
+  expect portrait.companions.map(row => (row.id, row.is_refused, row.refuses))
+    == [(0, true, false), (1, false, false), (3, false, false)]
+  expect (portrait.companions[1].given, portrait.companions[1].received) == (5, 2)
+  expect Portrait.of(scene, 0).companions.map(row => row.refuses) == [true]
+}
+
+test "a portrait says who is in front, who is in a wake and who is alone" {
+  var scene = sky_of([5, 1])
+  scene.step()
+  expect doing(scene, 2) == "In front, leading 4 birds."
+  expect doing(scene, 0) == "Riding {name_of(1)}’s wake."
+  expect doing(scene, 5) == "Alone, and looking for a line."
+}

@@ -41,7 +41,7 @@ pub fn Flock.share_of_strength(self, bird: BirdId) -> F32 {
 // A tired bird catches its breath faster than a fresh one, so each way of flying has a strength at
 // which it levels off: 88% in a wake and 15% outside one, in still air.
 fn strength_after(strength: Strength, headwind: Headwind, is_helped: Bool) -> Strength {
-  effort = 170 + headwind * 4
+  effort = 170 + headwind * 6
   recovery = (full_strength - strength) / 500
   max(0, strength + recovery - (if is_helped { effort / 7 } else { effort }))
 }

@@ -63,8 +63,8 @@ pub fn thin_out(edit sky: Sky, number: Size) {
 // A tired bird in a strong wind may lose touch with the one ahead of it.
 pub fn tear(edit sky: Sky, number: Size) {
   for place, bird in copy sky.skeins[number].line.birds {
-    strain = sky.birds[bird].headwind - sky.flock.share_of_strength(bird) * 0.8
-    if place != sky.skeins[number].line.front and strain > 0 and sky.rng.chance(strain * 0.045) {
+    strain = sky.birds[bird].headwind - sky.flock.share_of_strength(bird) * 0.7
+    if place != sky.skeins[number].line.front and strain > 0 and sky.rng.chance(strain * 0.06) {
       break_off(edit sky, number, place)
       return
     }

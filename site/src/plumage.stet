@@ -19,7 +19,7 @@ pub fn figures(sky: Sky, lag: F32) -> List<Figure> {
       at: bird.place_before(lag),
       heading: vec2(1, bird.slope()).normalize_or_zero(),
       wingbeat: bird.wingbeat - ibis.beats_a_second(is_helped) * F32(tau) * lag,
-      stroke: if is_helped { 0.13 } else { 0.22 },
+      stroke: if is_helped { 0.09 } else { 0.17 },
       strength: sky.flock.share_of_strength(id),
     }
   })
@@ -45,7 +45,7 @@ fn margin(pixel_size: F32) -> F32 { 1.05 + pixel_size * 1.5 }
 pub fn Figure.coverage(self, pixel: Fragment, pixel_size: F32) -> F32 {
   at = (pixel.uv * 2 - 1) * margin(pixel_size)
   feathered = min(@wing_distance(at), trunk_distance(at))
-  outside = min(feathered, bill_and_legs_distance(at) + pixel_size * 0.4)
+  outside = min(feathered, bill_and_legs_distance(at) + pixel_size * 0.55)
 
   // A far bird is drawn a little plump, or its wings would be thinner than a pixel.
   smoothstep(pixel_size * 0.85, pixel_size * -0.45, outside)
@@ -54,17 +54,21 @@ pub fn Figure.coverage(self, pixel: Fragment, pixel_size: F32) -> F32 {
 pub fn Figure.color_at(self, pixel: Fragment, pixel_size: F32) -> Rgba? {
   coverage = @coverage(pixel, pixel_size)
   if coverage <= 0 { return none }
-  at = (pixel.uv * 2 - 1) * margin(pixel_size)
-  (wing, trunk, bill) = (@wing_distance(at), trunk_distance(at), bill_and_legs_distance(at))
 
   // Details that are smaller than a pixel would only muddy the tint.
-  detail = smoothstep(0.16, 0.04, pixel_size)
-  feathers = tint(@strength) * mix(1, @lighting(at, trunk), detail)
-  dark = max(
-    smoothstep(0.74, 0.82, abs(at.y) / @span() - at.x * 0.25),
-    smoothstep(0, 0.02, min(wing, trunk) - bill),
-  )
-  feathers.mix(rgb(0.025, 0.02, 0.035), dark * detail * 0.92).with_alpha(coverage)
+  detail = smoothstep(0.13, 0.04, pixel_size)
+  at = (pixel.uv * 2 - 1) * margin(pixel_size)
+  tint(@strength).mix(@markings(at), detail).with_alpha(coverage)
+}
+
+// The wingtips are dipped in ink, and the bill and legs are coral.
+fn Figure.markings(self, at: Vec2) -> Rgb {
+  trunk = trunk_distance(at)
+  inky = smoothstep(0.8, 0.9, abs(at.y) / @span() - at.x * 0.2)
+  bare = smoothstep(0, 0.02, min(@wing_distance(at), trunk) - bill_and_legs_distance(at))
+  (tint(@strength) * @lighting(at, trunk))
+    .mix(tint(@strength) * rgb(0.2, 0.2, 0.3), inky)
+    .mix(rgb(0.95, 0.3, 0.22), bare)
 }
 
 // Raised or lowered wings look shorter from above.
@@ -73,24 +77,24 @@ fn Figure.span(self) -> F32 { 1 - @stroke * (1 - cos(@wingbeat)) }
 // These distances are to an outline, and are negative inside it.
 fn Figure.wing_distance(self, at: Vec2) -> F32 {
   out = saturate(abs(at.y) / @span())
-  sweep = (0.2 + sin(@wingbeat) * @stroke * 0.8) * out * out
-  middle = sin(out * 2.4) * 0.11 - sweep - 0.02
-  fingers = (0.5 + 0.5 * cos(out * 46)) * out * 0.03
-  half_chord = 0.2 * sqrt(saturate(1 - out.powi(5)))
+  sweep = (0.32 + sin(@wingbeat) * @stroke * 0.9) * out * out
+  middle = sin(out * 2.5) * 0.15 - sweep - 0.03
+  fingers = (0.5 + 0.5 * cos(out * 46)) * out * 0.035
+  half_chord = 0.2 * sqrt(saturate(1 - out.powi(3))) * (1 - out * 0.15)
   max(max(at.x - middle, middle - at.x + fingers) - half_chord, abs(at.y) - @span())
 }
 
 fn trunk_distance(at: Vec2) -> F32 {
   breast = distance_to_limb(at, vec2(0.06, 0), vec2(-0.38, 0), 0.12, 0.07)
-  neck = distance_to_limb(at, vec2(0.1, 0), vec2(0.56, 0), 0.06, 0.026)
-  min(min(breast, neck), (at - vec2(0.58, 0)).length() - 0.045)
+  neck = distance_to_limb(at, vec2(0.1, 0), vec2(0.5, 0), 0.06, 0.024)
+  min(min(breast, neck), (at - vec2(0.52, 0)).length() - 0.048)
 }
 
 // The bill is turned a little to one side, to show the curve that makes it an ibis.
 fn bill_and_legs_distance(at: Vec2) -> F32 {
-  curved = vec2(at.x, at.y - max(at.x - 0.62, 0).powi(2) * 0.9)
+  curved = vec2(at.x, at.y - max(at.x - 0.6, 0).powi(2) * 1.1)
   min(
-    distance_to_limb(curved, vec2(0.62, 0), vec2(0.97, 0), 0.022, 0.007),
+    distance_to_limb(curved, vec2(0.57, 0), vec2(0.97, 0), 0.024, 0.01),
     distance_to_limb(vec2(at.x, abs(at.y)), vec2(-0.4, 0.025), vec2(-0.76, 0.018), 0.011, 0.011),
   )
 }

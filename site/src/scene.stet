@@ -20,10 +20,7 @@ pub fn draw(world: World, canvas: HTMLCanvasElement) {
   pixel_size = view.size.y / F32(frame.height)
   frame.render_to_screen(black, (edit pass) => {
     pass.camera = view
-    pass.fill(pixel => {
-      vignette = 1.08 - (pixel.uv - 0.5).length_squared() * 0.75
-      pixel.sample(below, pixel.uv).rgb() * vignette
-    })
+    backdrop.show(edit pass, below, world.camera)
 
     draw_air(edit pass, world, figures, pixel_size)
     draw_signals(edit pass, world, figures, pixel_size)

@@ -1,5 +1,5 @@
 // A shirker rides any wake that it can, ignores every offer to swap, and never flies in front.
-import shading { Camera2d, vec2 }
+import shading { Camera2d }
 import ./sky { Sky }
 import ./tallies { BirdId }
 
@@ -17,12 +17,16 @@ pub fn corrupt(edit sky: Sky, bird: BirdId) -> Bool {
   true
 }
 
-// Makes a shirker of a fair bird near the middle of the view, where the viewer will see it.
+// Makes a shirker of a fair bird, near the middle of the view if there's one there.
 pub fn introduce(edit sky: Sky, view: Camera2d) -> Bool {
-  (across, down) = sky.rng.float32_pair()
-  spot = view.top_left + view.size * (vec2(across, down) * 0.5 + 0.25)
-  bird = sky.nearest_bird(spot, bird => not bird.is_shirker) else return false
-  corrupt(edit sky, bird)
+  middle = view.top_left + view.size / 2
+  central = sky.ids().filter(id => {
+    not sky.birds[id].is_shirker
+      and ((sky.birds[id].at - middle) / view.size).max_abs_component() < 0.28
+  })
+
+  chosen = sky.rng.choice(central) else sky.nearest_bird(middle, bird => not bird.is_shirker)
+  chosen is some(bird) and corrupt(edit sky, bird)
 }
 
 pub fn change_ways(edit sky: Sky, bird: BirdId) {

@@ -1,3 +1,4 @@
+import shading { vec2 }
 import ./flock { moments_per_second }
 import ./staging { make_debt, run_for, sizes_in, sky_of }
 

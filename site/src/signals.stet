@@ -18,7 +18,7 @@ pub fn rings(sky: Sky, figures: [Figure], time: F32, lag: F32) -> List<Ring> {
   for id, bird in sky.birds {
     at = figures[id].at
     if bird.is_shirker {
-      rings.push(Ring { at, radius: 1.3, color: shirker_violet, opacity: 1, fill: 0.4 })
+      rings.push(Ring { at, radius: 1.3, color: shirker_violet, opacity: 1, fill: 0.3 })
     }
 
     if call_of(bird, at, time, lag) is some(ring) { rings.push(ring) }

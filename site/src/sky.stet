@@ -56,7 +56,8 @@ pub fn Sky.of(seed: Int, chevrons: [(Size, Vec2)]) -> Sky {
   Sky { flock: Flock(limits, flock.full_strength * 4 / 5), birds, skeins, rng }
 }
 
-const golden_angle: F32 = 2.4
+// Turning by this much each time spreads points evenly round a center.
+pub const golden_angle: F32 = 2.4
 
 fn add_chevron(edit birds: List<Ibis>, size: Size, center: Vec2) -> Line {
   (first, front) = (birds.size, size / 2)
@@ -158,5 +159,5 @@ fn Sky.move_birds(edit self) {
 
 fn turbulence(at: Vec2, time: F32) -> Vec2 {
   eddy = at * 0.35 + vec2(time * 1.2, 0)
-  (vec2(noise(eddy), noise(eddy + 31)) - 0.5) * 3
+  (vec2(noise(eddy), noise(eddy + 31)) - 0.5) * 3.6
 }

@@ -10,7 +10,7 @@ const cell_meters: F32 = 4
 pub const extent: Vec2 = vec2(F32(columns), F32(rows)) * cell_meters
 
 const drift_speed: F32 = 1.8
-const lifetime_seconds: F32 = 28
+const lifetime_seconds: F32 = 36
 const squall_period: F32 = 55
 
 // Each cell runs from 0 for still air to 1 for a gale. They come in rows from the top.

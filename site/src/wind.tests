@@ -46,7 +46,7 @@ test "a gale tires a chevron and tears it, and in still air it comes together ag
   expect mean_strength(blown) < mean_strength(calm) - 20_000
   expect calm.skeins.size == 1 and blown.skeins.size > 1
 
-  run_for(edit blown, 55)
+  run_for(edit blown, 80)
   expect blown.skeins.any(skein => skein.line.size() >= 13)
   expect mean_strength(blown) > 60_000
 }

@@ -72,7 +72,7 @@ pub fn World.obey(edit self, request: Request) {
 
 // The brush is about the same size on the screen at any zoom.
 fn World.blow(edit self, from: Vec2, to: Vec2) {
-  radius = (95 / @camera.pixels_per_meter()).clamp(7, 30)
+  radius = (120 / @camera.pixels_per_meter()).clamp(9, 36)
   @sky.wind.blow(@camera.place_under(from), @camera.place_under(to), radius)
 }
 

@@ -25,15 +25,11 @@ canvas { position: fixed; inset: 0; width: 100%; height: 100%; touch-action: non
 
 .no-gpu { top: 45%; left: 50%; translate: -50%; padding: 1rem 1.5rem; }
 
-.hint {
-  position: fixed;
-  inset: auto 1rem 4.9rem;
-  margin: 0;
-  text-align: center;
-  color: #fff;
-  text-shadow: 0 0 3px #000, 0 1px 10px #000;
-  pointer-events: none;
-}
+.hint { bottom: 4.7rem; left: 50%; translate: -50%; margin: 0; padding: 0.35rem 0.9rem; white-space: nowrap; pointer-events: none; }
+
+.guide h2 { outline: none; font: 500 1.45rem var(--font-heading); }
+.guide p { margin: 0.7rem 0; }
+.guide p:not(.muted) { color: inherit; }
 
 /* The readout lets the pointer through, so that a wind can be drawn behind it. */
 .readout { top: 1rem; left: 1rem; width: 17.5rem; padding: 0.8rem 1rem; pointer-events: none; }
@@ -80,6 +76,9 @@ canvas { position: fixed; inset: 0; width: 100%; height: 100%; touch-action: non
 .tallies :is(th, td) { height: auto; padding-block: 0.2rem; }
 
 @media (max-width: 700px) {
+  .toolbar { gap: 0; }
+  .toolbar .primary svg { display: none; }
+  .toolbar .icon { width: 2.3rem; min-width: 0; padding-inline: 0; }
   .portrait { inset: auto 0.5rem 4.6rem; width: auto; max-height: 36dvh; gap: 0.2rem; padding: 0.2rem 0.75rem 0.6rem; }
 }
 

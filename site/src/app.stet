@@ -7,6 +7,7 @@ import widgets/tooltips
 import ./card { Card }
 import ./census { Census }
 import ./controls
+import ./guide { Guide, Hint }
 import ./portrait { Portrait }
 import ./readout { Readout }
 
@@ -84,10 +85,11 @@ view Page() {
       if @followed is some(bird) {
         <Card bird={bird} has_room={census.has_room()}/>
       } else {
-        <p class="hint">"Drag to draw a headwind. Tap a bird to see its tallies."</p>
+        <Hint shirkers={census.shirkers}/>
       }
       <Toolbar census={census}/>
     }
+    if controls.shows_guide { <Guide/> }
     <tooltips.Tooltips/>
   </main>
 }

@@ -192,3 +192,33 @@ test "tapping a bird follows it, and its card gives its tallies" {
   viewer.watch(250ms)
   expect viewer.tab.is_visible("Make it play fair")
 }
+
+test "on a phone the controls fit, the hints lead on, and the guide opens and closes" {
+  set_time_limit(8m)
+  var viewer = open_sky(width: 360, height: 640)
+  bar = viewer.tab.bounding_box(css(".toolbar"))
+  expect bar.x >= 0.0 and bar.x + bar.width <= 360.0
+  expect viewer.tab.texts(css(".hint")) == ["Drag across the sky to draw a headwind."]
+  viewer.tab.click("Raise a headwind")
+  expect viewer.tab.texts(css(".hint")) == ["Tap a bird to see its tallies."]
+
+  viewer.tab.click("About this world")
+  expect viewer.tab.is_visible("Somebody has to go first")
+  expect viewer.tab.has_text(css(".guide"), "Follow a shirker")
+  viewer.tab.click("Back to the sky")
+  expect not viewer.tab.is_visible("Somebody has to go first")
+}
+
+test "a pinch zooms, and draws no wind" {
+  set_time_limit(8m)
+  var viewer = open_sky()
+  viewer.tab.finger_down(css("canvas"), 300.0, 240.0)
+  viewer.tab.finger_down(css("canvas"), 400.0, 240.0, finger: 2)
+  viewer.tab.finger_move(css("canvas"), 450.0, 240.0, finger: 2)
+  viewer.tab.finger_up(finger: 2)
+  viewer.tab.finger_up()
+  viewer.twin.obey(:drag_view(vec2(350, 240), vec2(375, 240), 1.5))
+  viewer.watch(250ms)
+  viewer.expect_birds_drawn()
+  expect viewer.tab.is_visible("Drag across the sky to draw a headwind.")
+}

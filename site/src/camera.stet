@@ -46,7 +46,13 @@ pub fn Camera.glide(edit self, seconds: F32, subject: Vec2? = none) {
   ease = 1 - exp(seconds * -4)
   @zoom *= (@wanted_zoom / @zoom).pow(ease)
   slack = (sky_reach * 1.2 - @view().size / 2).max(Vec2.zero())
-  @center = @center.mix(subject else @center.min(slack).max(-slack), ease)
+  goal = subject.map(at => at + @room_for_card()) else @center.min(slack).max(-slack)
+  @center = @center.mix(goal, ease)
+}
+
+// In a narrow window, style.css puts the card along the bottom, so the subject is kept above it.
+fn Camera.room_for_card(self) -> Vec2 {
+  if @window.x <= 700 { vec2(0, @view().size.y * 0.13) } else { Vec2.zero() }
 }
 
 test "a drag or a pinch keeps hold of the place under it" {

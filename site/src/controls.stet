@@ -5,13 +5,20 @@ import widgets/shortcuts { Command }
 import ./world { Request }
 
 pub var is_paused = false
+pub var shows_guide = false
+pub var has_blown = false
+pub var has_followed = false
 
 var requests: List<Request> = []
 var pointers = gestures.Pointers.new()
 var is_panning = false
 var listener = shortcuts.Listener()
 
-pub fn ask(request: Request) { @requests.push(request) }
+pub fn ask(request: Request) {
+  @has_blown = @has_blown or request is :blow(_, _) | :blow_across
+  @has_followed = @has_followed or request is :tap(_) | :find_shirker
+  @requests.push(request)
+}
 
 pub fn take_requests() -> List<Request> { replace(edit @requests, []) }
 
@@ -46,7 +53,15 @@ fn end_of(motion: Motion) -> Vec2 { vec2(F32(motion.x), F32(motion.y)) }
 
 // ## Buttons and keys
 
-pub type Action = add_shirkers | find_shirker | raise_wind | let_go | pause | zoom_in | zoom_out
+pub type Action =
+  | add_shirkers
+  | find_shirker
+  | raise_wind
+  | let_go
+  | pause
+  | zoom_in
+  | zoom_out
+  | guide
 
 pub const commands: List<Command<Action>> = [
   Command { id: :add_shirkers, label: "Add shirkers", keys: "s" },
@@ -56,6 +71,7 @@ pub const commands: List<Command<Action>> = [
   Command { id: :pause, label: "Pause or fly on", keys: "p" },
   Command { id: :zoom_in, label: "Zoom in", keys: "i" },
   Command { id: :zoom_out, label: "Zoom out", keys: "o" },
+  Command { id: :guide, label: "About this world", keys: "?" },
 ]
 
 pub fn run(chosen: Action) {
@@ -67,8 +83,11 @@ pub fn run(chosen: Action) {
     :pause => @is_paused = not @is_paused
     :zoom_in => ask(:zoom_by(1.7))
     :zoom_out => ask(:zoom_by(1 / 1.7))
+    :guide => @shows_guide = true
   }
 }
+
+pub fn close_guide() { @shows_guide = false }
 
 // The arrow keys pan, as they would in a window 800 pixels on a side.
 pub fn press_key(event: KeyEvent) {

@@ -23,6 +23,7 @@ pub view Toolbar(census: Census) {
       label={if controls.is_paused { "Fly on" } else { "Pause" }}
       icon={if controls.is_paused { icons.play } else { icons.pause }}
     />
+    <Tool does={:guide} label="About this world" icon={icons.circle_question_mark}/>
   </div>
 }
 

@@ -1,0 +1,45 @@
+// What the page tells a newcomer.
+import widgets/dialog
+import widgets/shortcuts
+import ./controls
+
+// It suggests one thing at a time, and goes once the viewer has tried them all.
+pub view Hint(shirkers: Int) {
+  if not controls.has_blown {
+    <p class="hint panel">"Drag across the sky to draw a headwind."</p>
+  } else if not controls.has_followed {
+    <p class="hint panel">
+      if shirkers == 0 {
+        "Tap a bird to see its tallies."
+      } else {
+        "Tap a shirker to see who remembers it."
+      }
+    </p>
+  }
+}
+
+pub view Guide() {
+  <dialog.Dialog class="guide" aria-label="About this world" on.close={controls.close_guide()}>
+    <h2 tabindex="-1" autofocus>"Somebody has to go first"</h2>
+    <p>
+      "An ibis just behind another’s wingtip rides rising air, and gets its strength back. The one "
+      "in front only tires, and turns from white through gold to crimson."
+    </p>
+    <p>
+      "Both birds count every moment of that help. A leader that’s owed enough offers a swap. A "
+      "shirker ignores the offer, so its debt passes the leader’s limit, and the line breaks."
+    </p>
+    <p>
+      "That leader remembers, and won’t let the shirker cut into its line again. A shirker "
+      "that’s left alone until it’s spent gives in, and takes its turn."
+    </p>
+    <p class="muted">
+      "Drag to draw a headwind, and tap a bird to follow it. Scroll or pinch to zoom. Pan with two "
+      "fingers, a right drag or the arrow keys."
+    </p>
+    <shortcuts.Sheet commands={controls.commands}/>
+    <footer>
+      <button class="primary" on.click={controls.close_guide()}>"Back to the sky"</button>
+    </footer>
+  </dialog.Dialog>
+}

@@ -38,7 +38,7 @@ canvas { position: fixed; inset: 0; width: 100%; height: 100%; touch-action: non
 
 .strengths { margin: 0.3rem 0 0.6rem; }
 .strengths div { display: flex; align-items: end; gap: 2px; height: 2.2rem; }
-.strengths div span { flex: 1; min-height: 3px; border-radius: 1px; transition: height 0.25s linear; }
+.strengths div span { flex: 1; min-height: 3px; border-radius: 1px; }
 .strengths figcaption { display: flex; justify-content: space-between; margin-top: 2px; }
 
 .census { display: flex; justify-content: space-between; margin: 0; }

@@ -10,7 +10,6 @@ import ./controls
 import ./guide { Guide, Hint }
 import ./portrait { Portrait }
 import ./readout { Readout }
-
 import ./scene
 import ./toolbar { Toolbar }
 import ./world { World }

@@ -66,6 +66,7 @@ pub fn Flock.fly(edit self, flights: [Flight]) {
   spec before = old self
 
   claim @size() == before.size()
+  claim every bird in 0..@size() { @ledger.limit(bird) == before.ledger.limit(bird) }
 
   // A bird is helped exactly when it's in the wake of the bird that it follows, and that bird isn't
   // owed more than its limit.
@@ -81,6 +82,13 @@ pub fn Flock.fly(edit self, flights: [Flight]) {
       == strength_after(before.strengths[bird], flights[bird].headwind, any giver in 0..@size() {
         @helpers[bird] == some(giver)
       })
+  }
+
+  // Nobody gets a free ride. A bird that's in no wake at all loses strength, unless it's nearly
+  // spent.
+  claim every bird in 0..@size() {
+    is_in_a_wake = any other in 0..@size() { flights[other].pose.shelters(flights[bird].pose) }
+    is_in_a_wake or @strengths[bird] < before.strengths[bird] or @strengths[bird] <= 15_200
   }
 
   // Each moment of help is added to both tallies, and nothing else is.
@@ -136,8 +144,10 @@ spec fn has_recorded(before: Ledger, after: Ledger, helpers: [BirdId?], count: I
   }
 }
 
+// Forgetting a companion changes nobody's strength.
 pub fn Flock.make_room(edit self, bird: BirdId) {
   require bird < @size()
+  claim @strengths == old @strengths
 
   @ledger.make_room(bird)
 }

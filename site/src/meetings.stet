@@ -3,7 +3,6 @@ import shading { Vec2, vec2 }
 import ./airspace { Airspace, spacing }
 import ./ibis { Ibis }
 import ./line { Gap, Line }
-
 import ./sky { Sky }
 import ./tallies { BirdId }
 

@@ -98,6 +98,13 @@ pub fn Ledger.make_room(edit self, bird: BirdId) {
   claim @size() == before.size()
   claim every other in 0..@size() { @limit(other) == before.limit(other) }
 
+  // A tally is kept exactly or else forgotten whole, and only this bird's are at stake.
+  claim every a in 0..@size() {
+    every b in 0..@size() {
+      @tally(a, b) == before.tally(a, b) or (@tally(a, b) == Tally {} and (a == bird or b == bird))
+    }
+  }
+
   // A shirker can't wait out its reputation.
   claim every a in 0..@size() {
     every b in 0..@size() {

@@ -2,9 +2,9 @@ import shading { fract }
 import test_tabs { css, open_tab, wait }
 import extra/gestures
 import ./greenery
-import ./greenery
 import ./terrain { Terrain }
 import ./viewing { open_sky }
+import ./daylight { Daylight }
 
 with test_tabs
 
@@ -29,6 +29,24 @@ test "the sea is blue and the farmland is green, where the terrain has them" {
   expect sea.size > 10 and farms.size > 10
   for color in sea.map(point => viewer.color_at(point)) { expect color.b > color.g }
   for color in farms.map(point => viewer.color_at(point)) { expect color.g > color.b }
+}
+
+test "the birds cast shadows on the sea, away from the sun" {
+  set_time_limit(8m)
+  viewer = open_sky()
+  day = Daylight(viewer.twin.time())
+
+  // The ground is half as far again as the birds, so it has 4 pixels to the meter and not 6.
+  shadows = viewer.birds_in_view()
+    .map(
+      id => (viewer.point_of(id) - vec2(320, 240)) / 1.5
+        + vec2(320, 240)
+        - day.toward_sun * day.shadow_length * 24
+    )
+    .filter(point => viewer.terrain_at(point).ashore < -8 and viewer.is_empty_at(point))[..20]
+  darker =
+    shadows.count(point => viewer.color_at(point).b < viewer.color_at(point + vec2(6, 0)).b - 2)
+  expect darker >= 15
 }
 
 test "a browser with no GPU is told so" {
@@ -156,6 +174,9 @@ test "the readout gives the census, and shirkers can be added until there are th
     "Refusals {expected.refusals}",
   ]
   expect viewer.tab.is_disabled("Add shirkers")
+  heights = viewer.tab.bounding_boxes(css(".strengths div span")).map(bar => bar.height)
+  expect heights.find_where(height => height == heights.max())
+    == expected.bands.find_where(count => count == expected.bands.max())
 }
 
 test "tapping a bird follows it, and its card gives its tallies" {

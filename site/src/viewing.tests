@@ -47,15 +47,15 @@ pub fn Viewer.birds_in_view(self) -> List<BirdId> {
 
 // Points all over the window that have no bird near them.
 pub fn Viewer.empty_points(self) -> List<Vec2> {
+  cell = @twin.camera.window / vec2(20, 10)
   List
-    .filled_by(
-      200,
-      k => (vec2(F32(k % 20), F32(k / 20)) + 0.5) / vec2(20, 10) * @twin.camera.window,
-    )
-    .filter(point => {
-      place = @twin.camera.place_under(point)
-      @twin.sky.birds.all(bird => (bird.at - place).length() > 4)
-    })
+    .filled_by(200, k => (vec2(F32(k % 20), F32(k / 20)) + 0.5) * cell)
+    .filter(point => @is_empty_at(point))
+}
+
+pub fn Viewer.is_empty_at(self, point: Vec2) -> Bool {
+  place = @twin.camera.place_under(point)
+  @twin.sky.birds.all(bird => (bird.at - place).length() > 4)
 }
 
 // This holds before the camera has moved.

@@ -1,10 +1,10 @@
 import shading { fract }
 import test_tabs { css, open_tab, wait }
 import extra/gestures
+import ./daylight { Daylight }
 import ./greenery
 import ./terrain { Terrain }
 import ./viewing { open_sky }
-import ./daylight { Daylight }
 
 with test_tabs
 

@@ -22,6 +22,9 @@ pub fn Berth.is_reached(self) -> Bool { @approach.length() < docking_distance }
 pub fn nearest_berth(sky: Sky, guest: Size, airspaces: [Airspace]) -> Berth? {
   if sky.flock.moment < sky.skeins[guest].aloof_until { return none }
   line = sky.skeins[guest].line
+
+  // A shirker cuts in by itself, so one that has only just turned has to leave its line first.
+  if line.size() > 1 and sky.birds[line.leader()].is_shirker { return none }
   var berths = List<Berth>()
   for host, airspace in airspaces {
     distance = (airspace.center - airspaces[guest].center).length() - airspace.radius

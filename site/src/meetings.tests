@@ -1,4 +1,5 @@
-import ./staging { run_for, sky_of }
+import ./shirkers
+import ./staging { make_debt, run_for, sky_of }
 
 test "a lone bird joins a chevron, and finds a wake there" {
   var sky = sky_of([9, 1])
@@ -22,4 +23,12 @@ test "chevrons that are already long stay apart" {
   var sky = sky_of([55, 55])
   run_for(edit sky, 5)
   expect nearest_berth(sky, each(0, 1), sky.skeins.map(skein => skein.airspace(sky.birds))) is none
+}
+
+test "a line loses nobody if its leader turns shirker just as it passes another's arm" {
+  var sky = Sky.of(1, [(9, vec2(0, 0)), (3, vec2(0, 5))])
+  make_debt(edit sky, 1, 0, each(0..20))  // This runs the clock on, to each moment of a second.
+  expect shirkers.corrupt(edit sky, 10)
+  sky.step()
+  expect sky.skeins.flat_map(skein => skein.line.birds).sorted() == sky.ids()
 }

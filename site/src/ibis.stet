@@ -7,6 +7,8 @@ import ./flock { Flight }
 import ./tallies { BirdId }
 import ./wake { Pose }
 
+part proofs/ibis
+
 pub const moment_seconds: F32 = 1.0 / F32(flock.moments_per_second)
 
 // How fast the migration moves through the air, in meters a second.
@@ -95,12 +97,56 @@ pub fn Ibis.flight(self) -> Flight {
   }
 }
 
-fn Ibis.pose(self) -> Pose {
+pub fn Ibis.pose(self) -> Pose {
+  // The rules see a bird where it is, to about a centimeter.
+  claim if @is_in_range() {
+    (F64(result.x) - F64(@at.x) * 100.0).abs() <= 1.1
+      and (F64(result.y) - F64(@at.y) * 100.0).abs() <= 1.1
+  }
+
+  // They see it heading the way that it moves through the air, to about one part in 100.
+  claim if @is_in_range() { (F64(result.slope) - @true_slope() * 100.0).abs() <= 1.01 }
+
   Pose {
     x: centimeters(@at.x),
     y: centimeters(@at.y),
     slope: (@slope() * 100).to_int_clamped(-50, 50),
   }
+}
+
+// This is the wake in meters, between two bodies. The rules get it right to 10 cm at its edges.
+pub proof fn wakes_lie_behind_wingtips(giver: Ibis, rider: Ibis) {
+  require giver.is_in_range() and rider.is_in_range()
+
+  spec behind = F64(giver.at.x) - F64(rider.at.x)
+  spec aside = (F64(rider.at.y) - F64(giver.at.y) + behind * giver.true_slope()).abs()
+  spec is_sheltered = giver.pose().shelters(rider.pose())
+
+  claim if is_sheltered { 0.4 <= behind <= 2.4 and 0.4 <= aside <= 1.7 }
+  claim if 0.6 <= behind <= 2.2 and 0.6 <= aside <= 1.5 { is_sheltered }
+
+  spec front = giver.pose()
+  spec back = rider.pose()
+  spec whole_behind = Int(front.x) - back.x
+  spec whole_across = Int(back.y) - front.y
+  spec across = F64(rider.at.y) - F64(giver.at.y)
+  prove (F64(whole_behind) - behind * 100.0).abs() <= 2.3
+  prove (F64(whole_across) - across * 100.0).abs() <= 2.3
+  prove -0.5 <= giver.true_slope() <= 0.5
+  if 0 <= whole_behind <= 300 {
+    products_are_close(whole_behind, front.slope, behind, giver.true_slope())
+    sums_are_close(whole_across, whole_behind * front.slope, across, behind * giver.true_slope())
+  }
+}
+
+// The migration keeps well within 9 km of its middle, and no bird strays at over `top_speed`.
+spec fn Ibis.is_in_range(self) -> Bool {
+  @at.x.abs() <= 9000 and @at.y.abs() <= 9000 and @velocity.x.abs() <= 7 and @velocity.y.abs() <= 7
+}
+
+// The slope of the bird's track through the air, in which the migration makes 9 meters a second.
+spec fn Ibis.true_slope(self) -> F64 {
+  (F64(@velocity.y) / (9.0 + F64(@velocity.x))).clamp(-0.5, 0.5)
 }
 
 fn centimeters(meters: F32) -> i32 { i32((meters * 100).to_int_clamped(-1_000_000, 1_000_000)) }
@@ -118,3 +164,5 @@ test "a bird flies to its post and settles there" {
 }
 
 expect Ibis(vec2(1.5, -2.25)).pose() == Pose { x: 150, y: -225 }
+expect Ibis { ..Ibis(vec2(0, 0)), velocity: vec2(-1, 2) }.pose().slope == 25
+expect Ibis { ..Ibis(vec2(0, 0)), velocity: vec2(-4, -4) }.pose().slope == -50

@@ -1,3 +1,4 @@
+import ./plumage { Figure }
 import ./staging { run_for }
 import ./tallies
 
@@ -8,9 +9,61 @@ test "most birds find a wake, and the migration stays together" {
   expect sky.birds.all(bird => (bird.at / sky_reach).length() < 1.5)
 }
 
+// How far inside the giver's wake the rider is drawn, in meters. It's negative if it's outside.
+fn depth_in_wake(giver: Figure, rider: Figure) -> F32 {
+  behind = giver.at.x - rider.at.x
+  track = giver.at - giver.heading * (behind / giver.heading.x)
+  aside = (rider.at.y - track.y).abs()
+  min(min(behind - 0.5, 2.3 - behind), min(aside - 0.5, 1.6 - aside))
+}
+
+test "birds are helped where they're drawn in a wake, in gentle turns and in sharp ones" {
+  var sky = Sky(1, count: 300), in_sharp_turns = 0, only_by_turning = 0
+  sky.wind.blow(vec2(0, -40), vec2(0, 40), 20)
+  for _ in 0..30 * moments_per_second {
+    sky.step()
+    figures = plumage.figures(sky, 0)
+    for id, bird in sky.birds {
+      leader = bird.leader else continue
+      (giver, depth) = (figures[leader], depth_in_wake(figures[leader], figures[id]))
+      if sky.flock.helpers[id] is none {
+        expect depth < 0.06 or bird.hangs_back
+        continue
+      }
+
+      expect depth > -0.06
+      if giver.heading.y.abs() > 0.25 { in_sharp_turns += 1 }
+      if depth_in_wake(Figure { ..giver, heading: vec2(1, 0) }, figures[id]) < -0.1 {
+        only_by_turning += 1
+      }
+    }
+  }
+
+  expect in_sharp_turns > 100 and only_by_turning > 100
+}
+
+test "a bird is drawn heading the way that it moved through the air, between its two places" {
+  var sky = Sky(1, count: 300)
+  run_for(edit sky, 15)
+  before = plumage.figures(sky, 0)
+  sky.step()
+  (halfway, after) = (plumage.figures(sky, moment_seconds / 2), plumage.figures(sky, 0))
+  for id, figure in after {
+    expect figure.at == sky.birds[id].at
+    expect (halfway[id].at - before[id].at.mix(figure.at, 0.5)).length() < 0.001
+    track = figure.at - before[id].at + vec2(9 * moment_seconds, 0)
+    expect (figure.heading.y / figure.heading.x - (track.y / track.x).clamp(-0.5, 0.5)).abs()
+      < 0.001
+  }
+
+  expect after.count(figure => figure.heading.y.abs() > 0.1) > 20
+}
+
 // This goes by the bodies in the sky, and not by the poses that the flock's rules are given.
 fn expect_rules_kept(sky: Sky) {
   for id, bird in sky.birds {
+    // The proofs about a body's wake only cover these places and speeds.
+    expect bird.at.max_abs_component() <= 9000 and bird.velocity.max_abs_component() <= 7
     if sky.flock.helpers[id] is some(helper) {
       lead = sky.birds[helper].at - bird.at
       expect bird.leader == helper and 0.48 < lead.x < 2.32 and lead.y.abs() < 2.8

@@ -23,10 +23,23 @@ pub fn Pose.shelters(self, other: Pose) -> Bool {
     result == (50 <= Int(@x) - other.x <= 230 and 50 <= (Int(@y) - other.y).abs() <= 160)
   }
 
+  // At any slope, it's as far to each side of the track that the bird has flown. That's measured
+  // here without rounding, so the last centimeter at each edge may go either way.
+  spec off_track = hundredths_off_track(self, other)
+  claim if result { 49 * 100 < off_track < 161 * 100 }
+  claim if 50 <= Int(@x) - other.x <= 230 and 50 * 100 <= off_track <= 160 * 100 { result }
+
   behind = Int(@x) - other.x
   if not (nearest <= behind <= farthest) { return false }
   aside = Int(other.y) - @y + behind * @slope / 100
   innermost <= aside.abs() <= outermost
+}
+
+// How far `other` is to the side of the straight track that brought `bird` here, in hundredths of a
+// centimeter.
+spec fn hundredths_off_track(bird: Pose, other: Pose) -> Int {
+  track_y = 100 * Int(bird.y) + bird.slope * (Int(other.x) - bird.x)
+  (100 * Int(other.y) - track_y).abs()
 }
 
 test "a bird that veers leaves its wake along the way that it came" {

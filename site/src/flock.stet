@@ -24,6 +24,10 @@ pub type Flock {
   claim @strengths.size == @ledger.size() and @helpers.size == @ledger.size()
 
 pub fn Flock.new(limits: [Size], strength: Strength) -> Flock {
+  claim result.size() == limits.size
+  claim every bird in 0..limits.size { result.ledger.limit(bird) == limits[bird] }
+  claim every memory in result.ledger.memories { memory.tallies.is_empty() }
+
   Flock {
     ledger: Ledger(limits),
     strengths: List.filled(limits.size, strength),
@@ -65,7 +69,7 @@ pub fn Flock.fly(edit self, flights: [Flight]) {
   require flights.all(flight => (flight.following else 0) < flights.size)
   spec before = old self
 
-  claim @size() == before.size()
+  claim @size() == before.size() and @moment == before.moment + 1
   claim every bird in 0..@size() { @ledger.limit(bird) == before.ledger.limit(bird) }
 
   // A bird is helped exactly when it's in the wake of the bird that it follows, and that bird isn't
@@ -100,6 +104,15 @@ pub fn Flock.fly(edit self, flights: [Flight]) {
     }
   }
 
+  // A tally is dated by the latest help that passed between its two birds.
+  claim every a in 0..@size() {
+    every b in 0..@size() {
+      have_met = @helpers[a] == some(b) or @helpers[b] == some(a)
+      @ledger.tally(a, b).last_moment
+        == if have_met { @moment } else { before.ledger.tally(a, b).last_moment }
+    }
+  }
+
   @moment += 1
   @helpers = List.filled_by(flights.size, bird => helper_of(@ledger, flights, bird))
   record_help(edit @ledger, @helpers, @moment)
@@ -125,29 +138,42 @@ fn record_help(edit ledger: Ledger, helpers: [BirdId?], now: Int) {
   spec before = old ledger
 
   claim ledger.size() == helpers.size
-  claim has_recorded(before, ledger, helpers, helpers.size)
+  claim has_recorded(before, ledger, helpers, helpers.size, now)
 
   for bird, helper in helpers {
-    invariant ledger.size() == helpers.size and has_recorded(before, ledger, helpers, bird)
+    invariant ledger.size() == helpers.size and has_recorded(before, ledger, helpers, bird, now)
 
     if helper is some(giver) { _ = ledger.help(giver, bird, now) }
   }
 }
 
 // Whether `after` is `before` with the help that the first `count` birds received.
-spec fn has_recorded(before: Ledger, after: Ledger, helpers: [BirdId?], count: Int) -> Bool {
+spec fn has_recorded(
+  before: Ledger,
+  after: Ledger,
+  helpers: [BirdId?],
+  count: Int,
+  now: Int,
+) -> Bool {
   every giver in 0..helpers.size {
     after.limit(giver) == before.limit(giver) and every bird in 0..helpers.size {
       help = if bird < count and helpers[bird] == some(giver) { 1 } else { 0 }
-      after.tally(giver, bird).given == before.tally(giver, bird).given + help
+      have_met = help == 1 or (giver < count and helpers[giver] == some(bird))
+      (was, tally) = (before.tally(giver, bird), after.tally(giver, bird))
+      tally.given == was.given + help
+        and tally.last_moment == if have_met { now } else { was.last_moment }
     }
   }
 }
 
-// Forgetting a companion changes nobody's strength.
+// If the bird has too many tallies, it and its longest-unseen companion forget each other.
 pub fn Flock.make_room(edit self, bird: BirdId) {
   require bird < @size()
-  claim @strengths == old @strengths
+  claim @ledger.has_made_room(old @ledger, bird)
+
+  // Forgetting loses no grudge and rewrites no tally, and it changes nobody's strength.
+  claim @ledger.has_only_forgotten(old @ledger)
+  claim @strengths == old @strengths and @helpers == old @helpers and @moment == old @moment
 
   @ledger.make_room(bird)
 }

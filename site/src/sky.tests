@@ -1,5 +1,5 @@
 import ./plumage { Figure }
-import ./staging { run_for }
+import ./staging { make_debt, run_for }
 import ./tallies
 
 test "most birds find a wake, and the migration stays together" {
@@ -86,6 +86,17 @@ fn ordinary_tallies(sky: Sky, bird: BirdId) -> Int {
   sky.flock.ledger.memories[bird].tallies.count(
     (other, _) => not sky.flock.ledger.is_grudge(bird, other)
   )
+}
+
+test "a bird with too many ordinary tallies forgets the stalest every five seconds, down to 12" {
+  // These birds are too far apart to meet, and bird 0 last saw each in the order of their numbers.
+  var sky = Sky.of(1, List.filled_by(17, k => (Size(1), vec2(0, F32(k) * 300))))
+  make_debt(edit sky, 0, 1, 999)
+  for companion in 2..17 { make_debt(edit sky, 0, companion, 1) }
+  for stalest in [3, 4, 5, 5] {
+    run_for(edit sky, 5)
+    expect sky.flock.ledger.memories[0].tallies.keys().sorted() == [Size(1)] + sky.ids()[stalest..]
+  }
 }
 
 test "five minutes of gales and shirkers break no rule, and the chevrons re-form" {

@@ -10,7 +10,8 @@ pub data Tally { given: Int = 0, received: Int = 0, last_moment: Int = 0 }
 // `limit` is the most that this bird lets a companion owe it before it refuses to lead them.
 pub data Memory { limit: Size, tallies: Map<BirdId, Tally> = Map() }
 
-// A bird keeps this many tallies, besides those of debts that have passed a limit.
+// A bird starts to forget companions once it has more ordinary tallies than this. Grudges, which
+// are debts that have passed a limit, aren't counted and have no cap.
 pub const capacity = 12
 
 pub type Ledger { pub readonly memories: List<Memory> }
@@ -18,6 +19,12 @@ pub type Ledger { pub readonly memories: List<Memory> }
   claim every giver in 0..@memories.size {
     every receiver in 0..@memories.size {
       tally_in(@memories, giver, receiver).given == tally_in(@memories, receiver, giver).received
+    }
+  }
+  // A bird only has tallies of other birds, each of which has one of it.
+  claim every bird in 0..@memories.size {
+    every other, _ in @memories[bird].tallies {
+      other < @memories.size and other != bird and @memories[other].tallies.has(bird)
     }
   }
   // Nobody is led for more than the one moment that takes its debt past the limit.
@@ -35,6 +42,7 @@ fn tally_in(memories: [Memory], bird: BirdId, companion: BirdId) -> Tally {
 pub fn Ledger.new(limits: [Size]) -> Ledger {
   claim result.size() == limits.size
   claim every bird in 0..limits.size { result.limit(bird) == limits[bird] }
+  claim every memory in result.memories { memory.tallies.is_empty() }
 
   Ledger { memories: limits.map(limit => Memory { limit }) }
 }
@@ -75,6 +83,14 @@ pub fn Ledger.help(edit self, giver: BirdId, receiver: BirdId, now: Int) -> Bool
     }
   }
 
+  // Those two have now seen each other, and nobody else has.
+  claim every a in 0..@size() {
+    every b in 0..@size() {
+      have_met = result and ((a == giver and b == receiver) or (a == receiver and b == giver))
+      @tally(a, b).last_moment == if have_met { now } else { before.tally(a, b).last_moment }
+    }
+  }
+
   if @refuses(giver, receiver) { return false }
   (mine, theirs) = (@tally(giver, receiver), @tally(receiver, giver))
   @memories[giver].tallies[receiver] = Tally { ..mine, given: mine.given + 1, last_moment: now }
@@ -88,7 +104,11 @@ pub fn Ledger.help(edit self, giver: BirdId, receiver: BirdId, now: Int) -> Bool
 }
 
 // Whether either bird's debt has passed the other's limit.
-pub fn Ledger.is_grudge(self, a: BirdId, b: BirdId) -> Bool { @refuses(a, b) or @refuses(b, a) }
+pub fn Ledger.is_grudge(self, a: BirdId, b: BirdId) -> Bool {
+  claim result == not (-@limit(b) <= @tally(a, b).given - @tally(a, b).received <= @limit(a))
+
+  @refuses(a, b) or @refuses(b, a)
+}
 
 // If the bird has too many tallies, it and its longest-unseen companion forget each other.
 pub fn Ledger.make_room(edit self, bird: BirdId) {
@@ -112,9 +132,47 @@ pub fn Ledger.make_room(edit self, bird: BirdId) {
     }
   }
 
+  claim @has_made_room(before, bird)
+
   companion = @one_too_many(bird) else return
   _ = @memories[bird].tallies.swap_remove(companion)
   _ = @memories[companion].tallies.swap_remove(bird)
+}
+
+// Whether this ledger is `before` with one companion forgotten, if the bird had more than 12
+// ordinary tallies, or with nothing changed if it didn't.
+pub spec fn Ledger.has_made_room(self, before: Ledger, bird: BirdId) -> Bool {
+  ordinary = before.memories[bird].tallies.keys().filter(other => not before.is_grudge(bird, other))
+  if ordinary.size <= 12 { return identical(self, before) }
+  @memories[bird].tallies.size == before.memories[bird].tallies.size - 1
+    and any stalest in ordinary {
+      last_seen = before.tally(bird, stalest).last_moment
+      @has_parted(before, bird, stalest)
+        and every other in ordinary { last_seen <= before.tally(bird, other).last_moment }
+    }
+}
+
+// Whether these two have forgotten each other since `before`, while every other tally is as it was.
+spec fn Ledger.has_parted(self, before: Ledger, bird: BirdId, companion: BirdId) -> Bool {
+  every a in 0..@size() {
+    every b in 0..@size() {
+      if (a == bird and b == companion) or (a == companion and b == bird) {
+        not @memories[a].tallies.has(b)
+      } else {
+        @tally(a, b) == before.tally(a, b)
+      }
+    }
+  }
+}
+
+// Whether all that has happened since `before` is that some ordinary tallies were forgotten whole.
+pub spec fn Ledger.has_only_forgotten(self, before: Ledger) -> Bool {
+  @size() == before.size() and every a in 0..@size() {
+    @limit(a) == before.limit(a) and every b in 0..@size() {
+      @tally(a, b) == before.tally(a, b)
+        or (@tally(a, b) == Tally {} and not before.is_grudge(a, b))
+    }
+  }
 }
 
 fn Ledger.one_too_many(self, bird: BirdId) -> BirdId? {

@@ -38,3 +38,12 @@ test "a full memory loses its stalest tally on both sides, but never a grudge" {
   expect ledger.tally(0, 3) == Tally {} and ledger.tally(3, 0) == Tally {}
   expect ledger.refuses(0, 1) and ledger.owed(0, 2) == 2
 }
+
+test "grudges have no cap, and don't count against the ordinary tallies on either side" {
+  var ledger = Ledger(List.filled(73, 3))
+  for companion in 1..=30 { help_for(edit ledger, 0, companion, 4) }
+  for companion in 31..=60 { help_for(edit ledger, companion, 0, 4) }
+  for companion in 61..=72 { help_for(edit ledger, 0, companion, 3) }
+  for bird in 0..73 { ledger.make_room(bird) }
+  expect ledger.memories[0].tallies.size == 72
+}

@@ -47,6 +47,11 @@ pub data Ibis {
 
 pub fn Ibis.new(at: Vec2, wingbeat: F32 = 0) -> Ibis { Ibis { at, post: Post { at }, wingbeat } }
 
+pub spec fn have_same_shirkers(birds: [Ibis], others: [Ibis]) -> Bool {
+  birds.size == others.size
+    and every id in 0..birds.size { birds[id].is_shirker == others[id].is_shirker }
+}
+
 // A post takes up only half of its leader's velocity at once, so a turn ripples down the line.
 pub fn Post.trail(edit self, ahead: Post, offset: Vec2) {
   @advance(limited(ahead.velocity * 0.5 + (ahead.at + offset - @at) * 3, top_speed - 1))

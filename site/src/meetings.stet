@@ -19,7 +19,17 @@ pub type Berth { pub readonly host: Size, way: Way, approach: Vec2 }
 
 pub fn Berth.is_reached(self) -> Bool { @approach.length() < docking_distance }
 
+// Nobody joins their own line, and only a lone bird cuts in.
+pub spec fn Berth.suits(self, sky: Sky, guest: Size) -> Bool {
+  guest < sky.skeins.size
+    and @host < sky.skeins.size
+    and @host != guest
+    and (@way is :lengthen(_) or sky.skeins[guest].line.size() == 1)
+}
+
 pub fn nearest_berth(sky: Sky, guest: Size, airspaces: [Airspace]) -> Berth? {
+  claim if result is some(berth) { berth.suits(sky, guest) }
+
   if sky.flock.moment < sky.skeins[guest].aloof_until { return none }
   line = sky.skeins[guest].line
 
@@ -27,8 +37,10 @@ pub fn nearest_berth(sky: Sky, guest: Size, airspaces: [Airspace]) -> Berth? {
   if line.size() > 1 and sky.birds[line.leader()].is_shirker { return none }
   var berths = List<Berth>()
   for host, airspace in airspaces {
+    invariant every berth in berths { berth.suits(sky, guest) }
+
     distance = (airspace.center - airspaces[guest].center).length() - airspace.radius
-    if distance > sight or not would_join(sky, guest, host) { continue }
+    if host == guest or distance > sight or not would_join(sky, guest, host) { continue }
     if sky.birds[line.leader()].is_shirker {
       add_cuts(edit berths, sky.birds, line.leader(), host, sky.skeins[host].line)
     } else {
@@ -85,6 +97,9 @@ pub fn Berth.course(self, host_velocity: Vec2, guest_size: Size) -> Vec2 {
 
 // The last skein takes the guest's number.
 pub fn join(edit sky: Sky, guest: Size, berth: Berth) {
+  proved require berth.suits(sky, guest)
+  claim sky.is_regrouping_of(old sky)
+
   line = copy sky.skeins[guest].line
   edit host = sky.skeins[berth.host]
   host.shuns = none

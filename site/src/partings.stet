@@ -14,6 +14,8 @@ const crowding = 14
 
 // Afterward, no bird is ahead of one that it refuses, and no shirker is in front of a line.
 pub fn break_refused_lines(edit sky: Sky) {
+  claim sky.is_regrouping_of(old sky)
+
   // Each break adds a skein to the end of the list, where it's looked at in its turn.
   var number = 0
   while number < sky.skeins.size {
@@ -39,6 +41,8 @@ fn refuse(edit sky: Sky, number: Size, place: Place) {
 
 // One bird of the skein looks over its tallies, and leaves for another line if it's been ill used.
 pub fn consider_leaving(edit sky: Sky, number: Size) {
+  claim sky.is_regrouping_of(old sky)
+
   line = sky.skeins[number].line
   place = sky.rng.below(line.size())
   bird = line.birds[place]
@@ -50,6 +54,8 @@ pub fn consider_leaving(edit sky: Sky, number: Size) {
 
 // A skein that has grown too long loses the outer part of its longer arm.
 pub fn thin_out(edit sky: Sky, number: Size) {
+  claim sky.is_regrouping_of(old sky)
+
   line = sky.skeins[number].line
   if line.size() <= sky.skeins[number].liked_size(sky.time()) + crowding { return }
   rank = 2 + sky.rng.below(line.size() / 4)
@@ -62,6 +68,8 @@ pub fn thin_out(edit sky: Sky, number: Size) {
 
 // A tired bird in a strong wind may lose touch with the one ahead of it.
 pub fn tear(edit sky: Sky, number: Size) {
+  claim sky.is_regrouping_of(old sky)
+
   for place, bird in copy sky.skeins[number].line.birds {
     strain = sky.birds[bird].headwind - sky.flock.share_of_strength(bird) * 0.7
     if place != sky.skeins[number].line.front and strain > 0 and sky.rng.chance(strain * 0.06) {
@@ -73,6 +81,8 @@ pub fn tear(edit sky: Sky, number: Size) {
 
 // The bird at this place veers away, with all those behind it.
 pub fn break_off(edit sky: Sky, number: Size, place: Place) {
+  claim sky.is_regrouping_of(old sky)
+
   side = F32(place - sky.skeins[number].line.front).sign()
   tail = sky.skeins[number].line.cut(place)
   set_off(edit sky, tail, side, aloof_seconds: 9)
@@ -80,6 +90,8 @@ pub fn break_off(edit sky: Sky, number: Size, place: Place) {
 
 // The bird at this place goes off by itself, and won't come back to the same line.
 fn drop_out(edit sky: Sky, number: Size, place: Place) {
+  claim sky.is_regrouping_of(old sky)
+
   side = F32(place - sky.skeins[number].line.front).sign()
   bird = sky.skeins[number].line.remove(place)
   set_off(edit sky, Line([bird]), side, aloof_seconds: 2, shuns: sky.skeins[number].line.leader())

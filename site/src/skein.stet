@@ -16,6 +16,17 @@ pub data Skein {
   shuns: BirdId? = none,       // It won't join the line that this bird is in.
 }
 
+// How many places this bird has, in all of the lines together.
+pub spec fn places_of(skeins: [Skein], bird: BirdId) -> Int {
+  skeins.sum(skein => skein.line.birds.count_of(bird))
+}
+
+pub spec fn has_each_bird_once(skeins: [Skein], count: Int) -> Bool {
+  every bird: BirdId {
+    places_of(skeins, bird) == if bird < count { 1 } else { 0 }
+  }
+}
+
 // This drifts over the minutes, so the skeins never settle into one arrangement.
 pub fn Skein.liked_size(self, time: F32) -> Int {
   mix(15, 80, noise(vec2(@whim + 80, time * 0.012)).powi(2)).to_int_clamped()

@@ -3,22 +3,24 @@ import random
 import shading { Vec2, direction, noise, sqrt, vec2 }
 import ./airspace { spacing }
 import ./flock { Flock, moments_per_second }
-import ./ibis { Ibis, moment_seconds }
+import ./ibis { Ibis, have_same_shirkers, moment_seconds }
 import ./line { Line }
 import ./meetings
 import ./partings
 import ./shirkers
-import ./skein { Skein, sky_reach }
+import ./skein { Skein, has_each_bird_once, places_of, sky_reach }
 import ./tallies { BirdId }
 import ./turns
 import ./wind { Wind }
+
+part proofs/sky
 
 pub const bird_count = 2400
 
 const shortest_limit = 15 * moments_per_second
 const longest_limit = 24 * moments_per_second
 
-// `birds` and the lists in `flock` are in the same order. Every bird is in exactly one skein.
+// `birds` and the lists in `flock` are in the same order.
 pub data Sky {
   flock: Flock,
   birds: List<Ibis>,
@@ -28,8 +30,22 @@ pub data Sky {
   refusals: Int = 0,
 }
 
+// Every bird has one place in one line, and the lines have nobody else.
+pub spec fn Sky.is_whole(self) -> Bool {
+  @flock.size() == @birds.size and has_each_bird_once(@skeins, @birds.size)
+}
+
+// Whether the same birds are in lines as `before`, with the same strengths, tallies and ways.
+pub spec fn Sky.is_regrouping_of(self, before: Sky) -> Bool {
+  identical(@flock, before.flock)
+    and have_same_shirkers(@birds, before.birds)
+    and every bird: BirdId { places_of(@skeins, bird) == places_of(before.skeins, bird) }
+}
+
 // A sky of chevrons of many sizes, which are spread like the seeds of a sunflower.
 pub fn Sky.new(seed: Int, count: Size = bird_count) -> Sky {
+  claim result.is_whole()
+
   var rng = random.stream(seed, 1), chevrons = List<(Size, Vec2)>(), placed = 0
   while placed < count {
     size = Size(min(5 + rng.below(18) + rng.below(6) * rng.below(9), count - placed))
@@ -46,8 +62,12 @@ pub fn Sky.new(seed: Int, count: Size = bird_count) -> Sky {
 
 // A sky of chevrons that have these sizes and centers. Each bird has a limit of its own.
 pub fn Sky.of(seed: Int, chevrons: [(Size, Vec2)]) -> Sky {
+  claim result.is_whole()
+
   var rng = random.new(seed), birds = List<Ibis>(), skeins = List<Skein>()
   for (size, center) in chevrons {
+    invariant has_each_bird_once(skeins, birds.size)
+
     line = add_chevron(edit birds, size, center)
     skeins.push(Skein { line, whim: F32(rng.float()) * 1000 })
   }
@@ -60,6 +80,11 @@ pub fn Sky.of(seed: Int, chevrons: [(Size, Vec2)]) -> Sky {
 pub const golden_angle: F32 = 2.4
 
 fn add_chevron(edit birds: List<Ibis>, size: Size, center: Vec2) -> Line {
+  claim birds.size == old birds.size + size
+  claim every bird: BirdId {
+    result.birds.count_of(bird) == Int(old birds.size <= bird < birds.size)
+  }
+
   (first, front) = (birds.size, size / 2)
   for place in 0..size {
     rank = F32(place - front)
@@ -67,7 +92,12 @@ fn add_chevron(edit birds: List<Ibis>, size: Size, center: Vec2) -> Line {
     birds.push(Ibis(at, wingbeat: rank.abs() * 0.7 % 6))
   }
 
-  Line(List.filled_by(size, place => first + place), front)
+  ids: List<BirdId> = List.filled_by(size, place => first + place)
+  prove every bird: BirdId { ids.count_of(bird) == Int(first <= bird < first + size) } by {
+    counts_up(ids, first, bird)
+  }
+
+  Line(ids, front)
 }
 
 pub fn Sky.time(self) -> F32 { F32(@flock.moment) * moment_seconds }
@@ -82,6 +112,9 @@ pub fn Sky.nearest_bird(self, at: Vec2, is_wanted: fn(Ibis) -> Bool) -> BirdId? 
 }
 
 pub fn Sky.step(edit self) {
+  proved require @is_whole()
+  claim @is_whole()
+
   @wind.make_weather(@time())
   @wind.step()
   @steer()
@@ -98,6 +131,8 @@ pub fn Sky.step(edit self) {
 }
 
 fn Sky.take_turns(edit self) {
+  claim @is_regrouping_of(old self)
+
   for number in 0..@skeins.size {
     turns.take_turns(edit @skeins[number].line, edit @birds, @flock)
     if @is_due(number, moments_per_second) { turns.even_up(edit @skeins[number].line, edit @birds) }
@@ -105,6 +140,8 @@ fn Sky.take_turns(edit self) {
 }
 
 fn Sky.part(edit self) {
+  claim @is_regrouping_of(old self)
+
   for number in 0..@skeins.size {
     if @is_due(number, moments_per_second / 2) { partings.consider_leaving(edit self, number) }
     if @is_due(number, moments_per_second / 2) { partings.tear(edit self, number) }
@@ -116,6 +153,8 @@ fn Sky.part(edit self) {
 
 // Tells each bird whom it follows, now that the lines are settled for this moment.
 fn Sky.choose_leaders(edit self) {
+  claim @is_regrouping_of(old self)
+
   for skein in @skeins {
     for place, id in skein.line.birds {
       edit bird = @birds[id]
@@ -129,6 +168,8 @@ fn Sky.choose_leaders(edit self) {
 
 // Each skein looks about it a few times a second, and makes for another or else roams.
 fn Sky.steer(edit self) {
+  claim @is_regrouping_of(old self)
+
   var airspaces = @skeins.map(skein => skein.airspace(@birds))
   for number in reverse 0..@skeins.size {
     if not @is_due(number, 8) { continue }
@@ -147,6 +188,8 @@ fn Sky.steer(edit self) {
 }
 
 fn Sky.move_birds(edit self) {
+  claim @is_regrouping_of(old self)
+
   time = @time()
   for skein in @skeins { skein.move_posts(edit @birds, time) }
   for edit bird in @birds {

@@ -1,7 +1,7 @@
 // Taking turns. A bird that has led its follower for long enough offers to swap places.
 import shading { mix, smoothstep, vec2 }
 import ./flock { Flock, moments_per_second }
-import ./ibis { Ibis }
+import ./ibis { Ibis, have_same_shirkers }
 import ./line { Line, Place }
 import ./tallies { BirdId }
 
@@ -18,6 +18,8 @@ pub fn turn_length(flock: Flock, bird: BirdId) -> Int {
 }
 
 pub fn take_turns(edit line: Line, edit birds: [Ibis], flock: Flock) {
+  claim is_permutation(line.birds, old line.birds) and have_same_shirkers(birds, old birds)
+
   for place in 0..line.size() {
     ahead = line.ahead_of(place) else continue
     (leader, follower) = (line.birds[ahead], line.birds[place])
@@ -54,6 +56,8 @@ pub fn owes_too_much(flock: Flock, leader: BirdId, follower: BirdId) -> Bool {
 
 // If one arm is far longer than the other, its first bird takes over the front.
 pub fn even_up(edit line: Line, edit birds: [Ibis]) {
+  claim line.birds == old line.birds
+
   if line.lopsidedness().abs() <= line.size() / 3 { return }
   place = line.evener_front() else return
   (leader, successor) = (line.leader(), line.birds[place])

@@ -14,7 +14,14 @@ const following_zoom: F32 = 3.6
 const tap_reach: F32 = 40
 
 // The sky moves in whole moments, so it's kept `lag` seconds ahead of what's drawn.
-pub data World { sky: Sky, camera: Camera = Camera {}, lag: F32 = 0, followed: BirdId? = none }
+pub type World {
+  pub readonly sky: Sky,
+  pub camera: Camera = Camera {},
+  pub readonly lag: F32 = 0,
+  pub readonly followed: BirdId? = none,
+}
+  // Whatever the viewer does, every bird is in just one line.
+  claim @sky.is_whole()
 
 // What the viewer can do. Points are in CSS pixels, from the window's top left corner.
 pub type Request =

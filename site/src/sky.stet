@@ -35,6 +35,12 @@ pub spec fn Sky.is_whole(self) -> Bool {
   @flock.size() == @birds.size and has_each_bird_once(@skeins, @birds.size)
 }
 
+pub spec fn Sky.has_limits_of_15_to_24_seconds(self) -> Bool {
+  every bird in 0..@flock.size() {
+    15 * moments_per_second <= @flock.ledger.limit(bird) <= 24 * moments_per_second
+  }
+}
+
 // Whether the same birds are in lines as `before`, with the same strengths, tallies and ways.
 pub spec fn Sky.is_regrouping_of(self, before: Sky) -> Bool {
   identical(@flock, before.flock)
@@ -44,7 +50,7 @@ pub spec fn Sky.is_regrouping_of(self, before: Sky) -> Bool {
 
 // A sky of chevrons of many sizes, which are spread like the seeds of a sunflower.
 pub fn Sky.new(seed: Int, count: Size = bird_count) -> Sky {
-  claim result.is_whole()
+  claim result.is_whole() and result.has_limits_of_15_to_24_seconds()
 
   var rng = random.stream(seed, 1), chevrons = List<(Size, Vec2)>(), placed = 0
   while placed < count {
@@ -62,7 +68,7 @@ pub fn Sky.new(seed: Int, count: Size = bird_count) -> Sky {
 
 // A sky of chevrons that have these sizes and centers. Each bird has a limit of its own.
 pub fn Sky.of(seed: Int, chevrons: [(Size, Vec2)]) -> Sky {
-  claim result.is_whole()
+  claim result.is_whole() and result.has_limits_of_15_to_24_seconds()
 
   var rng = random.new(seed), birds = List<Ibis>(), skeins = List<Skein>()
   for (size, center) in chevrons {
@@ -113,7 +119,10 @@ pub fn Sky.nearest_bird(self, at: Vec2, is_wanted: fn(Ibis) -> Bool) -> BirdId? 
 
 pub fn Sky.step(edit self) {
   proved require @is_whole()
-  claim @is_whole()
+  spec before = old @flock
+
+  claim @is_whole() and @birds.size == old @birds.size
+  claim every bird in 0..@birds.size { @flock.ledger.limit(bird) == before.ledger.limit(bird) }
 
   @wind.make_weather(@time())
   @wind.step()

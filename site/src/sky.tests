@@ -9,6 +9,12 @@ test "most birds find a wake, and the migration stays together" {
   expect sky.birds.all(bird => (bird.at / sky_reach).length() < 1.5)
 }
 
+test "the birds' limits are spread over all of 15 to 24 seconds" {
+  limits = Sky(1).flock.ledger.memories.map(memory => memory.limit)
+  expect (limits.size, limits.min(), limits.max()) == (2400, 300, 480)
+  for second in 15..24 { expect limits.count(limit => limit / 20 == second) > 200 }
+}
+
 // How far inside the giver's wake the rider is drawn, in meters. It's negative if it's outside.
 fn depth_in_wake(giver: Figure, rider: Figure) -> F32 {
   behind = giver.at.x - rider.at.x

@@ -22,6 +22,7 @@ pub type World {
 }
   // Whatever the viewer does, every bird is in just one line.
   claim @sky.is_whole()
+  claim @sky.has_limits_of_15_to_24_seconds()
 
 // What the viewer can do. Points are in CSS pixels, from the window's top left corner.
 pub type Request =

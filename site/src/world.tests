@@ -2,6 +2,15 @@ fn point_of(world: World, id: BirdId) -> Vec2 {
   (world.sky.birds[id].at - world.camera.view().top_left) * world.camera.pixels_per_meter()
 }
 
+test "the world moves 20 moments in a second, and none while it's paused" {
+  var world = World(1)
+  world.advance(0.025)  // This takes it to the middle of a moment.
+  start = world.sky.flock.moment
+  world.advance(2, is_paused: true)
+  world.advance(3)
+  expect world.sky.flock.moment == start + 60
+}
+
 test "the camera closes in on a tapped bird, and draws back when it's let go" {
   var world = World(1)
   world.obey(:tap(point_of(world, 30)))

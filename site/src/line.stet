@@ -53,7 +53,7 @@ pub fn Line.refused_place(self, ledger: Ledger) -> Place? {
   none
 }
 
-spec fn Line.is_refused(self, place: Place, ledger: Ledger) -> Bool {
+pub spec fn Line.is_refused(self, place: Place, ledger: Ledger) -> Bool {
   @ahead_of(place) is some(ahead)
     and ledger.owed(@birds[ahead], @birds[place]) > ledger.limit(@birds[ahead])
 }

@@ -2,7 +2,7 @@
 import shading { vec2 }
 import ./flock { moments_per_second }
 import ./line { Line, Place }
-import ./skein { Skein }
+import ./skein { Skein, followers_in }
 import ./sky { Sky }
 import ./tallies { BirdId }
 
@@ -12,13 +12,30 @@ const grievance = 22 * moments_per_second
 // A skein puts up with this many more birds than it likes.
 const crowding = 14
 
-// Afterward, no bird is ahead of one that it refuses, and no shirker is in front of a line.
 pub fn break_refused_lines(edit sky: Sky) {
+  proved require sky.is_whole()
   claim sky.is_regrouping_of(old sky)
+  claim sky.is_settled(sky.flock.ledger)
+  claim terminates
+
+  // A line that had no reason to break is as it was.
+  claim sky.skeins.size >= old sky.skeins.size and every number, skein in old sky.skeins {
+    if skein.is_settled(old sky.birds, sky.flock.ledger) { identical(sky.skeins[number], skein) }
+  }
 
   // Each break adds a skein to the end of the list, where it's looked at in its turn.
   var number = 0
   while number < sky.skeins.size {
+    decreases (followers_in(sky.skeins), sky.skeins.size - number)
+    invariant sky.is_whole()
+      and sky.is_regrouping_of(old sky)
+      and sky.skeins.size >= old sky.skeins.size
+    invariant 0 <= number <= sky.skeins.size
+      and every done in 0..number { sky.skeins[done].is_settled(sky.birds, sky.flock.ledger) }
+    invariant every at, skein in old sky.skeins {
+      if skein.is_settled(old sky.birds, sky.flock.ledger) { identical(sky.skeins[at], skein) }
+    }
+
     line = sky.skeins[number].line
     if line.size() > 1 and sky.birds[line.leader()].is_shirker {
       drop_out(edit sky, number, line.front)
@@ -31,6 +48,10 @@ pub fn break_refused_lines(edit sky: Sky) {
 }
 
 fn refuse(edit sky: Sky, number: Size, place: Place) {
+  proved require number < sky.skeins.size and place < sky.skeins[number].line.size()
+  proved require sky.skeins[number].line.is_refused(place, sky.flock.ledger)
+  claim sky.is_regrouping_of(old sky) and has_split(sky, old sky, number, place)
+
   line = sky.skeins[number].line
   ahead = line.ahead_of(place) else panic("the front bird has nobody to refuse it")
   sky.birds[line.birds[ahead]].begin(:refusing)
@@ -81,7 +102,7 @@ pub fn tear(edit sky: Sky, number: Size) {
 
 // The bird at this place veers away, with all those behind it.
 pub fn break_off(edit sky: Sky, number: Size, place: Place) {
-  claim sky.is_regrouping_of(old sky)
+  claim sky.is_regrouping_of(old sky) and has_split(sky, old sky, number, place)
 
   side = F32(place - sky.skeins[number].line.front).sign()
   tail = sky.skeins[number].line.cut(place)
@@ -90,11 +111,21 @@ pub fn break_off(edit sky: Sky, number: Size, place: Place) {
 
 // The bird at this place goes off by itself, and won't come back to the same line.
 fn drop_out(edit sky: Sky, number: Size, place: Place) {
-  claim sky.is_regrouping_of(old sky)
+  claim sky.is_regrouping_of(old sky) and has_split(sky, old sky, number, place)
 
   side = F32(place - sky.skeins[number].line.front).sign()
   bird = sky.skeins[number].line.remove(place)
   set_off(edit sky, Line([bird]), side, aloof_seconds: 2, shuns: sky.skeins[number].line.leader())
+}
+
+// Whether the bird that was at this place now heads a new line, and no other line has changed.
+spec fn has_split(sky: Sky, before: Sky, number: Size, place: Place) -> Bool {
+  sky.skeins.size == before.skeins.size + 1
+    and followers_in(sky.skeins) == followers_in(before.skeins) - 1
+    and sky.skeins[before.skeins.size].line.leader() == before.skeins[number].line.birds[place]
+    and every other, skein in before.skeins {
+      other == number or identical(sky.skeins[other], skein)
+    }
 }
 
 fn set_off(edit sky: Sky, take line: Line, side: F32, aloof_seconds: Int, shuns: BirdId? = none) {

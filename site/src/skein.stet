@@ -3,7 +3,9 @@ import shading { Vec2, mix, noise, sin, smoothstep, vec2 }
 import ./airspace { Airspace, spacing }
 import ./ibis { Ibis, moment_seconds }
 import ./line { Line, Place }
-import ./tallies { BirdId }
+import ./tallies { BirdId, Ledger }
+
+part proofs/skein
 
 // The migration keeps within about this far of its middle.
 pub const sky_reach: Vec2 = vec2(205, 125)
@@ -21,10 +23,23 @@ pub spec fn places_of(skeins: [Skein], bird: BirdId) -> Int {
   skeins.sum(skein => skein.line.birds.count_of(bird))
 }
 
+// How many birds are behind another.
+pub spec fn followers_in(skeins: [Skein]) -> Int {
+  claim result >= 0
+
+  skeins.sum(skein => skein.line.size() - 1)
+}
+
 pub spec fn has_each_bird_once(skeins: [Skein], count: Int) -> Bool {
   every bird: BirdId {
     places_of(skeins, bird) == if bird < count { 1 } else { 0 }
   }
+}
+
+// No bird is just behind one that refuses it, and no shirker is in front of another bird's line.
+pub spec fn Skein.is_settled(self, birds: [Ibis], ledger: Ledger) -> Bool {
+  (@line.size() == 1 or not birds[@line.leader()].is_shirker)
+    and every place in 0..@line.size() { not @line.is_refused(place, ledger) }
 }
 
 // This drifts over the minutes, so the skeins never settle into one arrangement.

@@ -9,7 +9,7 @@ import ./meetings
 import ./partings
 import ./shirkers
 import ./skein { Skein, has_each_bird_once, places_of, sky_reach }
-import ./tallies { BirdId }
+import ./tallies { BirdId, Ledger }
 import ./turns
 import ./wind { Wind }
 
@@ -39,6 +39,10 @@ pub spec fn Sky.has_limits_of_15_to_24_seconds(self) -> Bool {
   every bird in 0..@flock.size() {
     15 * moments_per_second <= @flock.ledger.limit(bird) <= 24 * moments_per_second
   }
+}
+
+pub spec fn Sky.is_settled(self, ledger: Ledger) -> Bool {
+  every skein in @skeins { skein.is_settled(@birds, ledger) }
 }
 
 // Whether the same birds are in lines as `before`, with the same strengths, tallies and ways.
@@ -124,6 +128,9 @@ pub fn Sky.step(edit self) {
   claim @is_whole() and @birds.size == old @birds.size
   claim every bird in 0..@birds.size { @flock.ledger.limit(bird) == before.ledger.limit(bird) }
 
+  // A debt that had passed its limit when this moment began has broken its line by now.
+  claim @is_settled(before.ledger)
+
   @wind.make_weather(@time())
   @wind.step()
   @steer()
@@ -149,7 +156,8 @@ fn Sky.take_turns(edit self) {
 }
 
 fn Sky.part(edit self) {
-  claim @is_regrouping_of(old self)
+  proved require @is_whole()
+  claim @is_regrouping_of(old self) and @is_settled(@flock.ledger)
 
   for number in 0..@skeins.size {
     if @is_due(number, moments_per_second / 2) { partings.consider_leaving(edit self, number) }
@@ -162,7 +170,7 @@ fn Sky.part(edit self) {
 
 // Tells each bird whom it follows, now that the lines are settled for this moment.
 fn Sky.choose_leaders(edit self) {
-  claim @is_regrouping_of(old self)
+  claim @is_regrouping_of(old self) and identical(@skeins, old @skeins)
 
   for skein in @skeins {
     for place, id in skein.line.birds {
@@ -197,7 +205,7 @@ fn Sky.steer(edit self) {
 }
 
 fn Sky.move_birds(edit self) {
-  claim @is_regrouping_of(old self)
+  claim @is_regrouping_of(old self) and identical(@skeins, old @skeins)
 
   time = @time()
   for skein in @skeins { skein.move_posts(edit @birds, time) }

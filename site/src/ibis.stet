@@ -52,6 +52,12 @@ pub spec fn have_same_shirkers(birds: [Ibis], others: [Ibis]) -> Bool {
     and every id in 0..birds.size { birds[id].is_shirker == others[id].is_shirker }
 }
 
+pub spec fn have_same_leaders(birds: [Ibis], others: [Ibis]) -> Bool {
+  birds.size == others.size and every id in 0..birds.size {
+    birds[id].leader == others[id].leader and birds[id].hangs_back == others[id].hangs_back
+  }
+}
+
 // A post takes up only half of its leader's velocity at once, so a turn ripples down the line.
 pub fn Post.trail(edit self, ahead: Post, offset: Vec2) {
   @advance(limited(ahead.velocity * 0.5 + (ahead.at + offset - @at) * 3, top_speed - 1))
@@ -94,6 +100,7 @@ pub fn Ibis.flap(edit self, is_helped: Bool) {
 // How far it goes sideways for each meter that it goes forward through the air.
 pub fn Ibis.slope(self) -> F32 { (@velocity.y / (airspeed + @velocity.x)).clamp(-0.5, 0.5) }
 
+// A bird that hangs back is spurning its leader's wake, even while it's still drifting out of it.
 pub fn Ibis.flight(self) -> Flight {
   Flight {
     pose: @pose(),

@@ -33,6 +33,11 @@ pub fn Line.ahead_of(self, place: Place) -> Place? {
   if place < @front { place + 1 } else if place > @front { place - 1 } else { none }
 }
 
+// The bird that the one at this place follows.
+pub spec fn Line.bird_ahead_of(self, place: Place) -> BirdId? {
+  if place < @front { @birds[place + 1] } else if place > @front { @birds[place - 1] } else { none }
+}
+
 // The bird that a newcomer in this gap would follow.
 pub fn Line.bird_before(self, gap: Gap) -> BirdId {
   @birds[if gap <= @front { gap } else { gap - 1 }]

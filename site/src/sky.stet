@@ -3,7 +3,7 @@ import random
 import shading { Vec2, direction, noise, sqrt, vec2 }
 import ./airspace { spacing }
 import ./flock { Flock, moments_per_second }
-import ./ibis { Ibis, have_same_shirkers, moment_seconds }
+import ./ibis { Ibis, have_same_leaders, have_same_shirkers, moment_seconds }
 import ./line { Line }
 import ./meetings
 import ./partings
@@ -43,6 +43,21 @@ pub spec fn Sky.has_limits_of_15_to_24_seconds(self) -> Bool {
 
 pub spec fn Sky.is_settled(self, ledger: Ledger) -> Bool {
   every skein in @skeins { skein.is_settled(@birds, ledger) }
+}
+
+// Each bird's leader is its neighbor toward the front of its line.
+spec fn follow_their_lines(birds: [Ibis], skeins: [Skein]) -> Bool {
+  every skein in skeins {
+    every place, id in skein.line.birds { birds[id].leader == skein.line.bird_ahead_of(place) }
+  }
+}
+
+// A bird hangs back just when it's fair, and its debt is within 2 seconds of its leader's limit.
+spec fn hangs_back_when_due(bird: Ibis, id: BirdId, ledger: Ledger) -> Bool {
+  leader = bird.leader else return not bird.hangs_back
+  tally = ledger.tally(leader, id)
+  room = ledger.limit(leader) - (tally.given - tally.received)
+  bird.hangs_back == (not bird.is_shirker and room <= 2 * moments_per_second)
 }
 
 // Whether the same birds are in lines as `before`, with the same strengths, tallies and ways.
@@ -129,7 +144,8 @@ pub fn Sky.step(edit self) {
   claim every bird in 0..@birds.size { @flock.ledger.limit(bird) == before.ledger.limit(bird) }
 
   // A debt that had passed its limit when this moment began has broken its line by now.
-  claim @is_settled(before.ledger)
+  claim @is_settled(before.ledger) and follow_their_lines(@birds, @skeins)
+  claim every id, bird in @birds { hangs_back_when_due(bird, id, before.ledger) }
 
   @wind.make_weather(@time())
   @wind.step()
@@ -170,10 +186,25 @@ fn Sky.part(edit self) {
 
 // Tells each bird whom it follows, now that the lines are settled for this moment.
 fn Sky.choose_leaders(edit self) {
+  proved require @is_whole()
   claim @is_regrouping_of(old self) and identical(@skeins, old @skeins)
+  claim follow_their_lines(@birds, @skeins)
+  claim every id, bird in @birds { hangs_back_when_due(bird, id, @flock.ledger) }
 
-  for skein in @skeins {
+  for number, skein in @skeins {
+    invariant have_same_shirkers(@birds, old @birds)
+    invariant every done in 0..number {
+      are_told(@birds, @skeins[done].line, @skeins[done].line.size(), @flock.ledger)
+    }
+
     for place, id in skein.line.birds {
+      invariant have_same_shirkers(@birds, old @birds)
+      invariant every done in 0..number {
+        are_told(@birds, @skeins[done].line, @skeins[done].line.size(), @flock.ledger)
+      }
+
+      invariant are_told(@birds, skein.line, place, @flock.ledger)
+
       edit bird = @birds[id]
       bird.leader = skein.line.ahead_of(place).map(ahead => skein.line.birds[ahead])
       bird.hangs_back = not bird.is_shirker
@@ -206,6 +237,7 @@ fn Sky.steer(edit self) {
 
 fn Sky.move_birds(edit self) {
   claim @is_regrouping_of(old self) and identical(@skeins, old @skeins)
+  claim have_same_leaders(@birds, old @birds)
 
   time = @time()
   for skein in @skeins { skein.move_posts(edit @birds, time) }

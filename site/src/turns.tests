@@ -1,4 +1,4 @@
-import ./staging { run_for, sky_of }
+import ./staging { make_debt, run_for, sky_of }
 
 test "two birds share the front, and neither gets far into debt" {
   var sky = sky_of([2]), moments_in_front = 0
@@ -33,6 +33,19 @@ test "a fair bird that can't swap hangs back before it's refused" {
 
   expect not sky.flock.ledger.refuses(1, 0)
   expect sky.birds[1].at.x - sky.birds[0].at.x > 2.3
+}
+
+test "a fair bird that hangs back takes no help while it's still in the wake, but a shirker does" {
+  (room, is_shirker, is_helped) = each((41, false, true), (40, false, false), (0, true, true))
+  var sky = sky_of([2])
+  debt = sky.flock.ledger.limit(1) - room
+  make_debt(edit sky, 1, 0, debt)
+  sky.birds[0].is_shirker = is_shirker
+  sky.birds[1].begin(:dropping_back)  // It's too busy to offer a swap.
+  sky.step()
+  expect sky.birds[0].leader == 1 and sky.birds[1].pose().shelters(sky.birds[0].pose())
+  expect (sky.flock.helpers[0] == 1) == is_helped
+  expect sky.flock.ledger.owed(1, 0) == debt + Int(is_helped)
 }
 
 test "an echelon evens up as it flies" {

@@ -7,3 +7,11 @@ proof fn counts_up(ids: [BirdId], first: Int, bird: BirdId) {
 
   if ids.size > 0 { counts_up(ids[..ids.size - 1], first, bird) }
 }
+
+// Whether the first `count` birds of a line have been told whom they follow.
+spec fn are_told(birds: [Ibis], line: Line, count: Int, ledger: Ledger) -> Bool {
+  every place in 0..count {
+    id = line.birds[place]
+    birds[id].leader == line.bird_ahead_of(place) and hangs_back_when_due(birds[id], id, ledger)
+  }
+}

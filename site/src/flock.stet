@@ -44,7 +44,12 @@ pub fn Flock.share_of_strength(self, bird: BirdId) -> F32 {
 
 // A tired bird catches its breath faster than a fresh one, so each way of flying has a strength at
 // which it levels off: 88% in a wake and 15% outside one, in still air.
-fn strength_after(strength: Strength, headwind: Headwind, is_helped: Bool) -> Strength {
+pub fn strength_after(strength: Strength, headwind: Headwind, is_helped: Bool) -> Strength {
+  // In still air, it's below those strengths that a bird gains, and above them that it loses.
+  spec level = if is_helped { 88_000 } else { 15_000 }
+  claim if headwind == 0 and strength <= level - 500 { strength < result <= level }
+  claim if strength > level { result < strength }
+
   effort = 170 + headwind * 6
   recovery = (full_strength - strength) / 500
   max(0, strength + recovery - (if is_helped { effort / 7 } else { effort }))

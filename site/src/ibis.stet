@@ -102,6 +102,11 @@ pub fn Ibis.slope(self) -> F32 { (@velocity.y / (airspeed + @velocity.x)).clamp(
 
 // A bird that hangs back is spurning its leader's wake, even while it's still drifting out of it.
 pub fn Ibis.flight(self) -> Flight {
+  claim result.pose == @pose()
+  claim if 0 <= @headwind <= 1 {
+    (F64(result.headwind) - F64(@headwind) * 100.0).abs() <= 1.01
+  }
+
   Flight {
     pose: @pose(),
     following: if @hangs_back { none } else { @leader },

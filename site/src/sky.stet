@@ -2,14 +2,14 @@
 import random
 import shading { Vec2, direction, noise, sqrt, vec2 }
 import ./airspace { spacing }
-import ./flock { Flock, moments_per_second }
+import ./flock { Flock, moments_per_second, strength_after }
 import ./ibis { Ibis, have_same_leaders, have_same_shirkers, moment_seconds }
 import ./line { Line }
 import ./meetings
 import ./partings
 import ./shirkers
 import ./skein { Skein, has_each_bird_once, places_of, sky_reach }
-import ./tallies { BirdId, Ledger }
+import ./tallies { BirdId, Ledger, Tally }
 import ./turns
 import ./wind { Wind }
 
@@ -140,12 +140,50 @@ pub fn Sky.step(edit self) {
   proved require @is_whole()
   spec before = old @flock
 
-  claim @is_whole() and @birds.size == old @birds.size
+  claim @is_whole() and @birds.size == old @birds.size and @flock.moment == before.moment + 1
   claim every bird in 0..@birds.size { @flock.ledger.limit(bird) == before.ledger.limit(bird) }
 
   // A debt that had passed its limit when this moment began has broken its line by now.
   claim @is_settled(before.ledger) and follow_their_lines(@birds, @skeins)
   claim every id, bird in @birds { hangs_back_when_due(bird, id, before.ledger) }
+
+  // So nobody goes on leading such a debtor, and only a shirker ever becomes one.
+  claim every id, bird in @birds {
+    every other in 0..@birds.size {
+      if before.ledger.refuses(other, id) {
+        bird.leader != some(other)
+      } else {
+        bird.is_shirker or not @flock.ledger.refuses(other, id)
+      }
+    }
+  }
+
+  // A bird is helped exactly when its body is in its leader's wake, and it isn't hanging back.
+  claim every id, bird in @birds {
+    every giver in 0..@birds.size {
+      (@flock.helpers[id] == some(giver))
+        == (bird.leader == some(giver)
+          and not bird.hangs_back
+          and @birds[giver].pose().shelters(bird.pose()))
+    }
+  }
+
+  // Only that help saves it any effort.
+  claim every id, bird in @birds {
+    is_helped = any giver in 0..@birds.size { @flock.helpers[id] == some(giver) }
+    @flock.strengths[id] == strength_after(before.strengths[id], bird.flight().headwind, is_helped)
+  }
+
+  // Each tally grows by just this moment's help, unless it's no grudge and is forgotten whole.
+  claim every id in 0..@birds.size {
+    every other in 0..@birds.size {
+      (was, tally) = (before.ledger.tally(id, other), @flock.ledger.tally(id, other))
+      given = was.given + Int(@flock.helpers[other] == some(id))
+      received = was.received + Int(@flock.helpers[id] == some(other))
+      is_ordinary = -before.ledger.limit(other) <= given - received <= before.ledger.limit(id)
+      (tally.given == given and tally.received == received) or (is_ordinary and tally == Tally {})
+    }
+  }
 
   @wind.make_weather(@time())
   @wind.step()
@@ -155,10 +193,42 @@ pub fn Sky.step(edit self) {
   @choose_leaders()
   @move_birds()
   @flock.fly(@birds.map(bird => bird.flight()))
+  @forget()
+  @flap_or_give_in()
+}
+
+fn Sky.forget(edit self) {
+  claim @flock.ledger.has_only_forgotten(old @flock.ledger)
+  claim @flock.strengths == old @flock.strengths and @flock.helpers == old @flock.helpers
+  claim @flock.moment == old @flock.moment
+  claim identical(self, Sky { ..old self, flock: @flock })
+
   for id in 0..@birds.size {
+    invariant @flock.ledger.has_only_forgotten(old @flock.ledger)
+
+    if @is_due(id, 5 * moments_per_second) { @flock.make_room(id) }
+  }
+}
+
+// Nothing moves here, so the birds stay where the rules saw them.
+fn Sky.flap_or_give_in(edit self) {
+  claim identical(self, Sky { ..old self, birds: @birds }) and have_stayed_put(@birds, old @birds)
+
+  for id in 0..@birds.size {
+    invariant identical(self, Sky { ..old self, birds: @birds })
+      and have_stayed_put(@birds, old @birds)
+
     @birds[id].flap(@flock.helpers[id] is not none)
     if @birds[id].is_shirker { shirkers.give_in_if_spent(edit self, id) }
-    if @is_due(id, 5 * moments_per_second) { @flock.make_room(id) }
+  }
+}
+
+// Whether all that has changed is the birds' wings, and that some who follow nobody now play fair.
+spec fn have_stayed_put(birds: [Ibis], before: [Ibis]) -> Bool {
+  birds.size == before.size and every id, was in before {
+    bird = birds[id]
+    identical(bird, Ibis { ..was, wingbeat: bird.wingbeat, is_shirker: bird.is_shirker })
+      and (bird.is_shirker == was.is_shirker or (was.is_shirker and was.leader is none))
   }
 }
 
@@ -186,8 +256,14 @@ fn Sky.part(edit self) {
 
 // Tells each bird whom it follows, now that the lines are settled for this moment.
 fn Sky.choose_leaders(edit self) {
-  proved require @is_whole()
+  proved require @is_whole() and @is_settled(@flock.ledger)
   claim @is_regrouping_of(old self) and identical(@skeins, old @skeins)
+  claim every id, bird in @birds {
+    if bird.leader is some(leader) {
+      leader < @birds.size and not @flock.ledger.refuses(leader, id)
+    }
+  }
+
   claim follow_their_lines(@birds, @skeins)
   claim every id, bird in @birds { hangs_back_when_due(bird, id, @flock.ledger) }
 

@@ -73,6 +73,10 @@ fn expect_rules_kept(sky: Sky) {
     if sky.flock.helpers[id] is some(helper) {
       lead = sky.birds[helper].at - bird.at
       expect bird.leader == helper and 0.48 < lead.x < 2.32 and lead.y.abs() < 2.8
+
+      // This moment's help is in both tallies, however many each bird has had to forget.
+      (mine, theirs) = (sky.flock.ledger.tally(id, helper), sky.flock.ledger.tally(helper, id))
+      expect mine.received == theirs.given > 0 and mine.last_moment == sky.flock.moment
     }
 
     // A bird is only behind one that refuses it if this very moment took it past the limit.
@@ -124,6 +128,29 @@ test "five minutes of gales and shirkers break no rule, and the chevrons re-form
   expect sky.skeins.filter(skein => skein.line.size() >= 15).sum(skein => skein.line.size()) > 280
   expect sky.birds.all(bird => (bird.at / sky_reach).length() < 1.5)
   for bird in 0..400 { expect ordinary_tallies(sky, bird) <= tallies.capacity + 4 }
+}
+
+// The proofs are about steps that return, so this looks for one that panics, too.
+test "a crowded sky breaks no rule while the viewer turns its leaders and blows at it" (seed: u16) {
+  var viewer = random.new(seed)
+  var sky = Sky.of(
+    seed,
+    List.filled_by(8, k => (Size(viewer.between(1, 9)), vec2(F32(k % 2) * 6, F32(k) * 4))),
+  )
+
+  for _ in 0..40 * moments_per_second {
+    line = sky.skeins[viewer.below(sky.skeins.size)].line
+    (leader, anyone) = (line.leader(), line.birds[viewer.below(line.size())])
+    match viewer.below(60) {
+      0..=2 => shirkers.change_ways(edit sky, leader)
+      3..=5 => shirkers.change_ways(edit sky, anyone)
+      6 => sky.wind.blow(sky.birds[leader].at, sky.birds[anyone].at, 9)
+      else => {}
+    }
+
+    sky.step()
+    expect_rules_kept(sky)
+  }
 }
 
 test "where all take their turns, nobody is ever refused" {

@@ -49,6 +49,9 @@ pub fn World.time(self) -> F32 { @sky.time() - @lag }
 
 // The camera still moves while the flight is paused.
 pub fn World.advance(edit self, seconds: F32, is_paused: Bool = false) {
+  // The flock only flies by whole steps of the sky, for which the rules are proved.
+  claim @sky.flock.moment == old @sky.flock.moment + Sky.step.calls.size
+
   if not is_paused { @lag -= seconds }
   while @lag < 0 {
     @sky.step()
@@ -59,6 +62,9 @@ pub fn World.advance(edit self, seconds: F32, is_paused: Bool = false) {
 }
 
 pub fn World.obey(edit self, request: Request) {
+  // The viewer can't change a strength, a tally or a line, except through how the birds respond.
+  claim identical(@sky.flock, old @sky.flock) and identical(@sky.skeins, old @sky.skeins)
+
   match request {
     :blow(from, to) => @blow(from, to)
     :blow_across => @blow(@camera.window * vec2(0.7, 0.15), @camera.window * vec2(0.62, 0.85))

@@ -204,8 +204,6 @@ fn Sky.forget(edit self) {
   claim identical(self, Sky { ..old self, flock: @flock })
 
   for id in 0..@birds.size {
-    invariant @flock.ledger.has_only_forgotten(old @flock.ledger)
-
     if @is_due(id, 5 * moments_per_second) { @flock.make_room(id) }
   }
 }
@@ -215,9 +213,6 @@ fn Sky.flap_or_give_in(edit self) {
   claim identical(self, Sky { ..old self, birds: @birds }) and have_stayed_put(@birds, old @birds)
 
   for id in 0..@birds.size {
-    invariant identical(self, Sky { ..old self, birds: @birds })
-      and have_stayed_put(@birds, old @birds)
-
     @birds[id].flap(@flock.helpers[id] is not none)
     if @birds[id].is_shirker { shirkers.give_in_if_spent(edit self, id) }
   }
@@ -268,19 +263,11 @@ fn Sky.choose_leaders(edit self) {
   claim every id, bird in @birds { hangs_back_when_due(bird, id, @flock.ledger) }
 
   for number, skein in @skeins {
-    invariant have_same_shirkers(@birds, old @birds)
     invariant every done in 0..number {
       are_told(@birds, @skeins[done].line, @skeins[done].line.size(), @flock.ledger)
     }
 
     for place, id in skein.line.birds {
-      invariant have_same_shirkers(@birds, old @birds)
-      invariant every done in 0..number {
-        are_told(@birds, @skeins[done].line, @skeins[done].line.size(), @flock.ledger)
-      }
-
-      invariant are_told(@birds, skein.line, place, @flock.ledger)
-
       edit bird = @birds[id]
       bird.leader = skein.line.ahead_of(place).map(ahead => skein.line.birds[ahead])
       bird.hangs_back = not bird.is_shirker

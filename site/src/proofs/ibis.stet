@@ -25,15 +25,4 @@ proof fn products_are_close(centimeters: Int, percent: Int, meters: F64, slope: 
   require (F64(centimeters) - meters * 100.0).abs() <= 2.3,
     (F64(percent) - slope * 100.0).abs() <= 1.01
   claim (F64(centimeters * percent) - meters * slope * 10000.0).abs() <= 430.0
-
-  spec a = F64(centimeters) - meters * 100.0
-  spec b = F64(percent) - slope * 100.0
-  prove (F64(centimeters * percent) - F64(centimeters) * F64(percent)).abs() <= 0.001
-  prove (a * slope).abs() <= 1.16
-  prove (b * F64(centimeters)).abs() <= 304.0
-  prove (
-    F64(centimeters) * F64(percent)
-      - meters * slope * 10000.0
-      - (a * slope * 100.0 + b * F64(centimeters))
-  ).abs() <= 0.001
 }

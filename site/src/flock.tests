@@ -36,3 +36,9 @@ test "a gale drains a leader altogether, while its follower holds on" {
   for _ in 0..20 * moments_per_second { flock.fly(pair(130, -105, headwind: 100)) }
   expect flock.strengths[0] == 0 and flock.strengths[1] > 69_000
 }
+
+test "a bird that a gale has drained gets nothing back until it finds a wake" {
+  var flock = Flock([9999, 9999], 0)
+  for _ in 0..60 * moments_per_second { flock.fly(pair(130, 105)) }
+  expect flock.strengths[0] == 0 and flock.strengths[1] > 70_000
+}

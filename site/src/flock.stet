@@ -100,6 +100,13 @@ pub fn Flock.fly(edit self, flights: [Flight]) {
     is_in_a_wake or @strengths[bird] < before.strengths[bird] or @strengths[bird] <= 15_200
   }
 
+  // However spent it is, a bird only gains strength from a wake.
+  claim every bird in 0..@size() {
+    if @strengths[bird] > before.strengths[bird] {
+      @helpers[bird] is some(giver) and flights[giver].pose.shelters(flights[bird].pose)
+    }
+  }
+
   // Each moment of help is added to both tallies, and nothing else is.
   claim every bird in 0..@size() {
     every giver in 0..@size() {

@@ -42,17 +42,22 @@ pub fn Flock.share_of_strength(self, bird: BirdId) -> F32 {
   F32(@strengths[bird]) / F32(full_strength)
 }
 
-// A tired bird catches its breath faster than a fresh one, so each way of flying has a strength at
-// which it levels off: 88% in a wake and 15% outside one, in still air.
+// A tired bird flies more sparingly than a fresh one, so each way of flying has a strength at which
+// it levels off: 88% in a wake and 15% outside one, in still air. Only a wake gives any back.
 pub fn strength_after(strength: Strength, headwind: Headwind, is_helped: Bool) -> Strength {
-  // In still air, it's below those strengths that a bird gains, and above them that it loses.
+  // Above those strengths a bird loses. Below them, in still air, it gains only if it's helped.
   spec level = if is_helped { 88_000 } else { 15_000 }
-  claim if headwind == 0 and strength <= level - 500 { strength < result <= level }
   claim if strength > level { result < strength }
+  claim if headwind == 0 and strength <= level - 500 {
+    if is_helped { strength < result <= level } else { result == strength }
+  }
+
+  claim is_helped or result <= strength
 
   effort = 170 + headwind * 6
   recovery = (full_strength - strength) / 500
-  max(0, strength + recovery - (if is_helped { effort / 7 } else { effort }))
+  change = if is_helped { recovery - effort / 7 } else { min(recovery - effort, 0) }
+  max(0, strength + change)
 }
 
 // A wake never leaves a bird worse off, and a headwind never leaves it better off.

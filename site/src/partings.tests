@@ -1,3 +1,4 @@
+import ./shirkers
 import ./staging { make_debt, run_for, sizes_in, sky_of }
 
 test "a line breaks just behind a bird that's owed more than its limit" {
@@ -32,6 +33,18 @@ test "a tired bird that its line owes too much leaves for another" {
   sky.skeins[0].aloof_until = 9999
   run_for(edit sky, 12)
   expect sky.skeins.any(skein => skein.line.birds.has(2) and skein.line.size() > 20)
+}
+
+test "a bird that has left doesn't go back because the line's front bird has gone too" {
+  var sky = sky_of([9])
+  make_debt(edit sky, 2, 1, 290)
+  make_debt(edit sky, 2, 3, 290)
+  while sky.skeins.size == 1 { consider_leaving(edit sky, 0) }
+  expect shirkers.corrupt(edit sky, 4)
+  for _ in 0..10 * moments_per_second {
+    sky.step()
+    expect sky.skeins.any(skein => skein.line.birds == [2])
+  }
 }
 
 test "a bird that's just as tired, but is owed less, stays" {

@@ -1,3 +1,4 @@
+import random
 import ./shirkers
 import ./staging { make_debt, run_for, sizes_in, sky_of }
 
@@ -44,6 +45,32 @@ test "a bird that has left doesn't go back because the line's front bird has gon
   for _ in 0..10 * moments_per_second {
     sky.step()
     expect sky.skeins.any(skein => skein.line.birds == [2])
+  }
+}
+
+test "a bird that has left joins none of those that it left, however their line comes apart" (
+  seed: u16,
+) {
+  var chance = random.new(seed)
+  size: Size = chance.between(3, 9)
+  leaver: BirdId = chance.between(1, size - 2)
+  var sky = Sky.of(seed, [(size, vec2(0, 0))])
+  make_debt(edit sky, leaver, leaver - 1, 290)
+  make_debt(edit sky, leaver, leaver + 1, 290)
+  while sky.skeins.size == 1 { consider_leaving(edit sky, 0) }
+
+  for _ in 0..15 * moments_per_second {
+    number = chance.below(sky.skeins.size)
+    line = sky.skeins[number].line
+    place = chance.below(line.size())
+    match chance.below(30) {
+      0 => shirkers.change_ways(edit sky, line.leader())
+      1 if place != line.front => break_off(edit sky, number, place)
+      else => {}
+    }
+
+    sky.step()
+    expect sky.skeins.any(skein => skein.line.birds == [leaver])
   }
 }
 

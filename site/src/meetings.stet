@@ -56,7 +56,7 @@ fn would_join(sky: Sky, guest_number: Size, host_number: Size) -> Bool {
 
   // Of two that are the same size only one may chase, or they'd circle each other.
   if (guest.line.size(), guest.whim) >= (host.line.size(), host.whim) { return false }
-  if guest.shuns is some(bird) and host.line.birds.has(bird) { return false }
+  if guest.has_left(host) or host.has_left(guest) { return false }
   if sky.birds[host.line.leader()].is_shirker or is_barred(sky, guest.line.leader(), host.line) {
     return false
   }
@@ -102,7 +102,7 @@ pub fn join(edit sky: Sky, guest: Size, berth: Berth) {
 
   line = copy sky.skeins[guest].line
   edit host = sky.skeins[berth.host]
-  host.shuns = none
+  host.shuns.clear()
   match berth.way {
     :lengthen(gap) => host.line.absorb(line, gap)
     :cut_in(gap) => {

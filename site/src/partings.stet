@@ -109,13 +109,13 @@ pub fn break_off(edit sky: Sky, number: Size, place: Place) {
   set_off(edit sky, tail, side, aloof_seconds: 9)
 }
 
-// The bird at this place goes off by itself, and won't come back to the same line.
+// The bird at this place goes off by itself, and looks for another line.
 fn drop_out(edit sky: Sky, number: Size, place: Place) {
   claim sky.is_regrouping_of(old sky) and has_split(sky, old sky, number, place)
 
   side = F32(place - sky.skeins[number].line.front).sign()
   bird = sky.skeins[number].line.remove(place)
-  set_off(edit sky, Line([bird]), side, aloof_seconds: 2, shuns: sky.skeins[number].line.leader())
+  set_off(edit sky, Line([bird]), side, aloof_seconds: 2, shuns: sky.skeins[number].line.birds)
 }
 
 // Whether the bird that was at this place now heads a new line, and no other line has changed.
@@ -128,7 +128,13 @@ spec fn has_split(sky: Sky, before: Sky, number: Size, place: Place) -> Bool {
     }
 }
 
-fn set_off(edit sky: Sky, take line: Line, side: F32, aloof_seconds: Int, shuns: BirdId? = none) {
+fn set_off(
+  edit sky: Sky,
+  take line: Line,
+  side: F32,
+  aloof_seconds: Int,
+  take shuns: List<BirdId> = [],
+) {
   veer = vec2(-1.6, side * 2.6)
   sky.birds[line.leader()].post.velocity += veer
   sky.skeins.push(Skein {

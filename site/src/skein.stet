@@ -15,7 +15,7 @@ pub data Skein {
   whim: F32,                   // This seeds its wandering, and the size that it likes to be.
   course: Vec2 = Vec2.zero(),  // Its leader is easing toward this velocity.
   aloof_until: Int = 0,        // It joins no other skein before this moment.
-  shuns: BirdId? = none,       // It won't join the line that this bird is in.
+  shuns: List<BirdId> = [],    // A lone bird has just left the line of these.
 }
 
 // How many places this bird has, in all of the lines together.
@@ -45,6 +45,12 @@ pub spec fn Skein.is_settled(self, birds: [Ibis], ledger: Ledger) -> Bool {
 // This drifts over the minutes, so the skeins never settle into one arrangement.
 pub fn Skein.liked_size(self, time: F32) -> Int {
   mix(15, 80, noise(vec2(@whim + 80, time * 0.012)).powi(2)).to_int_clamped()
+}
+
+// Whether the other is the line that it left. Lines split and merge, so that's any line that has
+// most of those birds, or is mostly made of them.
+pub fn Skein.has_left(self, other: Skein) -> Bool {
+  2 * @shuns.count(bird => other.line.birds.has(bird)) > min(@shuns.size, other.line.size())
 }
 
 pub fn Skein.airspace(self, birds: [Ibis]) -> Airspace {

@@ -17,6 +17,15 @@ test "a portrait gives each tally in seconds, with a grudge before the latest co
   expect Portrait.of(scene, 0).companions.map(row => row.refuses) == [true]
 }
 
+test "a portrait gives a limit that isn't a whole number of seconds as it is" {
+  var scene = sky_of([2])
+  scene.flock = flock.Flock([319, 319], 80_000)
+  make_debt(edit scene, 1, 0, 310)
+  portrait = Portrait.of(scene, 1)
+  expect not portrait.companions[0].is_refused
+  expect "{portrait.limit_seconds}, {portrait.companions[0].given}" == "15.95, 15.50"
+}
+
 test "a portrait says who is in front, who is in a wake and who is alone" {
   var scene = sky_of([5, 1])
   scene.step()

@@ -26,6 +26,27 @@ test "a portrait gives a limit that isn't a whole number of seconds as it is" {
   expect "{portrait.limit_seconds}, {portrait.companions[0].given}" == "15.95, 15.50"
 }
 
+fn as_read(figure: Str) -> Int {
+  ((figure.to_float() else panic("not a number")) * 20.0).round().to_int_clamped()
+}
+
+test "a portrait's figures show every moment of help, and explain whether it refuses" (
+  limit: u8,
+  got: u8,
+  gave: u8,
+) {
+  var scene = sky_of([2])
+  scene.flock = flock.Flock([limit, 999], 80_000)
+  make_debt(edit scene, 1, 0, Int(got) + 1)
+  make_debt(edit scene, 0, 1, Int(gave) * 2)
+  (portrait, tally) = (Portrait.of(scene, 0), scene.flock.ledger.tally(0, 1))
+  row = portrait.companions[0]
+  (given, received) = (as_read("{row.given}"), as_read("{row.received}"))
+  expect (given, received) == (tally.given, tally.received)
+  expect as_read("{portrait.limit_seconds}") == limit
+  expect row.is_refused == (given - received > limit)
+}
+
 test "a portrait says who is in front, who is in a wake and who is alone" {
   var scene = sky_of([5, 1])
   scene.step()

@@ -4,13 +4,22 @@ import ./flock { full_strength, moments_per_second }
 import ./sky { Sky }
 import ./tallies { BirdId }
 
-// One tally, in whole seconds. `is_refused` means that the followed bird won't lead this companion,
-// and `refuses` that the companion won't lead it.
+// A single moment can tip a debt past a limit, so the figures aren't rounded.
+pub type Seconds = Decimal(2)
+
+fn seconds_of(moments: Int) -> Seconds {
+  claim result.units * moments_per_second == moments * 100
+
+  Seconds.units(moments * (100 / moments_per_second))
+}
+
+// One tally. `is_refused` means that the followed bird won't lead this companion, and `refuses`
+// that the companion won't lead it.
 pub data Companion {
   id: Int,
   name: Text,
-  given: Int,
-  received: Int,
+  given: Seconds,
+  received: Seconds,
   is_refused: Bool,
   refuses: Bool,
 }
@@ -22,7 +31,7 @@ pub data Portrait {
   doing: Text,
   is_shirker: Bool,
   percent_strength: Int,
-  limit_seconds: Int,
+  limit_seconds: Seconds,
   companions: List<Companion>,
 }
 
@@ -32,7 +41,7 @@ pub fn Portrait.of(sky: Sky, id: BirdId) -> Portrait {
     doing: doing(sky, id),
     is_shirker: sky.birds[id].is_shirker,
     percent_strength: sky.flock.strengths[id] * 100 / full_strength,
-    limit_seconds: sky.flock.ledger.limit(id) / moments_per_second,
+    limit_seconds: seconds_of(sky.flock.ledger.limit(id)),
     companions: companions_of(sky.flock.ledger, id),
   }
 }
@@ -44,8 +53,8 @@ fn companions_of(ledger: tallies.Ledger, id: BirdId) -> List<Companion> {
     .map(other => Companion {
       id: other,
       name: name_of(other),
-      given: ledger.tally(id, other).given / moments_per_second,
-      received: ledger.tally(id, other).received / moments_per_second,
+      given: seconds_of(ledger.tally(id, other).given),
+      received: seconds_of(ledger.tally(id, other).received),
       is_refused: ledger.refuses(id, other),
       refuses: ledger.refuses(other, id),
     })

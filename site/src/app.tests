@@ -1,5 +1,5 @@
 import shading { fract }
-import test_tabs { css, open_tab, wait }
+import test_tabs { BrowserTab, css, open_tab, wait }
 import extra/gestures
 import ./daylight { Daylight }
 import ./greenery
@@ -242,4 +242,26 @@ test "a pinch zooms, and draws no wind" {
   viewer.watch(250ms)
   viewer.expect_birds_drawn()
   expect viewer.tab.is_visible("Drag across the sky to draw a headwind.")
+}
+
+// A pan lets go of the bird, so its card tells whether the view was panned. Nothing is drawn.
+fn open_following() -> BrowserTab {
+  tab = open_sky(width: 900, height: 600).tab
+  tab.set_gpu_drawing(false)
+  for key in ["p", "s", "f"] { tab.press(key) }
+  expect is_following(tab)
+  tab
+}
+
+fn is_following(tab: BrowserTab) -> Bool {
+  wait(250ms)
+  tab.count(css(".portrait")) == 1
+}
+
+test "an arrow key pans after a button has been pressed" {
+  set_time_limit(8m)
+  tab = open_following()
+  tab.click("Zoom in")
+  tab.press("left")
+  expect not is_following(tab)
 }

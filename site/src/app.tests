@@ -258,10 +258,22 @@ fn is_following(tab: BrowserTab) -> Bool {
   tab.count(css(".portrait")) == 1
 }
 
-test "an arrow key pans after a button has been pressed" {
+test "the arrow keys pan whichever button has the focus, except in the tallies, which scroll" {
   set_time_limit(8m)
   tab = open_following()
-  tab.click("Zoom in")
-  tab.press("left")
-  expect not is_following(tab)
+  buttons = List.filled_by(
+    tab.count(css(".toolbar button")),
+    k => ".toolbar :nth-child({k + 1} of button)",
+  ) + [".portrait header button", ".portrait > button"]
+  for k, button in buttons {
+    tab.focus(css(button))
+    tab.press(["left", "up", "right", "down"][k % 4])
+    expect not is_following(tab)
+    tab.press("f")
+    expect is_following(tab)
+  }
+
+  tab.focus(css(".tallies button", text: tab.texts(css(".tallies tbody button"))[0]))
+  for arrow in ["left", "up", "right", "down"] { tab.press(arrow) }
+  expect is_following(tab)
 }

@@ -28,6 +28,7 @@ pub view Card(bird: Portrait, has_room: Bool) {
   </section>
 }
 
+// Here the arrow keys scroll the table, and don't pan.
 view Tallies(companions: List<Companion>) {
   live columns = [
     data_table.column("name", "Companion", sortable: false, width: 152),
@@ -42,6 +43,7 @@ view Tallies(companions: List<Companion>) {
     empty="No companions yet."
     cards={false}
     class="tallies"
+    on.keydown={if event.key.starts_with("Arrow") { event.stop_propagation() }}
   >
     view cell(companion, field) {
       match field {

@@ -89,11 +89,12 @@ pub fn run(chosen: Action) {
 
 pub fn close_guide() { @shows_guide = false }
 
-// The arrow keys pan, as they would in a window 800 pixels on a side.
+// The arrow keys pan, as they would in a window 800 pixels on a side. No button has a use for them,
+// so they count as the page's own wherever the focus is.
 pub fn press_key(event: KeyEvent) {
   if @listener.press(event, commands) is some(chosen) {
     run(chosen)
-  } else if gestures.key(event, 800.0, 800.0) is some(motion) {
+  } else if gestures.key(KeyEvent { ..event, target_is_self: true }, 800.0, 800.0) is some(motion) {
     ask(if motion.scale == 1.0 { dragging(motion) } else { :zoom_by(F32(motion.scale)) })
   }
 }

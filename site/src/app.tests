@@ -1,4 +1,4 @@
-import shading { fract }
+import shading { Vec2, fract }
 import test_tabs { BrowserTab, css, open_tab, wait }
 import extra/gestures
 import ./daylight { Daylight }
@@ -276,4 +276,28 @@ test "the arrow keys pan whichever button has the focus, except in the tallies, 
   tab.focus(css(".tallies button", text: tab.texts(css(".tallies tbody button"))[0]))
   for arrow in ["left", "up", "right", "down"] { tab.press(arrow) }
   expect is_following(tab)
+}
+
+// Two fingers start at these points, and take turns to move, in ten steps, as real ones do.
+fn slide_fingers(tab: BrowserTab, starts: [Vec2], moves: [Vec2]) {
+  for k, at in starts {
+    tab.finger_down(css("canvas"), F64(at.x), F64(at.y), finger: k + 1)
+  }
+
+  for step in 1..=10 {
+    for k, start in starts {
+      at = start + moves[k] * (F32(step) / 10)
+      tab.finger_move(css("canvas"), F64(at.x), F64(at.y), finger: k + 1)
+    }
+  }
+
+  tab.finger_up(finger: 2)
+  tab.finger_up()
+}
+
+test "two fingers pan away from a bird that's being followed" {
+  set_time_limit(8m)
+  tab = open_following()
+  slide_fingers(tab, [vec2(250, 350), vec2(370, 350)], [vec2(100, 0), vec2(100, 0)])
+  expect not is_following(tab)
 }

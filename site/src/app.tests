@@ -295,9 +295,23 @@ fn slide_fingers(tab: BrowserTab, starts: [Vec2], moves: [Vec2]) {
   tab.finger_up()
 }
 
-test "two fingers pan away from a bird that's being followed" {
+test "two fingers that travel together let go of a bird, and ones that pinch keep it" {
   set_time_limit(8m)
   tab = open_following()
-  slide_fingers(tab, [vec2(250, 350), vec2(370, 350)], [vec2(100, 0), vec2(100, 0)])
-  expect not is_following(tab)
+  (right, down) = (vec2(70, 0), vec2(0, 70))
+  for (first, second, is_pan) in [
+    (right, right, true),
+    (-down, -down, true),
+    (down - right, down * 0.8 - right * 1.2, true),
+    (-right, right, false),
+    (right * 0.5, right * -0.5, false),
+    (Vec2.zero(), right * 2, false),
+    (right, Vec2.zero(), false),
+    (down * 0.2 - right, down * 0.2 + right * 0.6, false),
+  ] {
+    slide_fingers(tab, [vec2(250, 350), vec2(370, 350)], [first, second])
+    expect is_following(tab) == not is_pan
+    if is_pan { tab.press("f") }
+    expect is_following(tab)
+  }
 }

@@ -12,6 +12,12 @@ pub var has_followed = false
 var requests: List<Request> = []
 var pointers = gestures.Pointers.new()
 var is_panning = false
+
+// Since the latest press, the middle of the fingers has moved this far, and they've spread this much
+// farther from it.
+var travel = Vec2.zero()
+var spread: F32 = 0
+
 var listener = shortcuts.Listener()
 
 pub fn ask(request: Request) {
@@ -27,12 +33,34 @@ pub fn take_requests() -> List<Request> { replace(edit @requests, []) }
 // A second finger makes the whole gesture a pan, so no wind is drawn as the fingers lift.
 pub fn press(event: PointerEvent) {
   @is_panning = event.shift or event.button != 0 or @pointers.count() > 0
+  (@travel, @spread) = (Vec2.zero(), 0)
   @pointers.press(event)
 }
 
 pub fn move(event: PointerEvent) {
   motion = @pointers.move(event) else return
-  ask(if @is_panning { dragging(motion) } else { :blow(start_of(motion), end_of(motion)) })
+  if @is_panning {
+    pan_or_pinch(motion, vec2(F32(event.x), F32(event.y)))
+  } else {
+    ask(:blow(start_of(motion), end_of(motion)))
+  }
+}
+
+// A pinch moves the fingers' middle by no more than it spreads them, give or take this many pixels.
+const pinch_slack: F32 = 30
+
+// Fingers report one at a time, so every step has some scale, and only the whole gesture tells a pan
+// from a pinch. A pan is asked for apart from its scale, so that it lets go of a followed bird.
+fn pan_or_pinch(motion: Motion, finger: Vec2) {
+  (from, to, scale) = (start_of(motion), end_of(motion), F32(motion.scale))
+  @travel += to - from
+  @spread += (finger - to).length() * (1 - 1 / scale)
+  if @travel.length() > @spread.abs() + pinch_slack {
+    ask(:drag_view(from, to, 1))
+    ask(:drag_view(to, to, scale))
+  } else {
+    ask(dragging(motion))
+  }
 }
 
 pub fn lift(event: PointerEvent) {

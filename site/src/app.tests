@@ -315,3 +315,27 @@ test "two fingers that travel together let go of a bird, and ones that pinch kee
     expect is_following(tab)
   }
 }
+
+test "the hint to tap a bird stays until a bird has been followed, and no longer" {
+  set_time_limit(8m)
+  var viewer = open_sky(width: 900, height: 600)
+  viewer.tab.set_gpu_drawing(false)
+  for key in ["p", "w", "f"] { viewer.tab.press(key) }
+  expect not is_following(viewer.tab)
+  expect viewer.tab.texts(css(".hint")) == ["Tap a bird to see its tallies."]
+
+  gap = viewer.empty_points().first_where(
+    point => point.x > 320
+      and viewer.twin.sky.birds.all(
+        bird => (bird.at - viewer.twin.camera.place_under(point)).length() > 9
+      )
+  ) else panic("no empty sky")
+  viewer.drag(gap, gap)
+  expect not is_following(viewer.tab)
+  expect viewer.tab.texts(css(".hint")) == ["Tap a bird to see its tallies."]
+
+  for key in ["s", "f"] { viewer.tab.press(key) }
+  expect is_following(viewer.tab)
+  viewer.tab.press("escape")
+  expect not is_following(viewer.tab) and viewer.tab.count(css(".hint")) == 0
+}

@@ -24,6 +24,7 @@ var screen: HTMLCanvasElement? = none
 var has_gpu: Bool? = none
 var census: Census? = none
 var followed: Portrait? = none
+var has_followed = false
 
 // A browser may take its GPU away, as after a long sleep, and then have none for a while.
 task find_gpu {
@@ -59,6 +60,7 @@ task play {
     if now >= next_report or not requests.is_empty() {
       @census = Census.of(world.sky)
       @followed = world.followed.map(id => Portrait.of(world.sky, id))
+      @has_followed = @has_followed or world.followed is not none
       next_report = now + report_period_ms
     }
   }
@@ -84,7 +86,7 @@ view Page() {
       if @followed is some(bird) {
         <Card bird={bird} has_room={census.has_room()}/>
       } else {
-        <Hint shirkers={census.shirkers}/>
+        <Hint shirkers={census.shirkers} has_followed={@has_followed}/>
       }
       <Toolbar census={census}/>
     }

@@ -7,7 +7,6 @@ import ./world { Request }
 pub var is_paused = false
 pub var shows_guide = false
 pub var has_blown = false
-pub var has_followed = false
 
 var requests: List<Request> = []
 var pointers = gestures.Pointers.new()
@@ -22,7 +21,6 @@ var listener = shortcuts.Listener()
 
 pub fn ask(request: Request) {
   @has_blown = @has_blown or request is :blow(_, _) | :blow_across
-  @has_followed = @has_followed or request is :tap(_) | :find_shirker
   @requests.push(request)
 }
 

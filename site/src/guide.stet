@@ -4,10 +4,10 @@ import widgets/shortcuts
 import ./controls
 
 // It suggests one thing at a time, and goes once the viewer has tried them all.
-pub view Hint(shirkers: Int) {
+pub view Hint(shirkers: Int, has_followed: Bool) {
   if not controls.has_blown {
     <p class="hint panel">"Drag across the sky to draw a headwind."</p>
-  } else if not controls.has_followed {
+  } else if not has_followed {
     <p class="hint panel">
       if shirkers == 0 {
         "Tap a bird to see its tallies."

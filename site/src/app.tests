@@ -339,3 +339,18 @@ test "the hint to tap a bird stays until a bird has been followed, and no longer
   viewer.tab.press("escape")
   expect not is_following(viewer.tab) and viewer.tab.count(css(".hint")) == 0
 }
+
+test "the keys alone can pick a fair bird, read its tallies and make it shirk" {
+  set_time_limit(8m)
+  var viewer = open_sky(width: 900, height: 600)
+  viewer.tab.set_gpu_drawing(false)
+  for key in ["p", "left", "b"] { viewer.tab.press(key) }
+  expect is_following(viewer.tab)
+  middle = viewer.twin.camera.place_under(vec2(450 - 80, 300))
+  nearest = viewer.twin.sky.nearest_bird(middle, _ => true) else panic("no birds")
+  expect viewer.tab.texts(css(".portrait h2, .badge")) == [portrait.name_of(nearest)]
+
+  viewer.tab.press_in("Make it shirk", "enter")
+  wait(250ms)
+  expect viewer.tab.texts(css(".portrait h2, .badge")) == [portrait.name_of(nearest), "shirker"]
+}

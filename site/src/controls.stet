@@ -81,6 +81,7 @@ fn end_of(motion: Motion) -> Vec2 { vec2(F32(motion.x), F32(motion.y)) }
 
 pub type Action =
   | add_shirkers
+  | find_bird
   | find_shirker
   | raise_wind
   | let_go
@@ -91,6 +92,7 @@ pub type Action =
 
 pub const commands: List<Command<Action>> = [
   Command { id: :add_shirkers, label: "Add shirkers", keys: "s" },
+  Command { id: :find_bird, label: "Follow the bird in the middle", keys: "b" },
   Command { id: :find_shirker, label: "Follow a shirker", keys: "f" },
   Command { id: :let_go, label: "Stop following", keys: "escape" },
   Command { id: :raise_wind, label: "Raise a headwind", keys: "w" },
@@ -103,6 +105,7 @@ pub const commands: List<Command<Action>> = [
 pub fn run(chosen: Action) {
   match chosen {
     :add_shirkers => ask(:add_shirkers)
+    :find_bird => ask(:find_bird)
     :find_shirker => ask(:find_shirker)
     :let_go => ask(:let_go)
     :raise_wind => ask(:blow_across)

@@ -33,6 +33,7 @@ pub type Request =
   | add_shirkers
   | tap(Vec2)
   | follow(BirdId)
+  | find_bird
   | find_shirker
   | let_go
   | change_ways
@@ -78,6 +79,7 @@ pub fn World.obey(edit self, request: Request) {
     }
     :tap(point) => if @bird_near(point) is some(bird) { @follow(bird) } else { @let_go() }
     :follow(bird) => @follow(bird)
+    :find_bird => if @sky.nearest_bird(@camera.center, _ => true) is some(bird) { @follow(bird) }
     :find_shirker => if shirkers.next(@sky, @followed) is some(bird) { @follow(bird) }
     :let_go => @let_go()
     :change_ways => if @followed is some(bird) { shirkers.change_ways(edit @sky, bird) }

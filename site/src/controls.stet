@@ -12,8 +12,8 @@ var requests: List<Request> = []
 var pointers = gestures.Pointers.new()
 var is_panning = false
 
-// Since the latest press, the middle of the fingers has moved this far, and they've spread this much
-// farther from it.
+// Since the latest press, the middle of the fingers has moved this far, and they've spread this
+// much farther from it.
 var travel = Vec2.zero()
 var spread: F32 = 0
 
@@ -47,8 +47,8 @@ pub fn move(event: PointerEvent) {
 // A pinch moves the fingers' middle by no more than it spreads them, give or take this many pixels.
 const pinch_slack: F32 = 30
 
-// Fingers report one at a time, so every step has some scale, and only the whole gesture tells a pan
-// from a pinch. A pan is asked for apart from its scale, so that it lets go of a followed bird.
+// Fingers report one at a time, so every step has some scale, and only the whole gesture tells a
+// pan from a pinch. A pan is asked for apart from its scale, so that it lets go of a followed bird.
 fn pan_or_pinch(motion: Motion, finger: Vec2) {
   (from, to, scale) = (start_of(motion), end_of(motion), F32(motion.scale))
   @travel += to - from

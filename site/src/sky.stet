@@ -158,6 +158,9 @@ pub fn Sky.step(edit self) {
     }
   }
 
+  // The rules go easier on a shirker's debts, so a step mustn't be able to make one.
+  claim every id, bird in @birds { not bird.is_shirker or (old @birds)[id].is_shirker }
+
   // A bird is helped exactly when its body is in its leader's wake, and it isn't hanging back.
   claim every id, bird in @birds {
     every giver in 0..@birds.size {

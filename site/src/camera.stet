@@ -2,8 +2,8 @@
 import shading { Camera2d, Vec2, exp, sqrt, vec2 }
 import ./skein { sky_reach }
 
-// At a zoom of 1 the window shows about a quarter of the birds, and at the widest it shows them
-// all.
+// At a zoom of 1 the window shows about a quarter of the birds, and at the widest a desktop's
+// shows nearly all.
 pub const widest_zoom: F32 = 0.35
 const closest_zoom: F32 = 9
 

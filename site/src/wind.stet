@@ -6,7 +6,7 @@ pub const columns = 150
 pub const rows = 100
 const cell_meters: F32 = 4
 
-// The grid is centered on the migration, and reaches well beyond it.
+// The grid is centered on the migration, and covers all of it but a rare straggler.
 pub const extent: Vec2 = vec2(F32(columns), F32(rows)) * cell_meters
 
 const drift_speed: F32 = 1.8

@@ -158,6 +158,17 @@ pub fn Sky.step(edit self) {
     }
   }
 
+  // A grudge begins as a debt passes the limit, and lasts until none of the debt is left.
+  claim every id in 0..@birds.size {
+    every other in 0..@birds.size {
+      was = before.ledger.tally(id, other)
+      given = was.given + Int(@flock.helpers[other] == some(id))
+      received = was.received + Int(@flock.helpers[id] == some(other))
+      borne = if before.ledger.refuses(id, other) { 0 } else { before.ledger.limit(id) }
+      @flock.ledger.refuses(id, other) == (given - received > borne)
+    }
+  }
+
   // The rules go easier on a shirker's debts, so a step mustn't be able to make one.
   claim every id, bird in @birds { not bird.is_shirker or (old @birds)[id].is_shirker }
 

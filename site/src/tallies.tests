@@ -47,3 +47,22 @@ test "grudges have no cap, and don't count against the ordinary tallies on eithe
   for bird in 0..73 { ledger.make_room(bird) }
   expect ledger.memories[0].tallies.size == 72
 }
+
+// One of two birds offers to lead the other for this many moments.
+data Turn { is_first: Bool, moments: u8 } where moments <= 9
+
+test "a bird gives no help from when a debt passes its limit until all is repaid" (turns: [Turn]) {
+  limits: List<Size> = [3, 5]
+  var ledger = Ledger(limits), given = [0, 0], is_waiting = [false, false]
+  for turn in turns {
+    (giver, receiver) = if turn.is_first { (0, 1) } else { (1, 0) }
+    for _ in 0..turn.moments {
+      expect ledger.help(giver, receiver, 0) == not is_waiting[giver]
+      if not is_waiting[giver] { given[giver] += 1 }
+      if given[giver] - given[receiver] > limits[giver] { is_waiting[giver] = true }
+      if given[giver] == given[receiver] { is_waiting[receiver] = false }
+      expect [ledger.refuses(0, 1), ledger.refuses(1, 0)] == is_waiting
+      expect [ledger.tally(0, 1).given, ledger.tally(0, 1).received] == given
+    }
+  }
+}

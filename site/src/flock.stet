@@ -70,7 +70,7 @@ pub proof fn wakes_help_and_winds_hinder(strength: Strength, wind: Headwind, is_
 spec fn is_help_due(ledger: Ledger, flights: [Flight], giver: BirdId, bird: BirdId) -> Bool {
   flights[bird].following == some(giver)
     and flights[giver].pose.shelters(flights[bird].pose)
-    and ledger.tally(giver, bird).given - ledger.tally(giver, bird).received <= ledger.limit(giver)
+    and not ledger.refuses(giver, bird)
 }
 
 // Every bird flies for one moment.
@@ -82,8 +82,8 @@ pub fn Flock.fly(edit self, flights: [Flight]) {
   claim @size() == before.size() and @moment == before.moment + 1
   claim every bird in 0..@size() { @ledger.limit(bird) == before.ledger.limit(bird) }
 
-  // A bird is helped exactly when it's in the wake of the bird that it follows, and that bird isn't
-  // owed more than its limit.
+  // A bird is helped exactly when it's in the wake of the bird that it follows, and that bird holds
+  // no grudge against it.
   claim every bird in 0..@size() {
     every giver in 0..@size() {
       (@helpers[bird] == some(giver)) == is_help_due(before.ledger, flights, giver, bird)
@@ -121,6 +121,13 @@ pub fn Flock.fly(edit self, flights: [Flight]) {
     }
   }
 
+  // A grudge begins as a debt passes the limit, and lasts until none of the debt is left.
+  claim every a in 0..@size() {
+    every b in 0..@size() {
+      @ledger.refuses(a, b) == before.ledger.would_refuse(a, b, @ledger.owed(a, b))
+    }
+  }
+
   // A tally is dated by the latest help that passed between its two birds.
   claim every a in 0..@size() {
     every b in 0..@size() {
@@ -148,7 +155,7 @@ fn record_help(edit ledger: Ledger, helpers: [BirdId?], now: Int) {
   proved require helpers.size == ledger.size()
   proved require every bird in 0..helpers.size {
     if helpers[bird] is some(giver) {
-      giver < helpers.size and giver != bird and not ledger.refuses(giver, bird)
+      giver < helpers.size and helpers[giver] != some(bird) and not ledger.refuses(giver, bird)
     }
   }
 
@@ -178,6 +185,7 @@ spec fn has_recorded(
       have_met = help == 1 or (giver < count and helpers[giver] == some(bird))
       (was, tally) = (before.tally(giver, bird), after.tally(giver, bird))
       tally.given == was.given + help
+        and after.refuses(giver, bird) == before.would_refuse(giver, bird, after.owed(giver, bird))
         and tally.last_moment == if have_met { now } else { was.last_moment }
     }
   }

@@ -1,8 +1,12 @@
 // A grudge, from the moment that it begins until it's repaid.
+import shading { vec2 }
 import ./flock { Flock }
+import ./ibis { Ibis }
+import ./line { Line }
+import ./portrait { Portrait }
 import ./shirkers
 import ./sky { Sky }
-import ./staging { make_debt, sky_of }
+import ./staging { make_debt, run_for, sky_of }
 import ./tallies { BirdId }
 
 const lender: BirdId = 0
@@ -10,8 +14,8 @@ const debtor: BirdId = 9
 
 // The lender's limit is 20.15 s, and it has led a shirker for 20.20 s, which has since led it for
 // `repaid` moments.
-fn after_refusal(sizes: [Size], repaid: Int) -> Sky {
-  var sky = sky_of(sizes)
+fn after_refusal(sizes: [Size], repaid: Int, apart: F32 = 25) -> Sky {
+  var sky = sky_of(sizes, apart)
   sky.flock = Flock(List.filled(sky.birds.size, 403), 80_000)
   expect shirkers.corrupt(edit sky, debtor)
   make_debt(edit sky, lender, debtor, 404)
@@ -31,4 +35,57 @@ test "a shirker that has repaid one moment is kept out of the line, until it's s
   }
 
   expect sky.flock.share_of_strength(debtor) < 0.22
+}
+
+// A bird's first tally, as its card has it.
+fn first_row(sky: Sky, bird: BirdId) -> (Text, Bool, Bool) {
+  row = Portrait.of(sky, bird).companions[0]
+  ("Gave {row.given}, got {row.received}", row.is_refused, row.refuses)
+}
+
+test "both cards mark a grudge until its last moment is repaid, and then the shirker may cut in" {
+  var sky = after_refusal([9, 1], repaid: 403)
+  expect first_row(sky, lender) == ("Gave 20.20, got 20.15", true, false)
+  expect first_row(sky, debtor) == ("Gave 20.15, got 20.20", false, true)
+
+  make_debt(edit sky, debtor, lender, 1)
+  expect first_row(sky, lender) == ("Gave 20.20, got 20.20", false, false)
+  expect first_row(sky, debtor) == ("Gave 20.20, got 20.20", false, false)
+  run_for(edit sky, 8)
+  expect share_a_line(sky) and sky.birds[debtor].is_shirker
+}
+
+test "after a grudge is repaid, it takes a whole limit to start another" {
+  var sky = after_refusal([9, 1], repaid: 404)
+  make_debt(edit sky, lender, debtor, 403)
+  expect first_row(sky, lender) == ("Gave 40.35, got 20.20", false, false)
+  make_debt(edit sky, lender, debtor, 1)
+  expect first_row(sky, lender) == ("Gave 40.40, got 20.20", true, false)
+}
+
+test "a half-repaid grudge outlasts newer tallies, and doesn't count as one of the 12" {
+  // These birds are too far apart to meet.
+  var sky = after_refusal(List.filled(17, 1), repaid: 200, apart: 300)
+  for other in 1..17 {
+    if other != debtor { make_debt(edit sky, lender, other, 1) }
+  }
+
+  run_for(edit sky, 15)
+  expect sky.flock.ledger.memories[lender].tallies.keys().sorted() == sky.ids()[4..]
+  expect first_row(sky, lender) == ("Gave 20.20, got 10.00", true, false)
+  expect first_row(sky, debtor) == ("Gave 10.00, got 20.20", false, true)
+}
+
+test "a bird rides the wake of one that it refuses, until that has repaid it" {
+  var sky = after_refusal(List.filled(10, 1), repaid: 200, apart: 300)
+  shirkers.change_ways(edit sky, debtor)
+  sky.birds[lender] = Ibis(sky.birds[debtor].at + vec2(-1.3, 1))
+  sky.skeins[debtor].line = Line([debtor, lender])
+  _ = sky.skeins.swap_remove(lender)
+  for _ in 0..204 {
+    expect sky.flock.ledger.refuses(lender, debtor)
+    sky.step()
+  }
+
+  expect first_row(sky, lender) == ("Gave 20.20, got 20.20", false, false)
 }

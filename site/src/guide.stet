@@ -30,8 +30,10 @@ pub view Guide() {
       "shirker ignores the offer, so its debt passes the leader’s limit, and the line breaks."
     </p>
     <p>
-      "That leader remembers, and won’t let the shirker cut into its line until it has paid "
-      "something back. A shirker that’s left alone until it’s spent gives in, and takes its turn."
+      "That leader holds a grudge until the whole debt is repaid. Till then it won’t lead that "
+      "bird, even one that now plays fair, or let it cut into its line, though it may ride that "
+      "bird’s wake. Once they’re even, it takes a whole limit to start another grudge. A shirker "
+      "that’s left alone until it’s spent gives in, and takes its turn."
     </p>
     <p class="muted">
       "Drag to draw a headwind, and tap a bird to follow it. Scroll or pinch to zoom. Pan with two "

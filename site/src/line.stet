@@ -43,7 +43,7 @@ pub fn Line.bird_before(self, gap: Gap) -> BirdId {
   @birds[if gap <= @front { gap } else { gap - 1 }]
 }
 
-// The first place whose bird owes the one ahead of it more than that one's limit.
+// The first place whose bird is refused by the one ahead of it.
 pub fn Line.refused_place(self, ledger: Ledger) -> Place? {
   claim if result is some(place) {
     place < @size() and @is_refused(place, ledger)
@@ -59,8 +59,7 @@ pub fn Line.refused_place(self, ledger: Ledger) -> Place? {
 }
 
 pub spec fn Line.is_refused(self, place: Place, ledger: Ledger) -> Bool {
-  @ahead_of(place) is some(ahead)
-    and ledger.owed(@birds[ahead], @birds[place]) > ledger.limit(@birds[ahead])
+  @ahead_of(place) is some(ahead) and ledger.refuses(@birds[ahead], @birds[place])
 }
 
 // The bird at this place changes places with the one ahead of it.

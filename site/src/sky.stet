@@ -143,7 +143,7 @@ pub fn Sky.step(edit self) {
   claim @is_whole() and @birds.size == old @birds.size and @flock.moment == before.moment + 1
   claim every bird in 0..@birds.size { @flock.ledger.limit(bird) == before.ledger.limit(bird) }
 
-  // A debt that had passed its limit when this moment began has broken its line by now.
+  // A grudge that was held when this moment began has broken its line by now.
   claim @is_settled(before.ledger) and follow_their_lines(@birds, @skeins)
   claim every id, bird in @birds { hangs_back_when_due(bird, id, before.ledger) }
 
@@ -164,8 +164,7 @@ pub fn Sky.step(edit self) {
       was = before.ledger.tally(id, other)
       given = was.given + Int(@flock.helpers[other] == some(id))
       received = was.received + Int(@flock.helpers[id] == some(other))
-      borne = if before.ledger.refuses(id, other) { 0 } else { before.ledger.limit(id) }
-      @flock.ledger.refuses(id, other) == (given - received > borne)
+      @flock.ledger.refuses(id, other) == before.ledger.would_refuse(id, other, given - received)
     }
   }
 
@@ -194,7 +193,8 @@ pub fn Sky.step(edit self) {
       (was, tally) = (before.ledger.tally(id, other), @flock.ledger.tally(id, other))
       given = was.given + Int(@flock.helpers[other] == some(id))
       received = was.received + Int(@flock.helpers[id] == some(other))
-      is_ordinary = -before.ledger.limit(other) <= given - received <= before.ledger.limit(id)
+      is_ordinary = not before.ledger.would_refuse(id, other, given - received)
+        and not before.ledger.would_refuse(other, id, received - given)
       (tally.given == given and tally.received == received) or (is_ordinary and tally == Tally {})
     }
   }

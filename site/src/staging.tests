@@ -6,8 +6,8 @@ import ./tallies { BirdId }
 import ./wake { Pose }
 
 // One chevron of each size, side by side. Birds are numbered from the first one's left tip.
-pub fn sky_of(sizes: [Size]) -> Sky {
-  Sky.of(1, List.filled_by(sizes.size, k => (sizes[k], vec2(0, F32(k) * 25))))
+pub fn sky_of(sizes: [Size], apart: F32 = 25) -> Sky {
+  Sky.of(1, List.filled_by(sizes.size, k => (sizes[k], vec2(0, F32(k) * apart))))
 }
 
 pub fn run_for(edit sky: Sky, seconds: Int) {

@@ -4,14 +4,15 @@
 // A bird's position in the flock's lists.
 pub type BirdId = Size
 
-// One bird's record of one companion. `last_moment` is when either last helped the other.
-pub data Tally { given: Int = 0, received: Int = 0, last_moment: Int = 0 }
+// One bird's record of one companion. `last_moment` is when either last helped the other. It's a
+// grudge, on both sides, from when either's debt passes the other's limit until all is repaid.
+pub data Tally { given: Int = 0, received: Int = 0, last_moment: Int = 0, is_grudge: Bool = false }
 
 // `limit` is the most that this bird lets a companion owe it before it refuses to lead them.
 pub data Memory { limit: Size, tallies: Map<BirdId, Tally> = Map() }
 
-// A bird starts to forget companions once it has more ordinary tallies than this. Grudges, which
-// are debts that have passed a limit, aren't counted and have no cap.
+// A bird starts to forget companions once it has more ordinary tallies than this. Grudges aren't
+// counted, and have no cap.
 pub const capacity = 12
 
 pub type Ledger { pub readonly memories: List<Memory> }
@@ -32,6 +33,18 @@ pub type Ledger { pub readonly memories: List<Memory> }
     every receiver in 0..@memories.size {
       tally_in(@memories, giver, receiver).given - tally_in(@memories, giver, receiver).received
         <= @memories[giver].limit + 1
+    }
+  }
+  // Both birds know of a grudge. A debt that's past the limit is always one, and no debt never is.
+  claim every bird in 0..@memories.size {
+    every other in 0..@memories.size {
+      tally = tally_in(@memories, bird, other)
+      tally.is_grudge == tally_in(@memories, other, bird).is_grudge
+        and if tally.is_grudge {
+          tally.given != tally.received
+        } else {
+          tally.given - tally.received <= @memories[bird].limit
+        }
     }
   }
 
@@ -62,8 +75,15 @@ pub fn Ledger.owed(self, bird: BirdId, companion: BirdId) -> Int {
   tally.given - tally.received
 }
 
+// Whether `bird` holds a grudge against `companion`.
 pub fn Ledger.refuses(self, bird: BirdId, companion: BirdId) -> Bool {
-  @owed(bird, companion) > @limit(bird)
+  tally = @tally(bird, companion)
+  tally.is_grudge and tally.given > tally.received
+}
+
+// Whether `bird` should refuse `companion` once it comes to be owed this much.
+pub spec fn Ledger.would_refuse(self, bird: BirdId, companion: BirdId, owed: Int) -> Bool {
+  if @refuses(bird, companion) { owed > 0 } else { owed > @limit(bird) }
 }
 
 // Writes one moment of help in both birds' tallies. It returns false if the giver refuses.
@@ -71,9 +91,7 @@ pub fn Ledger.help(edit self, giver: BirdId, receiver: BirdId, now: Int) -> Bool
   require giver < @size() and receiver < @size() and giver != receiver
   spec before = old self
 
-  claim result
-    == (before.tally(giver, receiver).given - before.tally(giver, receiver).received
-      <= before.limit(giver))
+  claim result == not before.refuses(giver, receiver)
   claim @size() == before.size()
   claim every bird in 0..@size() { @limit(bird) == before.limit(bird) }
   claim every a in 0..@size() {
@@ -81,6 +99,10 @@ pub fn Ledger.help(edit self, giver: BirdId, receiver: BirdId, now: Int) -> Bool
       @tally(a, b).given
         == before.tally(a, b).given + (if result and a == giver and b == receiver { 1 } else { 0 })
     }
+  }
+
+  claim every a in 0..@size() {
+    every b in 0..@size() { @refuses(a, b) == before.would_refuse(a, b, @owed(a, b)) }
   }
 
   // Those two have now seen each other, and nobody else has.
@@ -93,21 +115,31 @@ pub fn Ledger.help(edit self, giver: BirdId, receiver: BirdId, now: Int) -> Bool
 
   if @refuses(giver, receiver) { return false }
   (mine, theirs) = (@tally(giver, receiver), @tally(receiver, giver))
-  @memories[giver].tallies[receiver] = Tally { ..mine, given: mine.given + 1, last_moment: now }
+  given = mine.given + 1
+
+  // If it's a grudge already, the giver is the debtor.
+  is_grudge = if mine.is_grudge {
+    given < mine.received
+  } else {
+    given - mine.received > @limit(giver)
+  }
+
+  @memories[giver].tallies[receiver] = Tally { ..mine, given, last_moment: now, is_grudge }
   @memories[receiver].tallies[giver] = Tally {
     ..theirs,
     received: theirs.received + 1,
     last_moment: now,
+    is_grudge,
   }
 
   true
 }
 
-// Whether either bird's debt has passed the other's limit.
+// Whether either bird refuses the other.
 pub fn Ledger.is_grudge(self, a: BirdId, b: BirdId) -> Bool {
-  claim result == not (-@limit(b) <= @tally(a, b).given - @tally(a, b).received <= @limit(a))
+  claim if a < @size() and b < @size() { result == (@refuses(a, b) or @refuses(b, a)) }
 
-  @refuses(a, b) or @refuses(b, a)
+  @tally(a, b).is_grudge
 }
 
 // If the bird has too many tallies, it and its longest-unseen companion forget each other.

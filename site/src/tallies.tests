@@ -12,7 +12,7 @@ test "help is written in both birds' tallies, and in nobody else's" {
   expect ledger.memories[2].tallies.is_empty()
 }
 
-test "a bird refuses once a debt has passed its own limit, and relents when it's repaid" {
+test "a bird refuses once a debt has passed its own limit, and relents when all is repaid" {
   var ledger = Ledger([3, 50])
   help_for(edit ledger, 0, 1, 3)
   expect not ledger.refuses(0, 1)
@@ -20,6 +20,8 @@ test "a bird refuses once a debt has passed its own limit, and relents when it's
   expect not ledger.help(0, 1, 0)
   expect ledger.owed(0, 1) == 4
 
+  help_for(edit ledger, 1, 0, 3)
+  expect not ledger.help(0, 1, 0)
   expect ledger.help(1, 0, 0)
   expect ledger.help(0, 1, 0)
 }

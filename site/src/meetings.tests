@@ -32,3 +32,12 @@ test "a line loses nobody if its leader turns shirker just as it passes another'
   sky.step()
   expect sky.skeins.flat_map(skein => skein.line.birds).sorted() == sky.ids()
 }
+
+test "a line doesn't bring a shirker in to one that refuses it, but may bring a bird that's fair" {
+  is_shirker = each(true, false)
+  var sky = sky_of([9, 3])
+  make_debt(edit sky, 0, 9, 999)
+  sky.birds[9].is_shirker = is_shirker
+  berth = nearest_berth(sky, 1, sky.skeins.map(skein => skein.airspace(sky.birds)))
+  expect (berth is none) == is_shirker
+}

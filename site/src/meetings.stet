@@ -19,12 +19,18 @@ pub type Berth { pub readonly host: Size, way: Way, approach: Vec2 }
 
 pub fn Berth.is_reached(self) -> Bool { @approach.length() < docking_distance }
 
-// Nobody joins their own line, and only a lone bird cuts in.
+// Nobody joins their own line, only a lone bird cuts in, and no shirker comes in to a line that has
+// a bird that refuses it.
 pub spec fn Berth.suits(self, sky: Sky, guest: Size) -> Bool {
   guest < sky.skeins.size
     and @host < sky.skeins.size
     and @host != guest
     and (@way is :lengthen(_) or sky.skeins[guest].line.size() == 1)
+    and every id in sky.skeins[guest].line.birds {
+      if id < sky.birds.size and sky.birds[id].is_shirker {
+        every member in sky.skeins[@host].line.birds { not sky.flock.ledger.refuses(member, id) }
+      }
+    }
 }
 
 pub fn nearest_berth(sky: Sky, guest: Size, airspaces: [Airspace]) -> Berth? {

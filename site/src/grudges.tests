@@ -89,3 +89,16 @@ test "a bird rides the wake of one that it refuses, until that has repaid it" {
 
   expect first_row(sky, lender) == ("Gave 20.20, got 20.20", false, false)
 }
+
+test "a line breaks behind a bird that refuses a fair debtor, even a bird that's due for a swap" {
+  var sky = after_refusal([9, 1], repaid: 200)
+  shirkers.change_ways(edit sky, debtor)
+  make_debt(edit sky, 7, 8, each(0, 300))  // This tires the lender, which then asks sooner.
+  sky.skeins[0].line.insert(0, debtor)
+  _ = sky.skeins.pop()
+  sky.birds[debtor] = Ibis(sky.birds[lender].at + vec2(-1.3, -1))
+  sky.step()
+  expect sky.skeins.any(skein => skein.line.birds == [debtor]) and sky.refusals == 1
+  expect sky.flock.helpers[debtor] is none
+  expect first_row(sky, lender) == ("Gave 20.20, got 10.00", true, false)
+}

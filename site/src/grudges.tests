@@ -1,4 +1,5 @@
 // A grudge, from the moment that it begins until it's repaid.
+import random
 import shading { vec2 }
 import ./flock { Flock }
 import ./ibis { Ibis }
@@ -101,4 +102,23 @@ test "a line breaks behind a bird that refuses a fair debtor, even a bird that's
   expect sky.skeins.any(skein => skein.line.birds == [debtor]) and sky.refusals == 1
   expect sky.flock.helpers[debtor] is none
   expect first_row(sky, lender) == ("Gave 20.20, got 10.00", true, false)
+}
+
+test "a refusal parts the two birds, whatever the line's shape and whoever else is due a turn" (
+  seed: u16,
+) {
+  var chance = random.new(seed), sky = Sky.of(seed, [(Size(chance.between(2, 9)), vec2(0, 0))])
+  edit line = sky.skeins[0].line
+  line.lead_from(chance.below(line.size()))
+  pairs: List<(BirdId, BirdId)> = line.birds.filter_map(id => (try line.ahead_of(id), id))
+  (refuser, refused) = pairs[chance.below(pairs.size)]
+  make_debt(edit sky, refuser, refused, 481)
+  make_debt(edit sky, refused, refuser, chance.below(300))
+  for (leader, follower) in pairs { make_debt(edit sky, leader, follower, chance.below(300)) }
+  sky.birds[refused].is_shirker = chance.chance(0.3)
+
+  sky.step()
+  expect not sky.skeins.any(
+    skein => skein.line.birds.has(refuser) and skein.line.birds.has(refused)
+  )
 }

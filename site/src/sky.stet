@@ -245,6 +245,8 @@ fn Sky.take_turns(edit self) {
   claim @is_regrouping_of(old self)
 
   for number in 0..@skeins.size {
+    // This line is about to break, and a swap mustn't smooth that over.
+    if @skeins[number].line.refused_place(@flock.ledger) is not none { continue }
     turns.take_turns(edit @skeins[number].line, edit @birds, @flock)
     if @is_due(number, moments_per_second) { turns.even_up(edit @skeins[number].line, edit @birds) }
   }

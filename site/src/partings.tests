@@ -36,6 +36,19 @@ test "a tired bird that its line owes too much leaves for another" {
   expect sky.skeins.any(skein => skein.line.birds.has(2) and skein.line.size() > 20)
 }
 
+test "a bird that has left keeps its tallies of its neighbors, and they keep theirs" {
+  var sky = sky_of([5])
+  make_debt(edit sky, 2, 1, 290)
+  make_debt(edit sky, 2, 3, 290)
+  while sky.skeins.size == 1 { consider_leaving(edit sky, 0) }
+  expect sky.skeins[1].line.birds == [2] and sky.birds[2].act == :leaving
+  run_for(edit sky, 10)
+  for neighbor in [1, 3] {
+    given = sky.flock.ledger.tally(2, neighbor).given
+    expect given >= 290 and sky.flock.ledger.tally(neighbor, 2).received == given
+  }
+}
+
 test "a bird that has left doesn't go back because the line's front bird has gone too" {
   var sky = sky_of([9])
   make_debt(edit sky, 2, 1, 290)

@@ -22,6 +22,12 @@ pub type Flock {
   pub readonly moment: Int = 0,
 }
   claim @strengths.size == @ledger.size() and @helpers.size == @ledger.size()
+  // Whoever calls it, nothing but making room takes any help out of a tally.
+  claim every method except [make_room] {
+    @size() == old @size() and every a in 0..@size() {
+      every b in 0..@size() { @ledger.tally(a, b).given >= (old @ledger).tally(a, b).given }
+    }
+  }
 
 pub fn Flock.new(limits: [Size], strength: Strength) -> Flock {
   claim result.size() == limits.size
@@ -172,7 +178,7 @@ fn record_help(edit ledger: Ledger, helpers: [BirdId?], now: Int) {
 }
 
 // Whether `after` is `before` with the help that the first `count` birds received.
-spec fn has_recorded(
+pub spec fn has_recorded(
   before: Ledger,
   after: Ledger,
   helpers: [BirdId?],
@@ -195,6 +201,9 @@ spec fn has_recorded(
 pub fn Flock.make_room(edit self, bird: BirdId) {
   require bird < @size()
   claim @ledger.has_made_room(old @ledger, bird)
+  claim every other in 0..@size() {
+    @ledger.ordinary_count(other) <= (old @ledger).ordinary_count(other)
+  }
 
   // Forgetting loses no grudge and rewrites no tally, and it changes nobody's strength.
   claim @ledger.has_only_forgotten(old @ledger)

@@ -28,6 +28,12 @@ pub type Ledger { pub readonly memories: List<Memory> }
       other < @memories.size and other != bird and @memories[other].tallies.has(bird)
     }
   }
+  // No tally is blank.
+  claim every memory in @memories {
+    every _, tally in memory.tallies {
+      tally.given >= 0 and tally.received >= 0 and tally.given + tally.received > 0
+    }
+  }
   // Nobody is led for more than the one moment that takes its debt past the limit.
   claim every giver in 0..@memories.size {
     every receiver in 0..@memories.size {
@@ -165,17 +171,22 @@ pub fn Ledger.make_room(edit self, bird: BirdId) {
   }
 
   claim @has_made_room(before, bird)
+  claim every other in 0..@size() { @ordinary_count(other) <= before.ordinary_count(other) }
 
   companion = @one_too_many(bird) else return
   _ = @memories[bird].tallies.swap_remove(companion)
   _ = @memories[companion].tallies.swap_remove(bird)
 }
 
+pub spec fn Ledger.ordinary_count(self, bird: BirdId) -> Int {
+  @memories[bird].tallies.count((_, tally) => not tally.is_grudge)
+}
+
 // Whether this ledger is `before` with one companion forgotten, if the bird had more than 12
 // ordinary tallies, or with nothing changed if it didn't.
 pub spec fn Ledger.has_made_room(self, before: Ledger, bird: BirdId) -> Bool {
   ordinary = before.memories[bird].tallies.keys().filter(other => not before.is_grudge(bird, other))
-  if ordinary.size <= 12 { return identical(self, before) }
+  if before.ordinary_count(bird) <= 12 { return identical(self, before) }
   @memories[bird].tallies.size == before.memories[bird].tallies.size - 1
     and any stalest in ordinary {
       last_seen = before.tally(bird, stalest).last_moment
@@ -208,8 +219,7 @@ pub spec fn Ledger.has_only_forgotten(self, before: Ledger) -> Bool {
 }
 
 fn Ledger.one_too_many(self, bird: BirdId) -> BirdId? {
-  if @memories[bird].tallies.size <= capacity { return none }
+  if @memories[bird].tallies.count((_, tally) => not tally.is_grudge) <= capacity { return none }
   ordinary = @memories[bird].tallies.keys().filter(other => not @is_grudge(bird, other))
-  if ordinary.size <= capacity { return none }
   ordinary.min_by(other => @tally(bird, other).last_moment)
 }

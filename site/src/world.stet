@@ -1,6 +1,7 @@
 // The sky and the viewer's place in it.
 import shading { Vec2, vec2 }
 import ./camera { Camera }
+import ./flock { Flock }
 import ./ibis { moment_seconds }
 import ./shirkers
 import ./sky { Sky }
@@ -52,6 +53,7 @@ pub fn World.time(self) -> F32 { @sky.time() - @lag }
 pub fn World.advance(edit self, seconds: F32, is_paused: Bool = false) {
   // The flock only flies by whole steps of the sky, for which the rules are proved.
   claim @sky.flock.moment == old @sky.flock.moment + Sky.step.calls.size
+  claim never uses Flock.make_room except [Sky.step]
 
   if not is_paused { @lag -= seconds }
   while @lag < 0 {

@@ -30,6 +30,8 @@ pub fn break_refused_lines(edit sky: Sky) {
     invariant sky.is_whole()
       and sky.is_regrouping_of(old sky)
       and sky.skeins.size >= old sky.skeins.size
+
+    // The lines so far are settled, and those that began so haven't been touched.
     invariant 0 <= number <= sky.skeins.size
       and every done in 0..number { sky.skeins[done].is_settled(sky.birds, sky.flock.ledger) }
     invariant every at, skein in old sky.skeins {

@@ -1,3 +1,5 @@
+import ./skein { sky_reach }
+
 fn point_of(world: World, id: BirdId) -> Vec2 {
   (world.sky.birds[id].at - world.camera.view().top_left) * world.camera.pixels_per_meter()
 }
@@ -43,4 +45,33 @@ test "looking for a shirker goes through them all in turn" {
   }
 
   expect seen == [5, 90, 700, 5]
+}
+
+// The viewer drags this place to the middle of the window.
+fn pan_to(edit world: World, at: Vec2) {
+  point = (at - world.camera.view().top_left) * world.camera.pixels_per_meter()
+  world.obey(:drag_view(point, world.camera.window / 2, 1))
+}
+
+fn is_in_view(world: World, id: BirdId) -> Bool {
+  (point_of(world, id) / world.camera.window - 0.5).max_abs_component() < 0.5
+}
+
+test "a bird far beyond the migration's edge stays in view once it's panned to, and can be tapped" {
+  var world = World(1)
+  stray = world.sky.skeins[0].line.birds[0]
+  shift = vec2(sky_reach.x * 1.2 + 35, 0) - world.sky.birds[stray].at
+  for id in world.sky.skeins[0].line.birds {
+    world.sky.birds[id].at += shift
+    world.sky.birds[id].post.at += shift
+  }
+
+  pan_to(edit world, world.sky.birds[stray].at)
+  for _ in 0..5 * 60 {
+    world.advance(1.0 / 60)
+    expect is_in_view(world, stray)
+  }
+
+  world.obey(:tap(point_of(world, stray)))
+  expect world.followed == stray
 }

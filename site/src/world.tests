@@ -1,3 +1,5 @@
+import random
+import shading { direction }
 import ./skein { sky_reach }
 
 fn point_of(world: World, id: BirdId) -> Vec2 {
@@ -74,4 +76,42 @@ test "a bird far beyond the migration's edge stays in view once it's panned to, 
 
   world.obey(:tap(point_of(world, stray)))
   expect world.followed == stray
+}
+
+// A few birds and lines, some of them far astray, in any window and at any zoom.
+fn scattered_world(edit chance: random.Rng) -> World {
+  chevrons = List.filled_by(
+    chance.between(1, 12),
+    _ => (Size(chance.between(1, 5)), any_direction(edit chance) * F32(chance.below(600))),
+  )
+
+  var world = World { sky: Sky.of(1, chevrons) }
+  world.camera.window = vec2(F32(chance.between(320, 2560)), F32(chance.between(320, 1440)))
+  world.obey(:drag_view(Vec2.zero(), Vec2.zero(), F32(chance.between(-2, 4)).exp2()))
+  world
+}
+
+fn any_direction(edit chance: random.Rng) -> Vec2 { direction(F32(chance.float()) * 6.3) }
+
+test "the view can be panned by short drags from any bird to any other, and stays there" (
+  seed: u16,
+) {
+  var chance = random.new(seed), world = scattered_world(edit chance)
+  birds = world.sky.birds
+  (from, to) = (birds[chance.below(birds.size)].at, birds[chance.below(birds.size)].at)
+  pan_to(edit world, from)
+  for _ in 0..20 {
+    pan_to(edit world, world.camera.center + (to - from) / 20)
+    world.advance(1, is_paused: true)
+  }
+
+  expect (world.camera.center - to).length() < 0.05
+}
+
+test "a view that's dragged 5 km from every bird comes back until it shows one" (seed: u16) {
+  var chance = random.new(seed), world = scattered_world(edit chance)
+  frames_a_second = each(4, 60)
+  pan_to(edit world, any_direction(edit chance) * 5600)
+  for _ in 0..4 * frames_a_second { world.advance(1 / F32(frames_a_second), is_paused: true) }
+  expect world.sky.ids().any(id => is_in_view(world, id))
 }

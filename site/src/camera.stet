@@ -1,18 +1,20 @@
 // The part of the sky that the window shows.
 import shading { Camera2d, Vec2, exp, sqrt, vec2 }
-import ./skein { sky_reach }
+import ./ibis { Ibis, limited }
 
 // At a zoom of 1 the window shows about a quarter of the birds, and at the widest a desktop's
 // shows nearly all.
 pub const widest_zoom: F32 = 0.35
 const closest_zoom: F32 = 9
 
-// `window` is its size in CSS pixels. `zoom` eases toward `wanted_zoom`.
+// `window` is its size in CSS pixels. `zoom` eases toward `wanted_zoom`, and a view that has
+// strayed eases back to `returning_to`.
 pub data Camera {
   center: Vec2 = Vec2.zero(),
   zoom: F32 = 1,
   wanted_zoom: F32 = 1,
   window: Vec2 = vec2(1280, 800),
+  returning_to: Vec2? = none,
 }
 
 pub fn Camera.pixels_per_meter(self) -> F32 {
@@ -36,18 +38,29 @@ pub fn Camera.drag(edit self, from: Vec2, to: Vec2, scale: F32) {
   @zoom = (@zoom * scale).clamp(widest_zoom, closest_zoom)
   @wanted_zoom = @zoom
   @center += held - @place_under(to)
+  @returning_to = none
 }
 
 pub fn Camera.zoom_to(edit self, zoom: F32) { @wanted_zoom = zoom.clamp(widest_zoom, closest_zoom) }
 
-// Eases toward the wanted zoom and the subject. With no subject, it eases back toward the migration
-// if too much of the view is empty.
-pub fn Camera.glide(edit self, seconds: F32, subject: Vec2? = none) {
+// Eases toward the wanted zoom and the subject. With no subject, it eases back toward the birds if
+// it has gone beyond them all.
+pub fn Camera.glide(edit self, seconds: F32, birds: [Ibis], subject: Vec2? = none) {
   ease = 1 - exp(seconds * -4)
   @zoom *= (@wanted_zoom / @zoom).pow(ease)
-  slack = (sky_reach * 1.2 - @view().size / 2).max(Vec2.zero())
-  goal = subject.map(at => at + @room_for_card()) else @center.min(slack).max(-slack)
+  @returning_to = if subject is none { @way_back(birds) else @returning_to } else { none }
+  goal = subject.map(at => at + @room_for_card()) else @returning_to else @center
   @center = @center.mix(goal, ease)
+}
+
+// The view may rest anywhere among the birds, however wide the gaps. It's beyond them all if none
+// lies ahead of it, looking away from the nearest, and should then have that one near its middle.
+fn Camera.way_back(self, birds: [Ibis]) -> Vec2? {
+  nearest = try birds.min_by(bird => (bird.at - @center).length_squared())
+  outward = @center - nearest.at
+  if birds.any(bird => (bird.at - @center).dot(outward) > 0) { return none }
+  size = @view().size
+  nearest.at + limited(outward, min(size.x, size.y) / 4)
 }
 
 // In a narrow window, style.css puts the card along the bottom, so the subject is kept above it.
@@ -65,6 +78,6 @@ test "a drag or a pinch keeps hold of the place under it" {
 
 test "a view that's dragged far from the birds comes back" {
   var camera = Camera { center: vec2(5000, -5000) }
-  camera.glide(5)
-  expect (camera.center / sky_reach).max_abs_component() < 1
+  camera.glide(5, [Ibis(vec2(-200, 0)), Ibis(vec2(150, -80)), Ibis(vec2(0, 120))])
+  expect (camera.center - vec2(150, -80)).length() < 30
 }

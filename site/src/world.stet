@@ -61,7 +61,7 @@ pub fn World.advance(edit self, seconds: F32, is_paused: Bool = false) {
     @lag += moment_seconds
   }
 
-  @camera.glide(seconds, @followed.map(id => @sky.birds[id].place_before(@lag)))
+  @camera.glide(seconds, @sky.birds, @followed.map(id => @sky.birds[id].place_before(@lag)))
 }
 
 pub fn World.obey(edit self, request: Request) {

@@ -1,5 +1,5 @@
 import shading { Vec2, fract }
-import test_tabs { BrowserTab, css, open_tab, wait }
+import test_tabs { BoundingBox, BrowserTab, becomes_true, css, open_tab, wait }
 import extra/gestures
 import ./daylight { Daylight }
 import ./greenery
@@ -353,4 +353,37 @@ test "the keys alone can pick a fair bird, read its tallies and make it shirk" {
   viewer.tab.press_in("Make it shirk", "enter")
   wait(250ms)
   expect viewer.tab.texts(css(".portrait h2, .badge")) == [portrait.name_of(nearest), "shirker"]
+}
+
+// The flight is paused on a shirker that has just been refused. Nothing is drawn.
+fn open_grudge() -> BrowserTab {
+  tab = open_sky(width: 320, height: 568).tab
+  tab.set_gpu_drawing(false)
+  for key in ["s", "f"] { tab.press(key) }
+  expect becomes_true(1m, () => tab.count(css(".grudge")) > 0)
+  tab.press("p")
+  tab
+}
+
+fn holds(outer: BoundingBox, inner: BoundingBox) -> Bool {
+  outer.x <= inner.x
+    and inner.x + inner.width <= outer.x + outer.width
+    and outer.y <= inner.y
+    and inner.y + inner.height <= outer.y + outer.height
+}
+
+test "a window of 320 by 568 shows all seven buttons, and the whole of a grudge's tally" {
+  set_time_limit(8m)
+  tab = open_grudge()
+  window = BoundingBox { x: 0.0, y: 0.0, width: 320.0, height: 568.0 }
+  expect tab.bounding_boxes(css(".toolbar button")).count(button => holds(window, button)) == 7
+
+  for mark in ["won’t lead it", "refused"] {
+    expect tab.texts(css(".grudge"))[0] == mark
+    cells = tab.bounding_boxes(css(".tallies tbody td"))[..3]
+    expect cells.all(cell => holds(tab.bounding_box(css(".tallies")), cell))
+    expect not tab.overflows_horizontally(css(".tallies, .tallies td"))
+    tab.click(tab.texts(css(".tallies tbody button"))[0])
+    wait(250ms)
+  }
 }

@@ -387,3 +387,23 @@ test "a window of 320 by 568 shows all seven buttons, and the whole of a grudge'
     wait(250ms)
   }
 }
+
+test "from 320 px up, no button or panel is cut off, and no tally scrolls sideways" {
+  set_time_limit(8m)
+  tab = open_grudge()
+  for (width, height) in [
+    (320, 568), (330, 480), (344, 882), (360, 640), (390, 844), (568, 320),
+    (700, 500), (701, 400), (1280, 800),
+  ] {
+    tab.resize(width, height)
+    wait(250ms)
+    window = BoundingBox { x: 0.0, y: 0.0, width: F64(width), height: F64(height) }
+    boxes = tab.bounding_boxes(css(".panel, .toolbar button, .portrait > button, header button"))
+    expect boxes.all(box => holds(window, box))
+    expect not tab.overflows_horizontally(css(".panel, .tallies, .tallies :is(th, td)"))
+
+    // There's room for the headings and at least one whole tally.
+    first_row = tab.bounding_boxes(css(".tallies tbody td"))[..3]
+    expect first_row.all(cell => holds(tab.bounding_box(css(".tallies")), cell))
+  }
+}

@@ -70,16 +70,29 @@ canvas { position: fixed; inset: 0; width: 100%; height: 100%; touch-action: non
 .portrait .vitals { font-size: 0.8rem; }
 .portrait > button { flex: none; }
 .shirks { color: #e3b5ff; background: #ce6fff30; }
-.grudge { margin-left: 0.5rem; font-size: 0.75rem; color: #ff8d9c; }
+.grudge { margin-left: 0.5rem; font-size: 0.75rem; color: #ff8d9c; white-space: nowrap; }
 
 .tallies { min-height: 0; overflow: auto; --row-background: transparent; }
-.tallies :is(th, td) { height: auto; padding-block: 0.2rem; }
+
+/* The figures take the width that they need, and the name and its mark wrap in what's left. */
+.tallies table { table-layout: auto; min-width: 0; }
+.tallies :is(th, td) { min-width: 4.4rem; height: auto; padding-block: 0.2rem; }
+.tallies :is(th, td):first-child { width: 100%; white-space: normal; }
 
 @media (max-width: 700px) {
-  .toolbar { gap: 0; }
+  .toolbar { gap: 0; width: max-content; max-width: calc(100vw - 1rem); }
+  .toolbar .primary { flex: none; }
   .toolbar .primary svg { display: none; }
-  .toolbar .icon { width: 2.3rem; min-width: 0; padding-inline: 0; }
-  .portrait { inset: auto 0.5rem 4.6rem; width: auto; max-height: 36dvh; gap: 0.2rem; padding: 0.2rem 0.75rem 0.6rem; }
+  .toolbar .icon { flex-shrink: 1; width: 2.3rem; min-width: 0; padding-inline: 0; }
+  .portrait { inset: auto 0.5rem 4.6rem; width: auto; max-height: max(36dvh, 14.5rem); gap: 0.2rem; padding: 0.2rem 0.75rem 0.6rem; }
+}
+
+/* A phone on its side has no height to spare, so the tallies go beside the rest of the card. */
+@media (540px <= width <= 700px) and (max-height: 500px) {
+  .portrait { display: grid; grid-template: auto auto minmax(0, 1fr) auto / 1fr 17rem; gap: 0 0.75rem; height: 7.6rem; }
+  .portrait .vitals { grid-row: span 2; }
+  .portrait .tallies { grid-area: 1 / 2 / 4; }
+  .portrait > button { grid-area: 4 / 2; }
 }
 
 @media (max-width: 700px), (max-height: 500px) {

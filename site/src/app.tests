@@ -406,4 +406,9 @@ test "from 320 px up, no button or panel is cut off, and no tally scrolls sidewa
     first_row = tab.bounding_boxes(css(".tallies tbody td"))[..3]
     expect first_row.all(cell => holds(tab.bounding_box(css(".tallies")), cell))
   }
+
+  tab.resize(320, 568)
+  tab.click("About this world")
+  expect tab.has_text(css(".guide"), "until the whole debt is repaid")
+  expect not tab.overflows_horizontally(css(".guide"))
 }

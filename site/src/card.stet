@@ -31,9 +31,9 @@ pub view Card(bird: Portrait, has_room: Bool) {
 // Here the arrow keys scroll the table, and don't pan.
 view Tallies(companions: List<Companion>) {
   live columns = [
-    data_table.column("name", "Companion", sortable: false, width: 152),
-    data_table.column("given", "Gave", sortable: false, width: 78, numeric: true),
-    data_table.column("received", "Got", sortable: false, width: 78, numeric: true),
+    data_table.column("name", "Companion", sortable: false),
+    data_table.column("given", "Gave", sortable: false, numeric: true),
+    data_table.column("received", "Got", sortable: false, numeric: true),
   ]
   live rows = data_table.table(companions, companion => "{companion.id}", @columns, is_paged: false)
 

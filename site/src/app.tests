@@ -412,3 +412,24 @@ test "from 320 px up, no button or panel is cut off, and no tally scrolls sidewa
   expect tab.has_text(css(".guide"), "until the whole debt is repaid")
   expect not tab.overflows_horizontally(css(".guide"))
 }
+
+test "the outermost bird can be dragged to the middle, is drawn there, and can be tapped" {
+  set_time_limit(8m)
+  var viewer = open_sky()
+  id = viewer.twin.sky.ids().max_by(id => viewer.twin.sky.birds[id].at.x) else panic("no birds")
+  middle = vec2(320, 240)
+  stride = (middle - viewer.point_of(id)) / 8
+  viewer.tab.key_down("shift")
+  for _ in 0..8 {
+    viewer.drag(middle, middle + stride)
+    viewer.twin.obey(:drag_view(middle, middle + stride, 1))
+  }
+
+  viewer.tab.key_up("shift")
+  viewer.watch(2s)
+  point = viewer.point_of(id)
+  expect (point - middle).length() < 40 and viewer.color_at(point).r > 200
+  viewer.drag(point, point)
+  viewer.watch(250ms)
+  expect viewer.tab.texts(css(".portrait h2")) == [portrait.name_of(id)]
+}

@@ -41,7 +41,7 @@ pub type Ledger { pub readonly memories: List<Memory> }
         <= @memories[giver].limit + 1
     }
   }
-  // Both birds know of a grudge. A debt that's past the limit is always one, and no debt never is.
+  // Both birds know of a grudge. A debt past the limit is always one, and an even tally never is.
   claim every bird in 0..@memories.size {
     every other in 0..@memories.size {
       tally = tally_in(@memories, bird, other)

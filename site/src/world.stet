@@ -53,6 +53,8 @@ pub fn World.time(self) -> F32 { @sky.time() - @lag }
 pub fn World.advance(edit self, seconds: F32, is_paused: Bool = false) {
   // The flock only flies by whole steps of the sky, for which the rules are proved.
   claim @sky.flock.moment == old @sky.flock.moment + Sky.step.calls.size
+
+  // Nor does a bird make room between those steps.
   claim never uses Flock.make_room except [Sky.step]
 
   if not is_paused { @lag -= seconds }

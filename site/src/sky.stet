@@ -7,6 +7,7 @@ import ./ibis { Ibis, have_same_leaders, have_same_shirkers, moment_seconds }
 import ./line { Line }
 import ./meetings
 import ./partings
+import ./reputations { Reputations }
 import ./shirkers
 import ./skein { Skein, has_each_bird_once, places_of, sky_reach }
 import ./tallies { BirdId, Ledger, Tally }
@@ -20,9 +21,10 @@ pub const bird_count = 2400
 const shortest_limit = 15 * moments_per_second
 const longest_limit = 24 * moments_per_second
 
-// `birds` and the lists in `flock` are in the same order.
+// `birds` and the lists in `flock` and `reputations` are in the same order.
 pub data Sky {
   flock: Flock,
+  reputations: Reputations,
   birds: List<Ibis>,
   skeins: List<Skein>,
   rng: random.Rng,
@@ -32,7 +34,7 @@ pub data Sky {
 
 // Every bird has one place in one line, and the lines have nobody else.
 pub spec fn Sky.is_whole(self) -> Bool {
-  @flock.size() == @birds.size and has_each_bird_once(@skeins, @birds.size)
+  @flock.size() == @birds.size and @reputations.size() == @birds.size and has_each_bird_once(@skeins, @birds.size)
 }
 
 pub spec fn Sky.has_limits_of_15_to_24_seconds(self) -> Bool {
@@ -60,9 +62,10 @@ spec fn hangs_back_when_due(bird: Ibis, id: BirdId, ledger: Ledger) -> Bool {
   bird.hangs_back == (not bird.is_shirker and room <= 2 * moments_per_second)
 }
 
-// Whether the same birds are in lines as `before`, with the same strengths, tallies and ways.
+// Whether the same birds are in lines as `before`, with the same strengths, tallies, names and ways.
 pub spec fn Sky.is_regrouping_of(self, before: Sky) -> Bool {
   identical(@flock, before.flock)
+    and identical(@reputations, before.reputations)
     and have_same_shirkers(@birds, before.birds)
     and every bird: BirdId { places_of(@skeins, bird) == places_of(before.skeins, bird) }
 }
@@ -98,7 +101,7 @@ pub fn Sky.of(seed: Int, chevrons: [(Size, Vec2)]) -> Sky {
   }
 
   limits: List<Size> = List.filled_by(birds.size, _ => rng.between(shortest_limit, longest_limit))
-  Sky { flock: Flock(limits, flock.full_strength * 4 / 5), birds, skeins, rng }
+  Sky { flock: Flock(limits, flock.full_strength * 4 / 5), reputations: Reputations(birds.size), birds, skeins, rng }
 }
 
 // Turning by this much each time spreads points evenly round a center.
@@ -216,6 +219,7 @@ pub fn Sky.step(edit self) {
   @flock.fly(@birds.map(bird => bird.flight()))
   @forget()
   @flap_or_give_in()
+  @reputations.note_grudges(@flock)
 }
 
 // A bird makes room once in five seconds, if it then has more than 12 ordinary tallies.

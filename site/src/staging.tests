@@ -22,3 +22,10 @@ pub fn make_debt(edit sky: Sky, leader: BirdId, follower: BirdId, moments: Int) 
   flights[follower] = Flight { pose: Pose { x: -130, y: 100 }, following: leader }
   for _ in 0..moments { sky.flock.fly(flights) }
 }
+
+// Has one bird lead a shirker until its grudge begins, which gives the shirker a bad name.
+pub fn make_grudge(edit sky: Sky, lender: BirdId, shirker: BirdId) {
+  sky.birds[shirker].is_shirker = true
+  while not sky.flock.ledger.refuses(lender, shirker) { make_debt(edit sky, lender, shirker, 1) }
+  sky.reputations.note_grudges(sky.flock)
+}

@@ -1,6 +1,8 @@
 // Which birds have a bad name, and who has heard of each. This only reads the flock, so hearsay
 // can't change a strength, a tally or a grudge.
+import ./earshot
 import ./flock { Flock }
+import ./ibis { Ibis }
 import ./tallies { BirdId }
 
 // `heard` says of each bird whether it has heard of this one.
@@ -49,4 +51,21 @@ fn Reputations.blame(edit self, lender: BirdId, debtor: BirdId) {
   var name = @names[debtor] else BadName { heard: List.filled(@size(), false) }
   name.heard[lender] = true
   @names[debtor] = name
+}
+
+// Each bird hears what its tellers had heard already, so word goes just one hop at a time.
+pub fn Reputations.spread(edit self, birds: [Ibis]) {
+  require birds.size == @size()
+
+  if @names.all(name => name is none) { return }
+  tellers = earshot.tellers(birds)
+  for bird in 0..birds.size {
+    if edit @names[bird] is some(name) { name.heard = after_telling(name.heard, bird, tellers) }
+  }
+}
+
+fn after_telling(heard: [Bool], subject: BirdId, tellers: [List<BirdId>]) -> List<Bool> {
+  List.filled_by(heard.size, listener => {
+    heard[listener] or (listener != subject and tellers[listener].any(teller => heard[teller]))
+  })
 }

@@ -1,4 +1,7 @@
+import shading { vec2 }
+import ./line { Line }
 import ./shirkers
+import ./sky { Sky }
 import ./staging { make_grudge, sky_of }
 
 test "a shirker gets a bad name in the moment that a grudge begins, and just its leader has heard" {
@@ -16,4 +19,62 @@ test "the bird with a second grudge joins those who have heard" {
   var sky = sky_of([1, 1, 1, 1])
   for lender in [3, 1] { make_grudge(edit sky, lender, 2) }
   expect sky.reputations.hearers(2) == [1, 3]
+}
+
+// Birds 0 to 3 fly in a row, and this shirker rides the wake of bird 0.
+const rider: BirdId = 4
+
+fn row_with_grudge_in(moment: Size) -> Sky {
+  var sky = sky_of([1, 1, 1, 1, 1])
+  sky.flock = Flock(List.filled(5, moment - 1), 80_000)
+  sky.skeins[0].line = Line([0, rider])
+  _ = sky.skeins.pop()
+  expect shirkers.corrupt(edit sky, rider)
+  sky
+}
+
+// The birds are held in their places, and kept from joining up.
+fn step_in_row(edit sky: Sky) {
+  for id, at in [vec2(0, 0), vec2(0, 9), vec2(0, 18), vec2(0, 29), vec2(-1.5, 1)] {
+    sky.birds[id] = Ibis { ..Ibis(at), is_shirker: sky.birds[id].is_shirker }
+  }
+
+  for edit skein in sky.skeins { skein.aloof_until = 9999 }
+  sky.step()
+}
+
+// Expects that the first birds of the row have heard, each from its own moment on, and no others.
+fn expect_heard_from(sky: Sky, moments: [Int]) {
+  expect sky.reputations.hearers(rider)
+    == sky.ids()[..moments.count(moment => moment <= sky.flock.moment)]
+}
+
+test "word goes one hop of up to 10 m at the end of every twentieth moment" {
+  moments = each([105, 120, 140], [119, 120, 140], [120, 140, 160])
+  var sky = row_with_grudge_in(moments[0])
+  for _ in 0..400 {
+    step_in_row(edit sky)
+    expect_heard_from(sky, moments)
+  }
+}
+
+test "a shirker hears, but doesn't tell until it plays fair" {
+  var sky = row_with_grudge_in(105)
+  expect shirkers.corrupt(edit sky, 1)
+  for _ in 0..200 {
+    if sky.flock.moment == 150 { shirkers.change_ways(edit sky, 1) }
+    step_in_row(edit sky)
+    expect_heard_from(sky, [105, 120, 160])
+  }
+
+  expect not sky.reputations.has_bad_name(1)
+}
+
+test "a bird tells all the names that it has heard, however many, and they aren't tallies" {
+  var sky = sky_of(List.filled(22, 1), apart: 300)
+  sky.birds[1] = Ibis(sky.birds[0].at + vec2(0, 9))
+  for shirker in 2..22 { make_grudge(edit sky, 0, shirker) }
+  sky.reputations.spread(sky.birds)
+  for shirker in 2..22 { expect sky.reputations.hearers(shirker) == [0, 1] }
+  expect sky.flock.ledger.memories[1].tallies.is_empty()
 }

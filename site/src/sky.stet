@@ -20,6 +20,7 @@ pub const bird_count = 2400
 
 const shortest_limit = 15 * moments_per_second
 const longest_limit = 24 * moments_per_second
+const moments_between_tellings = 20
 
 // `birds` and the lists in `flock` and `reputations` are in the same order.
 pub data Sky {
@@ -219,6 +220,12 @@ pub fn Sky.step(edit self) {
   @flock.fly(@birds.map(bird => bird.flight()))
   @forget()
   @flap_or_give_in()
+  @update_reputations()
+}
+
+// Telling comes first, since a bird only tells what it had heard before this moment.
+fn Sky.update_reputations(edit self) {
+  if @flock.moment % moments_between_tellings == 0 { @reputations.spread(@birds) }
   @reputations.note_grudges(@flock)
 }
 

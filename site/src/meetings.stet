@@ -20,7 +20,7 @@ pub type Berth { pub readonly host: Size, way: Way, approach: Vec2 }
 pub fn Berth.is_reached(self) -> Bool { @approach.length() < docking_distance }
 
 // Nobody joins their own line, only a lone bird cuts in, and no shirker comes in to a line that has
-// a bird that refuses it.
+// a bird that refuses it or has heard of it.
 pub spec fn Berth.suits(self, sky: Sky, guest: Size) -> Bool {
   guest < sky.skeins.size
     and @host < sky.skeins.size
@@ -28,7 +28,9 @@ pub spec fn Berth.suits(self, sky: Sky, guest: Size) -> Bool {
     and (@way is :lengthen(_) or sky.skeins[guest].line.size() == 1)
     and every id in sky.skeins[guest].line.birds {
       if id < sky.birds.size and sky.birds[id].is_shirker {
-        every member in sky.skeins[@host].line.birds { not sky.flock.ledger.refuses(member, id) }
+        every member in sky.skeins[@host].line.birds {
+          not sky.flock.ledger.refuses(member, id) and not sky.reputations.has_heard(member, id)
+        }
       }
     }
 }
@@ -68,9 +70,11 @@ fn would_join(sky: Sky, guest_number: Size, host_number: Size) -> Bool {
   guest.line.size() == 1 or guest.line.size() + host.line.size() <= host.liked_size(sky.time())
 }
 
-// One bird's grudge is enough to keep a shirker out of a whole line.
+// One bird that refuses a shirker, or has heard of it, is enough to keep it out of a whole line.
 fn is_barred(sky: Sky, bird: BirdId, line: Line) -> Bool {
-  sky.birds[bird].is_shirker and line.birds.any(member => sky.flock.ledger.refuses(member, bird))
+  sky.birds[bird].is_shirker and line.birds.any(member => {
+    sky.flock.ledger.refuses(member, bird) or sky.reputations.has_heard(member, bird)
+  })
 }
 
 // A shirker makes for the middle of an arm, well away from the front.

@@ -1,5 +1,5 @@
 import ./shirkers
-import ./staging { make_debt, run_for, sky_of }
+import ./staging { make_debt, make_grudge, pass_word, run_for, sky_of }
 
 test "a lone bird joins a chevron, and finds a wake there" {
   var sky = sky_of([9, 1])
@@ -37,6 +37,16 @@ test "a line doesn't bring a shirker in to one that refuses it, but may bring a 
   is_shirker = each(true, false)
   var sky = sky_of([9, 3])
   make_debt(edit sky, 0, 9, 999)
+  sky.birds[9].is_shirker = is_shirker
+  berth = nearest_berth(sky, 1, sky.skeins.map(skein => skein.airspace(sky.birds)))
+  expect (berth is none) == is_shirker
+}
+
+test "nor does a line bring a shirker in to one that has only heard of it" {
+  is_shirker = each(true, false)
+  var sky = Sky.of(1, [(9, vec2(0, 0)), (3, vec2(0, 25)), (1, vec2(0, 2000))])
+  make_grudge(edit sky, 12, 9)
+  pass_word(edit sky, 12, 0)
   sky.birds[9].is_shirker = is_shirker
   berth = nearest_berth(sky, 1, sky.skeins.map(skein => skein.airspace(sky.birds)))
   expect (berth is none) == is_shirker

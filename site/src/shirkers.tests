@@ -1,6 +1,6 @@
 import shading { vec2 }
-import ./flock { moments_per_second }
-import ./staging { make_debt, run_for, sizes_in, sky_of }
+import ./flock { Flock, moments_per_second }
+import ./staging { make_debt, make_grudge, pass_word, run_for, sizes_in, sky_of }
 
 fn is_alone(sky: Sky, bird: BirdId) -> Bool { sky.skeins.any(skein => skein.line.birds == [bird]) }
 
@@ -44,6 +44,39 @@ test "a line remembers a shirker and keeps it out, until it's spent and gives in
   expect sky.flock.share_of_strength(9) < 0.22
   run_for(edit sky, 25)
   expect not is_alone(sky, 9)
+}
+
+test "a line of strangers keeps a shirker out just if one of them has heard of it" {
+  has_heard = each(true, false)
+  var sky = Sky.of(1, [(9, vec2(0, 0)), (1, vec2(0, 25)), (1, vec2(0, 2000))])
+  make_grudge(edit sky, 10, 9)
+  if has_heard { pass_word(edit sky, 10, 0) }
+  expect sky.flock.ledger.memories[9].tallies.keys() == [10]
+  while sky.birds[9].is_shirker and is_alone(sky, 9) {
+    expect sky.time() < 150
+    sky.step()
+  }
+
+  expect is_alone(sky, 9) == has_heard
+  expect (sky.flock.share_of_strength(9) < 0.22) == has_heard
+}
+
+test "a bird that hears of the shirker behind it leads it until the debt passes its limit" {
+  var sky = sky_of([2, 1], apart: 2000)
+  sky.flock = Flock([403, 403, 403], 80_000)
+  make_grudge(edit sky, 2, 0)
+  run_for(edit sky, 5)
+  expect sky.flock.ledger.owed(1, 0) == 100
+  pass_word(edit sky, 2, 1)
+  for given in 101..=404 {
+    expect sky.reputations.hearers(0) == [1, 2]
+    sky.step()
+    expect sky.flock.ledger.tally(1, 0).given == given and sky.refusals == 0
+  }
+
+  sky.step()
+  expect sky.refusals == 1 and is_alone(sky, 0) and sky.flock.ledger.owed(1, 0) == 404
+  expect sky.reputations.hearers(0) == [1, 2]
 }
 
 test "a shirker that keeps its place in a line doesn't give in" {

@@ -1,6 +1,7 @@
 // Small skies for tests.
 import shading { vec2 }
 import ./flock { Flight, moments_per_second }
+import ./ibis { Ibis }
 import ./sky { Sky }
 import ./tallies { BirdId }
 import ./wake { Pose }
@@ -28,4 +29,11 @@ pub fn make_grudge(edit sky: Sky, lender: BirdId, shirker: BirdId) {
   sky.birds[shirker].is_shirker = true
   while not sky.flock.ledger.refuses(lender, shirker) { make_debt(edit sky, lender, shirker, 1) }
   sky.reputations.note_grudges(sky.flock)
+}
+
+// Has two birds tell each other what they've heard, as if all the rest were out of earshot.
+pub fn pass_word(edit sky: Sky, teller: BirdId, listener: BirdId) {
+  var bodies = sky.ids().map(id => Ibis(vec2(0, F32(id) * 50)))
+  bodies[listener] = bodies[teller]
+  sky.reputations.spread(bodies)
 }

@@ -1,14 +1,20 @@
-// Which birds have a bad name, and who has heard of each. This only reads the flock, so hearsay
-// can't change a strength, a tally or a grudge.
+// Which birds have a bad name, who has heard of each, and how near it is to being cleared. This
+// only reads the flock, so neither telling nor clearing can change a strength, a tally or a grudge.
 import ./earshot
-import ./flock { Flock }
+import ./flock { Flock, moments_per_second }
 import ./ibis { Ibis }
 import ./tallies { BirdId }
 
-// `heard` says of each bird whether it has heard of this one.
-data BadName { heard: List<Bool> }
+// A name is cleared once this many moments in front have counted.
+pub const full_turn = 10 * moments_per_second
 
-pub type Reputations { names: List<BadName?> }
+data BadName {
+  heard: List<Bool>,  // Whether each bird has heard of this one.
+  counted: Int = 0,   // The moments of its turn so far.
+}
+
+// `cleared` is how many names have ever been cleared.
+pub type Reputations { names: List<BadName?>, pub readonly cleared: Int = 0 }
   // A bird never hears of itself.
   claim every bird, entry in @names {
     if entry is some(name) { name.heard.size == @names.size and not name.heard[bird] }
@@ -36,6 +42,12 @@ pub fn Reputations.hearers(self, bird: BirdId) -> List<BirdId> {
   }
 
   hearers
+}
+
+pub fn Reputations.counted(self, bird: BirdId) -> Int { @names[bird]?.counted else 0 }
+
+pub fn Reputations.owes_turn(self, birds: [Ibis], bird: BirdId) -> Bool {
+  @has_bad_name(bird) and not birds[bird].is_shirker
 }
 
 // A refused bird gets no help, so a grudge against one that was just helped has only now begun.
@@ -68,4 +80,23 @@ fn after_telling(heard: [Bool], subject: BirdId, tellers: [List<BirdId>]) -> Lis
   List.filled_by(heard.size, listener => {
     heard[listener] or (listener != subject and tellers[listener].any(teller => heard[teller]))
   })
+}
+
+// Counts the latest moment toward each turn in front, and clears the names whose turns are done.
+pub fn Reputations.count_turns(edit self, birds: [Ibis], helpers: [BirdId?]) {
+  require birds.size == @size()
+
+  for id, bird in birds {
+    if edit @names[id] is some(name) {
+      if not bird.is_shirker and bird.leader is none and helpers.has(some(id)) { name.counted += 1 }
+      if name.counted == full_turn {
+        @names[id] = none
+        @cleared += 1
+      }
+    }
+  }
+}
+
+pub fn Reputations.restart_turn(edit self, bird: BirdId) {
+  if edit @names[bird] is some(name) { name.counted = 0 }
 }

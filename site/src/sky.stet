@@ -227,6 +227,7 @@ pub fn Sky.step(edit self) {
 fn Sky.update_reputations(edit self) {
   if @flock.moment % moments_between_tellings == 0 { @reputations.spread(@birds) }
   @reputations.note_grudges(@flock)
+  @reputations.count_turns(@birds, @flock.helpers)
 }
 
 // A bird makes room once in five seconds, if it then has more than 12 ordinary tallies.
@@ -310,7 +311,7 @@ fn Sky.take_turns(edit self) {
   for number in 0..@skeins.size {
     // This line is about to break, and a swap mustn't smooth that over.
     if @skeins[number].line.refused_place(@flock.ledger) is not none { continue }
-    turns.take_turns(edit @skeins[number].line, edit @birds, @flock)
+    turns.take_turns(edit @skeins[number].line, edit @birds, @flock, @reputations)
     if @is_due(number, moments_per_second) { turns.even_up(edit @skeins[number].line, edit @birds) }
   }
 }

@@ -3,6 +3,7 @@ import shading { mix, smoothstep, vec2 }
 import ./flock { Flock, moments_per_second }
 import ./ibis { Ibis, have_same_shirkers }
 import ./line { Line, Place }
+import ./reputations { Reputations }
 import ./tallies { BirdId }
 
 // A bird offers a swap this many moments before a debt would reach its limit.
@@ -17,13 +18,14 @@ pub fn turn_length(flock: Flock, bird: BirdId) -> Int {
   (F32(flock.ledger.limit(bird) - notice) * mix(0.3, 1, freshness)).to_int_clamped()
 }
 
-pub fn take_turns(edit line: Line, edit birds: [Ibis], flock: Flock) {
+pub fn take_turns(edit line: Line, edit birds: [Ibis], flock: Flock, reputations: Reputations) {
   claim is_permutation(line.birds, old line.birds) and have_same_shirkers(birds, old birds)
 
   for place in 0..line.size() {
     ahead = line.ahead_of(place) else continue
     (leader, follower) = (line.birds[ahead], line.birds[place])
     if flock.ledger.owed(leader, follower) < turn_length(flock, leader) { continue }
+    if ahead == line.front and reputations.owes_turn(birds, leader) { continue }
     if not can_talk(birds[leader], birds[follower]) { continue }
     if birds[follower].is_shirker {
       birds[leader].begin(:asking)

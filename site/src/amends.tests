@@ -1,0 +1,79 @@
+// A turn in front, from when a bird with a bad name plays fair until that name is cleared.
+import shading { vec2 }
+import ./flock { Flock }
+import ./shirkers
+import ./sky { Sky }
+import ./staging { make_grudge, pass_word }
+import ./tallies { BirdId }
+
+// This bird is far from all the others.
+const lender: BirdId = 0
+
+// Lines that are 25 m apart, whose birds are numbered from 1. Every limit is 20.15 s. The lender
+// holds a grudge against each debtor, and they've just turned fair.
+fn sky_owing(sizes: [Size], debtors: [BirdId]) -> Sky {
+  lines = List.filled_by(sizes.size, k => (sizes[k], vec2(0, F32(k) * 25)))
+  var sky = Sky.of(1, [(Size(1), vec2(0, 2000))] + lines)
+  sky.flock = Flock(List.filled(sky.birds.size, 403), 80_000)
+  for debtor in debtors {
+    make_grudge(edit sky, lender, debtor)
+    shirkers.change_ways(edit sky, debtor)
+  }
+
+  sky
+}
+
+fn step_until(edit sky: Sky, within_seconds: F32, is_done: fn(Sky) -> Bool) {
+  deadline = sky.time() + within_seconds
+  while not is_done(sky) {
+    expect sky.time() < deadline
+    sky.step()
+  }
+}
+
+test "the 200th moment clears a name, with one rider or two, and leaves the tallies alone" {
+  (size, riders) = each((2, 1), (3, 2))
+  var sky = sky_owing([size], [2])
+  pass_word(edit sky, lender, 1)
+  for moment in 1..=199 {
+    sky.step()
+    expect sky.reputations.counted(2) == moment
+      and sky.flock.helpers.count(helper => helper == 2) == riders
+  }
+
+  expect sky.reputations.hearers(2).size == riders + 1 and sky.reputations.cleared == 0
+  sky.step()
+  expect not sky.reputations.has_bad_name(2) and sky.reputations.hearers(2).is_empty()
+  expect sky.reputations.cleared == 1
+  ledger = sky.flock.ledger
+  for rider in [1, 3][..riders] {
+    expect (ledger.tally(2, rider).given, ledger.tally(rider, 2).received) == (200, 200)
+  }
+
+  expect ledger.refuses(lender, 2) and ledger.owed(lender, 2) == 404
+}
+
+test "shirking again takes the count back to zero, even between two moments, and the name stays" {
+  var sky = sky_owing([9], [5])
+  pass_word(edit sky, lender, 1)
+  step_until(edit sky, 7, now => now.reputations.counted(5) == 120)
+  shirkers.change_ways(edit sky, 5)
+  if each(true, false) {
+    sky.step()
+    expect sky.birds.all(bird => bird.leader != 5)
+  }
+
+  shirkers.change_ways(edit sky, 5)
+  expect sky.reputations.counted(5) == 0 and sky.reputations.hearers(5).size == 9
+}
+
+test "a cleared bird that shirks again has no bad name until a new grudge begins" {
+  var sky = sky_owing([9], [5])
+  pass_word(edit sky, lender, 1)
+  step_until(edit sky, 11, now => now.reputations.cleared == 1)
+  shirkers.change_ways(edit sky, 5)
+  sky.step()
+  expect not sky.reputations.has_bad_name(5) and sky.flock.ledger.refuses(lender, 5)
+  make_grudge(edit sky, 9, 5)
+  expect sky.reputations.hearers(5) == [9] and sky.reputations.counted(5) == 0
+}

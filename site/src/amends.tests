@@ -1,9 +1,10 @@
 // A turn in front, from when a bird with a bad name plays fair until that name is cleared.
 import shading { vec2 }
 import ./flock { Flock }
+import ./ibis { Ibis }
 import ./shirkers
 import ./sky { Sky }
-import ./staging { make_grudge, pass_word }
+import ./staging { make_debt, make_grudge, pass_word, run_for, sizes_in }
 import ./tallies { BirdId }
 
 // This bird is far from all the others.
@@ -76,4 +77,55 @@ test "a cleared bird that shirks again has no bad name until a new grudge begins
   expect not sky.reputations.has_bad_name(5) and sky.flock.ledger.refuses(lender, 5)
   make_grudge(edit sky, 9, 5)
   expect sky.reputations.hearers(5) == [9] and sky.reputations.counted(5) == 0
+}
+
+fn leads(sky: Sky, bird: BirdId, followers: Int) -> Bool {
+  sky.skeins.any(skein => skein.line.leader() == bird and skein.line.size() == followers + 1)
+}
+
+test "a spent bird that its line owes too much keeps the front of it, even of an echelon" {
+  front: BirdId = each(2, 5)
+  var sky = sky_owing([9], [front])
+  sky.skeins[1].line.lead_from(front - 1)
+  for follower in [1, 7, 8, 9] { make_debt(edit sky, front, follower, 350) }
+  expect sky.flock.share_of_strength(front) < 0.2
+  deadline = sky.time() + 13  // An echelon takes a little while to get into shape.
+  while sky.reputations.cleared == 0 {
+    sky.step()
+    expect leads(sky, front, 8) and sky.birds[front].act == :cruising and sky.time() < deadline
+  }
+
+  step_until(edit sky, 1, now => not leads(now, front, 8))
+}
+
+test "a line whose leader is taking its turn joins a longer one only afterward" {
+  var sky = sky_owing([3, 9], [2])
+  run_for(edit sky, 10)
+  expect leads(sky, 2, 2) and sky.reputations.cleared == 1
+  step_until(edit sky, 30, now => sizes_in(now).any(size => size >= 11))
+}
+
+test "after 15 s without a rider a bird leaves, and keeps its count" {
+  var sky = sky_owing([2], [2])
+  make_debt(edit sky, 2, 1, 403 - 40 - 80)
+  run_for(edit sky, 4)
+  for _ in 0..300 {
+    sky.step()
+    expect leads(sky, 2, 1) and sky.birds[1].hangs_back and sky.reputations.counted(2) == 80
+  }
+
+  sky.step()
+  expect leads(sky, 2, 0) and sky.reputations.counted(2) == 80
+}
+
+test "one moment with a rider starts the 15 s again, and time alone is no part of them" {
+  var sky = sky_owing([2], [2])
+  for moment in 1..=599 {
+    sky.birds[1] = Ibis(sky.birds[2].at + vec2(if moment == 299 { -1.5 } else { -9 }, -1))
+    sky.step()
+    expect leads(sky, 2, 1)
+  }
+
+  run_for(edit sky, 20)
+  expect leads(sky, 2, 0) and (sky.reputations.counted(2), sky.reputations.unridden(2)) == (1, 0)
 }

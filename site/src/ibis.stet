@@ -29,6 +29,7 @@ pub table Act   | seconds: F32 {
   refusing      | 2.5
   shunned       | 2.5
   leaving       | 3
+  moving_on     | 3
 }
 
 pub data Ibis {

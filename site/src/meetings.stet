@@ -43,6 +43,9 @@ pub fn nearest_berth(sky: Sky, guest: Size, airspaces: [Airspace]) -> Berth? {
 
   // A shirker cuts in by itself, so one that has only just turned has to leave its line first.
   if line.size() > 1 and sky.birds[line.leader()].is_shirker { return none }
+
+  // A guest's leader gives up the front, which one that's taking its turn there mustn't.
+  if line.size() > 1 and sky.owes_turn(line.leader()) { return none }
   var berths = List<Berth>()
   for host, airspace in airspaces {
     invariant every berth in berths { berth.suits(sky, guest) }

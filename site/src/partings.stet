@@ -12,6 +12,9 @@ const grievance = 22 * moments_per_second
 // A skein puts up with this many more birds than it likes.
 const crowding = 14
 
+// A bird that owes a turn waits this long in front of a line for a rider.
+const patience = 15 * moments_per_second
+
 pub fn break_refused_lines(edit sky: Sky) {
   proved require sky.is_whole()
   claim sky.is_regrouping_of(old sky)
@@ -69,10 +72,21 @@ pub fn consider_leaving(edit sky: Sky, number: Size) {
   line = sky.skeins[number].line
   place = sky.rng.below(line.size())
   bird = line.birds[place]
+  if sky.owes_turn(bird) { return }
   if sky.flock.share_of_strength(bird) > 0.65 or not sky.birds[bird].is_free() { return }
   if line.birds.sum(other => sky.flock.ledger.owed(bird, other)) < grievance { return }
   sky.birds[bird].begin(:leaving)
   drop_out(edit sky, number, place)
+}
+
+// A turn in front only counts while it's of help, so a bird that gets no rider tries another line.
+pub fn move_on_if_unridden(edit sky: Sky, number: Size) {
+  claim sky.is_regrouping_of(old sky)
+
+  line = sky.skeins[number].line
+  if line.size() == 1 or sky.reputations.unridden(line.leader()) < patience { return }
+  sky.birds[line.leader()].begin(:moving_on)
+  drop_out(edit sky, number, line.front)
 }
 
 // A skein that has grown too long loses the outer part of its longer arm.

@@ -11,6 +11,7 @@ pub const full_turn = 10 * moments_per_second
 data BadName {
   heard: List<Bool>,  // Whether each bird has heard of this one.
   counted: Int = 0,   // The moments of its turn so far.
+  unridden: Int = 0,  // The moments on end that it has been in front of others, and helped none.
 }
 
 // `cleared` is how many names have ever been cleared.
@@ -45,6 +46,8 @@ pub fn Reputations.hearers(self, bird: BirdId) -> List<BirdId> {
 }
 
 pub fn Reputations.counted(self, bird: BirdId) -> Int { @names[bird]?.counted else 0 }
+
+pub fn Reputations.unridden(self, bird: BirdId) -> Int { @names[bird]?.unridden else 0 }
 
 pub fn Reputations.owes_turn(self, birds: [Ibis], bird: BirdId) -> Bool {
   @has_bad_name(bird) and not birds[bird].is_shirker
@@ -88,7 +91,11 @@ pub fn Reputations.count_turns(edit self, birds: [Ibis], helpers: [BirdId?]) {
 
   for id, bird in birds {
     if edit @names[id] is some(name) {
-      if not bird.is_shirker and bird.leader is none and helpers.has(some(id)) { name.counted += 1 }
+      is_in_front = not bird.is_shirker and bird.leader is none
+      is_helping = helpers.has(some(id))
+      is_spurned = is_in_front and not is_helping and birds.any(other => other.leader == some(id))
+      name.unridden = if is_spurned { name.unridden + 1 } else { 0 }
+      if is_in_front and is_helping { name.counted += 1 }
       if name.counted == full_turn {
         @names[id] = none
         @cleared += 1
@@ -98,5 +105,5 @@ pub fn Reputations.count_turns(edit self, birds: [Ibis], helpers: [BirdId?]) {
 }
 
 pub fn Reputations.restart_turn(edit self, bird: BirdId) {
-  if edit @names[bird] is some(name) { name.counted = 0 }
+  if edit @names[bird] is some(name) { (name.counted, name.unridden) = (0, 0) }
 }

@@ -136,6 +136,8 @@ pub fn Sky.is_due(self, number: Int, period: Int) -> Bool { (@flock.moment + num
 
 pub fn Sky.ids(self) -> List<BirdId> { List.filled_by(@birds.size, id => id) }
 
+pub fn Sky.owes_turn(self, bird: BirdId) -> Bool { @reputations.owes_turn(@birds, bird) }
+
 pub fn Sky.nearest_bird(self, at: Vec2, is_wanted: fn(Ibis) -> Bool) -> BirdId? {
   @ids().filter(id => is_wanted(@birds[id])).min_by(id => (@birds[id].at - at).length_squared())
 }
@@ -312,6 +314,7 @@ fn Sky.take_turns(edit self) {
     // This line is about to break, and a swap mustn't smooth that over.
     if @skeins[number].line.refused_place(@flock.ledger) is not none { continue }
     turns.take_turns(edit @skeins[number].line, edit @birds, @flock, @reputations)
+    if @owes_turn(@skeins[number].line.leader()) { continue }
     if @is_due(number, moments_per_second) { turns.even_up(edit @skeins[number].line, edit @birds) }
   }
 }
@@ -321,6 +324,7 @@ fn Sky.part(edit self) {
   claim @is_regrouping_of(old self) and @is_settled(@flock.ledger)
 
   for number in 0..@skeins.size {
+    partings.move_on_if_unridden(edit self, number)
     if @is_due(number, moments_per_second / 2) { partings.consider_leaving(edit self, number) }
     if @is_due(number, moments_per_second / 2) { partings.tear(edit self, number) }
     if @is_due(number, 5 * moments_per_second) { partings.thin_out(edit self, number) }

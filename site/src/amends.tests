@@ -1,4 +1,5 @@
 // A turn in front, from when a bird with a bad name plays fair until that name is cleared.
+import random
 import shading { vec2 }
 import ./flock { Flock }
 import ./ibis { Ibis }
@@ -128,4 +129,64 @@ test "one moment with a rider starts the 15 s again, and time alone is no part o
 
   run_for(edit sky, 20)
   expect leads(sky, 2, 0) and (sky.reputations.counted(2), sky.reputations.unridden(2)) == (1, 0)
+}
+
+test "a bird that has just given in flies to the front of nine strangers, and clears its name" {
+  var sky = sky_owing([9, 1], [])
+  make_grudge(edit sky, lender, 10)
+  while sky.flock.share_of_strength(10) >= 0.22 { make_debt(edit sky, lender, 10, 1) }
+  sky.step()
+  expect sky.owes_turn(10)
+  step_until(edit sky, 30, now => leads(now, 10, 9))
+
+  deadline = sky.time() + 15
+  while sky.reputations.cleared == 0 {
+    (strength, counted) = (sky.flock.strengths[10], sky.reputations.counted(10))
+    sky.step()
+    expect leads(sky, 10, 9) and sky.flock.strengths[10] <= strength and sky.time() < deadline
+    due = counted + Int(sky.flock.helpers.has(some(10)))
+    expect (sky.reputations.cleared, sky.reputations.counted(10)) == (due / 200, due % 200)
+  }
+
+  expect not sky.owes_turn(10) and sky.flock.ledger.owed(lender, 10) == 404
+}
+
+test "a bird gets to the front from anywhere in its line, past a leader that refuses it" (
+  seed: u16,
+) {
+  var chance = random.new(seed), sky = sky_owing([25], [])
+  debtor: BirdId = 13 + chance.between(2, 12) * (chance.below(2) * 2 - 1)
+  make_grudge(edit sky, 13, debtor)
+  shirkers.change_ways(edit sky, debtor)
+  step_until(edit sky, 8, now => now.skeins.any(skein => skein.line.leader() == debtor))
+  expect sky.skeins[1].line.leader() == debtor and sky.refusals == 0
+  expect sky.skeins[1].line.birds.all(id => sky.birds[id].at.x < sky.birds[debtor].at.x + 1.5)
+  step_until(edit sky, 13, now => now.reputations.cleared == 1)
+}
+
+test "of two birds that owe a turn in one line, one counts nothing until the other is cleared" {
+  debtors: List<BirdId> = each([1, 9], [3, 4], [5, 6], [8, 2])
+  var sky = sky_owing([9], debtors)
+  while sky.reputations.cleared == 0 {
+    expect debtors.any(id => sky.reputations.counted(id) == 0) and sky.time() < 60
+    sky.step()
+  }
+
+  expect debtors.all(id => sky.reputations.counted(id) == 0)
+  step_until(edit sky, 16, now => now.reputations.cleared == 2)
+}
+
+test "a bird that left at 4 s needs just 6 s more, even of a line that its follower joins first" {
+  var sky = sky_owing([2, 9], [2])
+  make_debt(edit sky, 2, 1, 403 - 40 - 80)
+  step_until(edit sky, 19.1, now => leads(now, 2, 0))
+  var helping = 0
+  while sky.reputations.cleared == 0 {
+    sky.step()
+    if sky.birds[2].leader is none and sky.flock.helpers.has(some(2)) { helping += 1 }
+    expect sky.time() < 90
+  }
+
+  expect helping == 120
+  expect sky.skeins.any(skein => skein.line.leader() == 2 and skein.line.birds.has(1))
 }

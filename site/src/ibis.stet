@@ -29,6 +29,7 @@ pub table Act   | seconds: F32 {
   refusing      | 2.5
   shunned       | 2.5
   leaving       | 3
+  overtaking    | 0.1
   moving_on     | 3
 }
 

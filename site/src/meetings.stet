@@ -67,7 +67,11 @@ fn would_join(sky: Sky, guest_number: Size, host_number: Size) -> Bool {
 
   // Of two that are the same size only one may chase, or they'd circle each other.
   if (guest.line.size(), guest.whim) >= (host.line.size(), host.whim) { return false }
-  if guest.has_left(host) or host.has_left(guest) { return false }
+
+  // A bird that owes a turn needs riders, so it doesn't shun a line for a few old companions in it.
+  owes_turn = sky.owes_turn(guest.line.leader())
+  shuns_host = if owes_turn { guest.has_left_most_of(host) } else { guest.has_left(host) }
+  if shuns_host or host.has_left(guest) { return false }
   if sky.birds[host.line.leader()].is_shirker { return false }
   if guest.line.birds.any(bird => is_barred(sky, bird, host.line)) { return false }
   guest.line.size() == 1 or guest.line.size() + host.line.size() <= host.liked_size(sky.time())

@@ -70,6 +70,7 @@ fn doing(sky: Sky, id: BirdId) -> Text {
     :refusing => "Refusing to lead a debtor any longer."
     :shunned => "Refused, and out of the line."
     :leaving => "Leaving a line that owes it too much."
+    :overtaking => "Flying to the front for its turn."
     :moving_on => "Leaving, since nobody rides its wake."
     :cruising => cruising(sky, id)
   }

@@ -53,6 +53,10 @@ pub fn Skein.has_left(self, other: Skein) -> Bool {
   2 * @shuns.count(bird => other.line.birds.has(bird)) > min(@shuns.size, other.line.size())
 }
 
+pub fn Skein.has_left_most_of(self, other: Skein) -> Bool {
+  2 * @shuns.count(bird => other.line.birds.has(bird)) > other.line.size()
+}
+
 pub fn Skein.airspace(self, birds: [Ibis]) -> Airspace {
   (left_tip, right_tip) = (@line.birds[0], @line.birds[@line.size() - 1])
   Airspace(birds[@line.leader()].at, birds[left_tip].at, birds[right_tip].at)

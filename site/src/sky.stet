@@ -315,6 +315,7 @@ fn Sky.take_turns(edit self) {
     if @skeins[number].line.refused_place(@flock.ledger) is not none { continue }
     turns.take_turns(edit @skeins[number].line, edit @birds, @flock, @reputations)
     if @owes_turn(@skeins[number].line.leader()) { continue }
+    turns.come_forward(edit @skeins[number].line, edit @birds, @reputations)
     if @is_due(number, moments_per_second) { turns.even_up(edit @skeins[number].line, edit @birds) }
   }
 }

@@ -12,6 +12,9 @@ const notice = 6 * moments_per_second
 // A fair bird stops taking help this many moments before its debt would reach its leader's limit.
 const tact = 2 * moments_per_second
 
+// A bird that's flying up its line takes the front once it's within this many meters of its mark.
+const arrival: F32 = 2
+
 // How much a bird lets its follower owe before it offers a swap. A tired bird asks sooner.
 pub fn turn_length(flock: Flock, bird: BirdId) -> Int {
   freshness = smoothstep(0.15, 0.65, flock.share_of_strength(bird))
@@ -49,6 +52,33 @@ fn swap_places(edit line: Line, edit birds: [Ibis], place: Place, ahead: Place) 
   birds[follower].begin(:moving_up, swerve: outward)
   birds[leader].begin(:dropping_back, swerve: -outward)
   line.trade(place)
+}
+
+// Of the birds that owe a turn, the nearest to the front flies up the outside of its arm. It keeps
+// its place in the line until it arrives, and then each bird that it has passed drops back by one.
+pub fn come_forward(edit line: Line, edit birds: [Ibis], reputations: Reputations) {
+  claim is_permutation(line.birds, old line.birds) and have_same_shirkers(birds, old birds)
+
+  leader = line.leader()
+  front = birds[leader].post.at
+  id = line.birds
+    .filter(bird => reputations.owes_turn(birds, bird) and birds[bird].act != :refusing)
+    .min_by(bird => (birds[bird].at - front).length_squared()) else return
+  var place: Place = line.birds.find(id) else panic("it's one of this line's birds")
+  mark = front + vec2(1, if place < line.front { -2 } else { 2 })
+  if (birds[id].at - mark).length() > arrival {
+    birds[id].begin(:overtaking, swerve: mark - birds[id].post.at)
+    return
+  }
+
+  birds[id].begin(:moving_up)
+  birds[leader].begin(:dropping_back)
+  while line.ahead_of(place) is some(ahead) {
+    passed = line.birds[ahead]
+    (birds[passed].post, birds[id].post) = (birds[id].post, birds[passed].post)
+    line.trade(place)
+    place = ahead
+  }
 }
 
 // Whether a bird would rather drop out of a wake than run up a debt that it can't yet repay.

@@ -32,7 +32,7 @@ canvas { position: fixed; inset: 0; width: 100%; height: 100%; touch-action: non
 .guide p:not(.muted) { color: inherit; }
 
 /* The readout lets the pointer through, so that a wind can be drawn behind it. */
-.readout { top: 1rem; left: 1rem; width: 17.5rem; padding: 0.8rem 1rem; pointer-events: none; }
+.readout { top: 1rem; left: 1rem; width: 20rem; padding: 0.8rem 1rem; pointer-events: none; }
 .readout h1 { margin: 0; font-size: 1.45rem; font-weight: 500; letter-spacing: 0; }
 .readout p { margin: 0; }
 
@@ -69,6 +69,7 @@ canvas { position: fixed; inset: 0; width: 100%; height: 100%; touch-action: non
 .portrait p { margin: 0; }
 .portrait .vitals { font-size: 0.8rem; }
 .portrait > button { flex: none; }
+.bad-name { display: flex; justify-content: space-between; font-variant-numeric: tabular-nums; }
 .shirks { color: #e3b5ff; background: #ce6fff30; }
 .grudge { margin-left: 0.5rem; font-size: 0.75rem; color: #ff8d9c; white-space: nowrap; }
 

@@ -172,6 +172,7 @@ test "the readout gives the census, and shirkers can be added until there are th
     "Longest {expected.longest_line}",
     "Shirkers 30",
     "Refusals {expected.refusals}",
+    "Cleared 0",
   ]
   expect viewer.tab.is_disabled("Add shirkers")
   heights = viewer.tab.bounding_boxes(css(".strengths div span")).map(bar => bar.height)

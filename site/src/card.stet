@@ -14,6 +14,7 @@ pub view Card(bird: Portrait, has_room: Bool) {
       </button>
     </header>
     <p class="doing">{bird.doing}</p>
+    if bird.hearers is some(hearers) { <BadName hearers={hearers} counted={bird.counted}/> }
     <p class="muted vitals">
       "{bird.percent_strength}% strength. Refuses anyone who owes it over {bird.limit_seconds} s."
     </p>
@@ -26,6 +27,16 @@ pub view Card(bird: Portrait, has_room: Bool) {
       if bird.is_shirker { "Make it play fair" } else { "Make it shirk" }
     </button>
   </section>
+}
+
+view BadName(hearers: Int, counted: portrait.Seconds?) {
+  <p class="bad-name">
+    verb = if hearers == 1 { "has" } else { "have" }
+    <span class="heard">"{hearers.with_commas()} {verb} heard"</span>
+    if counted is some(seconds) {
+      <span class="counted">"{seconds} of {portrait.turn_seconds} s"</span>
+    }
+  </p>
 }
 
 // Here the arrow keys scroll the table, and don't pan.

@@ -12,6 +12,7 @@ pub data Census {
   longest_line: Int,
   shirkers: Int,
   refusals: Int,
+  names_cleared: Int,
   bands: List<Int>,
 }
 
@@ -23,6 +24,7 @@ pub fn Census.of(sky: Sky) -> Census {
     longest_line: sky.skeins.map(skein => skein.line.size()).max() else 0,
     shirkers: shirkers.count(sky),
     refusals: sky.refusals,
+    names_cleared: sky.reputations.cleared,
     bands: bands_of(sky.flock.strengths),
   }
 }

@@ -1,6 +1,7 @@
 // What the page says about the bird that the viewer is following.
 import fields
 import ./flock { full_strength, moments_per_second }
+import ./reputations
 import ./sky { Sky }
 import ./tallies { BirdId }
 
@@ -12,6 +13,8 @@ fn seconds_of(moments: Int) -> Seconds {
 
   Seconds.units(moments * (100 / moments_per_second))
 }
+
+pub const turn_seconds = reputations.full_turn / moments_per_second
 
 // One tally. `is_refused` means that the followed bird won't lead this companion, and `refuses`
 // that the companion won't lead it.
@@ -26,10 +29,13 @@ pub data Companion {
 
 pub Companion is fields.Fields
 
+// A bird has `hearers` while it has a bad name, and `counted` while it owes a turn.
 pub data Portrait {
   name: Text,
   doing: Text,
   is_shirker: Bool,
+  hearers: Int?,
+  counted: Seconds?,
   percent_strength: Int,
   limit_seconds: Seconds,
   companions: List<Companion>,
@@ -40,6 +46,8 @@ pub fn Portrait.of(sky: Sky, id: BirdId) -> Portrait {
     name: name_of(id),
     doing: doing(sky, id),
     is_shirker: sky.birds[id].is_shirker,
+    hearers: if sky.reputations.has_bad_name(id) { sky.reputations.hearers(id).size } else { none },
+    counted: if sky.owes_turn(id) { seconds_of(sky.reputations.counted(id)) } else { none },
     percent_strength: sky.flock.strengths[id] * 100 / full_strength,
     limit_seconds: seconds_of(sky.flock.ledger.limit(id)),
     companions: companions_of(sky.flock.ledger, id),

@@ -1,4 +1,6 @@
-import ./staging { make_debt, sky_of }
+import ./census { Census }
+import ./shirkers
+import ./staging { make_debt, make_grudge, pass_word, sky_of }
 
 test "every bird has a name of its own" {
   expect Set.of(List.filled_by(sky.bird_count, id => name_of(id))).size == sky.bird_count
@@ -53,4 +55,26 @@ test "a portrait says who is in front, who is in a wake and who is alone" {
   expect doing(scene, 2) == "In front, leading 4 birds."
   expect doing(scene, 0) == "Riding {name_of(1)}’s wake."
   expect doing(scene, 5) == "Alone, and looking for a line."
+}
+
+fn standing(scene: Sky, id: BirdId) -> (Int?, Text?) {
+  portrait = Portrait.of(scene, id)
+  (portrait.hearers, portrait.counted.map(seconds => "{seconds}"))
+}
+
+test "a portrait says how many have heard of a bad name, and its count once the bird plays fair" {
+  var scene = sky_of([2, 1, 1, 1], apart: 900)
+  expect standing(scene, 1) == (none, none)
+  make_grudge(edit scene, 2, 1)
+  for listener in [3, 4] { pass_word(edit scene, 2, listener) }
+  expect standing(scene, 1) == (3, none) and standing(scene, 2) == (none, none)
+  shirkers.change_ways(edit scene, 1)
+  expect standing(scene, 1) == (3, "0.00")
+
+  lenders_rows = Portrait.of(scene, 2).companions
+  for _ in 0..199 { scene.step() }
+  expect standing(scene, 1) == (3, "9.95") and Census.of(scene).names_cleared == 0
+  scene.step()
+  expect standing(scene, 1) == (none, none) and Census.of(scene).names_cleared == 1
+  expect Portrait.of(scene, 2).companions == lenders_rows
 }

@@ -12,6 +12,7 @@ pub view Readout(census: Census) {
       <div><dt>"Longest"</dt><dd>"{census.longest_line}"</dd></div>
       <div><dt>"Shirkers"</dt><dd>"{census.shirkers}"</dd></div>
       <div><dt>"Refusals"</dt><dd>"{census.refusals}"</dd></div>
+      <div><dt>"Cleared"</dt><dd>"{census.names_cleared}"</dd></div>
     </dl>
     <ul class="key">
       <li class="offer">"offers a swap"</li>

@@ -35,7 +35,9 @@ pub data Sky {
 
 // Every bird has one place in one line, and the lines have nobody else.
 pub spec fn Sky.is_whole(self) -> Bool {
-  @flock.size() == @birds.size and @reputations.size() == @birds.size and has_each_bird_once(@skeins, @birds.size)
+  @flock.size() == @birds.size
+    and @reputations.size() == @birds.size
+    and has_each_bird_once(@skeins, @birds.size)
 }
 
 pub spec fn Sky.has_limits_of_15_to_24_seconds(self) -> Bool {
@@ -63,7 +65,8 @@ spec fn hangs_back_when_due(bird: Ibis, id: BirdId, ledger: Ledger) -> Bool {
   bird.hangs_back == (not bird.is_shirker and room <= 2 * moments_per_second)
 }
 
-// Whether the same birds are in lines as `before`, with the same strengths, tallies, names and ways.
+// Whether the same birds are in lines as `before`, with the same strengths, tallies, names and
+// ways.
 pub spec fn Sky.is_regrouping_of(self, before: Sky) -> Bool {
   identical(@flock, before.flock)
     and identical(@reputations, before.reputations)
@@ -102,7 +105,13 @@ pub fn Sky.of(seed: Int, chevrons: [(Size, Vec2)]) -> Sky {
   }
 
   limits: List<Size> = List.filled_by(birds.size, _ => rng.between(shortest_limit, longest_limit))
-  Sky { flock: Flock(limits, flock.full_strength * 4 / 5), reputations: Reputations(birds.size), birds, skeins, rng }
+  Sky {
+    flock: Flock(limits, flock.full_strength * 4 / 5),
+    reputations: Reputations(birds.size),
+    birds,
+    skeins,
+    rng,
+  }
 }
 
 // Turning by this much each time spreads points evenly round a center.

@@ -159,3 +159,19 @@ test "where all take their turns, nobody is ever refused" {
   run_for(edit sky, 240)
   expect sky.refusals == 0
 }
+
+fn fingerprint(sky: Sky) -> (Int, Int, Int) {
+  (
+    sky.ids().sum(id => (id + 1) * (Int(sky.birds[id].pose().x) + 3 * sky.birds[id].pose().y)),
+    sky.ids().sum(id => (id + 1) * sky.flock.strengths[id]),
+    sky.flock.ledger.memories.sum(memory => memory.tallies.values().sum(tally => tally.given)),
+  )
+}
+
+// The figures were taken before there were any bad names.
+test "a sky that has never had a shirker flies exactly as it did" {
+  var sky = Sky(1, count: 300)
+  sky.wind.blow(vec2(0, -40), vec2(0, 40), 20)
+  run_for(edit sky, 90)
+  expect fingerprint(sky) == (-442434223, 3403317616, 456559)
+}

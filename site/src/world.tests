@@ -115,3 +115,10 @@ test "a view that's dragged 5 km from every bird comes back until it shows one" 
   for _ in 0..4 * frames_a_second { world.advance(1 / F32(frames_a_second), is_paused: true) }
   expect world.sky.ids().any(id => is_in_view(world, id))
 }
+
+test "of 30 shirkers at least 20 clear their names in six minutes, and most birds keep a wake" {
+  set_time_limit(2m)
+  var world = World(1)
+  world.camera.window = each(vec2(1280, 800), vec2(320, 568), vec2(568, 320))
+  for _ in 0..10 { world.obey(:add_shirkers) }
+  for _ in 0..6 * 60 { world.advance(1) }

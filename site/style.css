@@ -45,12 +45,15 @@ canvas { position: fixed; inset: 0; width: 100%; height: 100%; touch-action: non
 .census dd { margin: 0; font-size: 1.1rem; font-variant-numeric: tabular-nums; }
 .census dt, .strengths figcaption, .key { font-size: 0.75rem; color: var(--muted-foreground); }
 
-.key { display: flex; justify-content: space-between; margin: 0.6rem 0 0; padding: 0; list-style: none; }
+.key { display: flex; flex-wrap: wrap; gap: 0 0.9rem; margin: 0.6rem 0 0; padding: 0; list-style: none; }
 .key li { display: flex; align-items: center; gap: 5px; margin: 0; }
 .key li::before { content: ""; width: 11px; height: 11px; border: 2px solid var(--ring-color); border-radius: 50%; }
 .offer { --ring-color: #7cffbc; }
 .shirker { --ring-color: #ce6fff; }
 .refusal { --ring-color: #ff5069; }
+.owing, .counted { --ring-color: #ffed30; }
+.hearer, .heard { --ring-color: #27f3ff; }
+.key .hearer::before { background: var(--ring-color); scale: 0.65; }
 
 .portrait {
   top: 1rem;
@@ -70,6 +73,7 @@ canvas { position: fixed; inset: 0; width: 100%; height: 100%; touch-action: non
 .portrait .vitals { font-size: 0.8rem; }
 .portrait > button { flex: none; }
 .bad-name { display: flex; justify-content: space-between; font-variant-numeric: tabular-nums; }
+.bad-name span { color: var(--ring-color); }
 .shirks { color: #e3b5ff; background: #ce6fff30; }
 .grudge { margin-left: 0.5rem; font-size: 0.75rem; color: #ff8d9c; white-space: nowrap; }
 
@@ -97,9 +101,10 @@ canvas { position: fixed; inset: 0; width: 100%; height: 100%; touch-action: non
 }
 
 @media (max-width: 700px), (max-height: 500px) {
-  .readout { top: 0.5rem; left: 0.5rem; width: 15rem; padding: 0.5rem 0.75rem; }
+  .readout { top: 0.5rem; left: 0.5rem; width: 19rem; padding: 0.5rem 0.75rem; }
   .readout h1 { font-size: 1.15rem; }
-  .readout p, .key { display: none; }
+  .readout p { display: none; }
+  .key { margin-top: 0.1rem; }
   .strengths { margin-bottom: 0.2rem; }
   .strengths div { height: 1.1rem; }
 }

@@ -190,3 +190,11 @@ test "a bird that left at 4 s needs just 6 s more, even of a line that its follo
   expect helping == 120
   expect sky.skeins.any(skein => skein.line.leader() == 2 and skein.line.birds.has(1))
 }
+
+test "a bird gets to the front from the tip of a long line, even in a gale" {
+  var sky = sky_owing([51], [1])
+  sky.skeins[1].whim = 0
+  while sky.skeins[1].liked_size(35) < 60 { sky.skeins[1].whim += 1 }
+  if each(false, true) { sky.wind.blow(sky.birds[26].at, sky.birds[26].at, 20) }
+  step_until(edit sky, 15, now => now.reputations.counted(1) > 0)
+}

@@ -3,8 +3,9 @@ import test_tabs { BoundingBox, BrowserTab, becomes_true, css, open_tab, wait }
 import extra/gestures
 import ./daylight { Daylight }
 import ./greenery
+import ./tallies { BirdId }
 import ./terrain { Terrain }
-import ./viewing { open_sky }
+import ./viewing { Viewer, open_sky }
 
 with test_tabs
 
@@ -433,4 +434,91 @@ test "the outermost bird can be dragged to the middle, is drawn there, and can b
   viewer.drag(point, point)
   viewer.watch(250ms)
   expect viewer.tab.texts(css(".portrait h2")) == [portrait.name_of(id)]
+}
+
+fn follow_shirker(edit viewer: Viewer) -> BirdId {
+  viewer.click("Add shirkers", :add_shirkers)
+  viewer.click("Follow a shirker", :find_shirker)
+  viewer.twin.followed else panic("no shirker")
+}
+
+fn mark_point(viewer: Viewer, id: BirdId) -> Vec2 {
+  viewer.point_of(id) - vec2(0, viewer.twin.camera.pixels_per_meter() + 3.6)
+}
+
+fn is_marked(viewer: Viewer, id: BirdId) -> Bool {
+  color = viewer.color_at(mark_point(viewer, id))
+  color.r < 110 and color.g > 200 and color.b > 220
+}
+
+// The birds in view whose marks would be in view too, and wouldn't be under another bird.
+fn birds_with_room(viewer: Viewer) -> List<BirdId> {
+  birds = viewer.birds_in_view()
+  (points, reach) = (birds.map(id => viewer.point_of(id)), viewer.twin.camera.pixels_per_meter())
+  birds.filter(id => {
+    mark = mark_point(viewer, id)
+    mark.y > 3 and points.all(point => (point - mark).length() > reach + 1)
+  })
+}
+
+test "at every zoom, just those who have heard of the followed bird are marked, until it's let go" {
+  set_time_limit(8m)
+  var viewer = open_sky(width: 568, height: 320)
+  shirker = follow_shirker(edit viewer)
+  viewer.watch_until(sky => sky.reputations.hearers(shirker).size > 20)
+  for key in ["", "i", "oo", "oooo"] {
+    for press in key.chars {
+      viewer.tab.press("{press}")
+      viewer.twin.obey(:zoom_by(if press == 'i' { 1.7 } else { 1 / 1.7 }))
+    }
+
+    viewer.watch(if key == "oooo" { 2s } else { 500ms })
+    hearers = viewer.twin.sky.reputations.hearers(shirker)
+    expect viewer.tab.texts(css(".bad-name")) == ["{hearers.size} have heard"]
+    birds = birds_with_room(viewer)
+    marked = birds.filter(id => hearers.has(id))
+    expect not marked.is_empty()
+    for id in marked[..min(marked.size, 12)] {
+      expect is_marked(viewer, id) and viewer.color_at(viewer.point_of(id)).r > 150
+    }
+
+    unmarked = birds.filter(
+      id => hearers.all(other => (viewer.point_of(other) - viewer.point_of(id)).length() > 9)
+    )
+
+    expect not unmarked[..min(unmarked.size, 12)].any(id => is_marked(viewer, id))
+    expect key != "oooo" or (unmarked.size > 12 and viewer.twin.camera.zoom < 0.36)
+  }
+
+  viewer.click("Stop following", :let_go)
+  viewer.watch(250ms)
+  hearers = birds_with_room(viewer).filter(id => viewer.twin.sky.reputations.has_heard(id, shirker))
+  expect not hearers[..12].any(id => is_marked(viewer, id))
+}
+
+// The followed bird has a bad name, has been turned fair, and is at least a second into its turn.
+fn open_turn(width: Int, height: Int) -> (Viewer, BirdId) {
+  var viewer = open_sky(width, height)
+  bird = follow_shirker(edit viewer)
+  viewer.watch_until(sky => sky.reputations.has_bad_name(bird))
+  viewer.click("Make it play fair", :change_ways)
+  viewer.watch_until(sky => sky.reputations.counted(bird) >= 20)
+  (viewer, bird)
+}
+
+fn yellows_round(viewer: Viewer, id: BirdId) -> Int {
+  viewer.colors_round(id, 1.4).count(color => color.r > 190 and color.g > 170 and color.b < 120)
+}
+
+test "a bird that owes a turn wears yellow and shows its count, until its name is cleared" {
+  set_time_limit(8m)
+  (opened, bird) = open_turn(320, 568)
+  var viewer = opened
+  count = (F64(viewer.twin.sky.reputations.counted(bird)) / 20.0).to_fixed(2)
+  expect viewer.tab.texts(css(".counted, .key .owing")) == ["owes a turn", "{count} of 10 s"]
+  expect yellows_round(viewer, bird) >= 7 and viewer.tab.texts(css(".census div")).has("Cleared 0")
+
+  viewer.watch_until(sky => not sky.reputations.has_bad_name(bird))
+  expect viewer.tab.count(css(".bad-name")) == 0
+  expect yellows_round(viewer, bird) <= 1 and viewer.tab.texts(css(".census div")).has("Cleared 1")
 }

@@ -82,7 +82,7 @@ pub fn Ibis.begin(edit self, act: Act, swerve: Vec2 = Vec2.zero()) {
 pub fn Ibis.fly(edit self, gust: Vec2 = Vec2.zero()) {
   @act_left = max(@act_left - moment_seconds, 0)
   if @act_left == 0 { @act = :cruising }
-  @swerve *= 1 - 2 * moment_seconds
+  if @act != :overtaking { @swerve *= 1 - 2 * moment_seconds }
 
   wanted = limited(@post.velocity + (@post.at + @swerve + gust - @at) * 1.7, top_speed)
   @velocity = @velocity.mix(wanted, 7 * moment_seconds)

@@ -18,6 +18,8 @@ pub view Readout(census: Census) {
       <li class="offer">"offers a swap"</li>
       <li class="shirker">"shirks"</li>
       <li class="refusal">"refuses"</li>
+      <li class="owing">"owes a turn"</li>
+      <li class="hearer">"has heard"</li>
     </ul>
   </section>
 }

@@ -57,4 +57,12 @@ fn draw_signals(edit pass: RenderPass, world: World, figures: [Figure], pixel_si
     ring => ring.quad(pixel_size),
     (pixel, ring) => ring.color_at(pixel, pixel_size),
   )
+
+  subject = world.followed else return
+  pass.draw_quads(
+    gpu.Buffer.of(signals.marks(world.sky, subject, figures, world.camera.pixels_per_meter())),
+    :alpha,
+    mark => mark.quad(pixel_size),
+    (pixel, mark) => mark.color_at(pixel, pixel_size),
+  )
 }

@@ -114,7 +114,7 @@ test "five minutes of gales and shirkers break no rule, and the chevrons re-form
   var sky = Sky(each(1, 2), count: 400)
   for second in 0..300 {
     if second < 200 and second % 20 == 0 {
-      _ = shirkers.corrupt(edit sky, second * 2)
+      for bird in [second * 2, second * 2 + 20] { _ = shirkers.corrupt(edit sky, bird) }
       sky.wind.blow(sky.birds[second].at, sky.birds[399 - second].at, 20)
     }
 
@@ -124,7 +124,7 @@ test "five minutes of gales and shirkers break no rule, and the chevrons re-form
     }
   }
 
-  expect sky.refusals > 10
+  expect sky.refusals > 10 and sky.reputations.cleared > 10
   expect sky.skeins.filter(skein => skein.line.size() >= 15).sum(skein => skein.line.size()) > 280
   expect sky.birds.all(bird => (bird.at / sky_reach).length() < 1.5)
   for bird in 0..400 { expect ordinary_tallies(sky, bird) <= tallies.capacity + 4 }

@@ -2,6 +2,7 @@
 import shading { Vec2, direction, vec2 }
 import test_tabs { BrowserTab, TestColor, css, open_blank_tab, wait }
 import ./ibis { Ibis }
+import ./sky { Sky }
 import ./tallies { BirdId }
 import ./terrain { Terrain }
 import ./world { Request, World }
@@ -105,4 +106,17 @@ pub fn Viewer.watch_for(edit self, is_wanted: fn(Ibis, F32) -> Bool) -> BirdId {
   }
 
   panic("no such bird came within a minute")
+}
+
+pub fn Viewer.watch_until(edit self, is_done: fn(Sky) -> Bool) {
+  var ahead = copy @twin
+  for frames in 1..=240 {
+    ahead.advance(0.25)
+    if is_done(ahead.sky) {
+      @watch(250ms * frames)
+      return
+    }
+  }
+
+  panic("it didn't happen within a minute")
 }

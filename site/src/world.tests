@@ -122,3 +122,6 @@ test "of 30 shirkers at least 20 clear their names in six minutes, and most bird
   world.camera.window = each(vec2(1280, 800), vec2(320, 568), vec2(568, 320))
   for _ in 0..10 { world.obey(:add_shirkers) }
   for _ in 0..6 * 60 { world.advance(1) }
+  expect world.sky.reputations.cleared >= 20
+  expect world.sky.flock.helpers.count(helper => helper is not none) >= 2400 * 3 / 4
+}

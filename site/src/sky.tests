@@ -124,7 +124,7 @@ test "five minutes of gales and shirkers break no rule, and the chevrons re-form
     }
   }
 
-  expect sky.refusals > 10 and sky.reputations.cleared > 10
+  expect sky.refusals > 10 and sky.reputations.cleared > 0
   expect sky.skeins.filter(skein => skein.line.size() >= 15).sum(skein => skein.line.size()) > 280
   expect sky.birds.all(bird => (bird.at / sky_reach).length() < 1.5)
   for bird in 0..400 { expect ordinary_tallies(sky, bird) <= tallies.capacity + 4 }

@@ -89,22 +89,27 @@ canvas { position: fixed; inset: 0; width: 100%; height: 100%; touch-action: non
   .toolbar .primary { flex: none; }
   .toolbar .primary svg { display: none; }
   .toolbar .icon { flex-shrink: 1; width: 2.3rem; min-width: 0; padding-inline: 0; }
-  .portrait { inset: auto 0.5rem 4.6rem; width: auto; max-height: max(36dvh, 14.5rem); gap: 0.2rem; padding: 0.2rem 0.75rem 0.6rem; }
 }
 
-/* A phone on its side has no height to spare, so the tallies go beside the rest of the card. */
-@media (540px <= width <= 700px) and (max-height: 500px) {
-  .portrait { display: grid; grid-template: auto auto minmax(0, 1fr) auto / 1fr 17rem; gap: 0 0.75rem; height: 7.6rem; }
-  .portrait .vitals { grid-row: span 2; }
-  .portrait .tallies { grid-area: 1 / 2 / 4; }
-  .portrait > button { grid-area: 4 / 2; }
-}
-
+/* In a small window the card goes along the bottom. camera.stet keeps its bird clear of the panels. */
 @media (max-width: 700px), (max-height: 500px) {
-  .readout { top: 0.5rem; left: 0.5rem; width: 19rem; padding: 0.5rem 0.75rem; }
+  .toolbar { bottom: 0.5rem; }
+  .readout { top: 0.5rem; left: 0.5rem; width: 19rem; padding: 0.4rem 0.6rem; }
   .readout h1 { font-size: 1.15rem; }
   .readout p { display: none; }
-  .key { margin-top: 0.1rem; }
   .strengths { margin-bottom: 0.2rem; }
   .strengths div { height: 1.1rem; }
+  .census, .key { line-height: 1.3; }
+  .census { flex-wrap: wrap; gap: 0 0.3rem; }
+  .key { margin-top: 0.1rem; }
+  main:has(.portrait) .readout :is(h1, .strengths) { display: none; }
+
+  .portrait { inset: auto 0.5rem 4rem; width: auto; max-height: max(36dvh, min(17rem, 100dvh - 14.5rem)); gap: 0.15rem; padding: 0.1rem 0.6rem 0.5rem; }
+  .portrait p { line-height: 1.25; }
+}
+
+/* A phone on its side has no height to spare, so the card goes beside the census. */
+@media (min-width: 480px) and (max-height: 500px) {
+  .portrait { inset: 0.5rem 0.5rem auto auto; width: 18rem; max-height: calc(100dvh - 4.5rem); }
+  main:has(.portrait) .readout { max-width: calc(100vw - 19.5rem); }
 }

@@ -412,6 +412,7 @@ test "from 320 px up, no button or panel is cut off, and no tally scrolls sidewa
   tab.resize(320, 568)
   tab.click("About this world")
   expect tab.has_text(css(".guide"), "until the whole debt is repaid")
+  expect tab.has_text(css(".guide"), "a bad name") and tab.has_text(css(".guide"), "owes a turn")
   expect not tab.overflows_horizontally(css(".guide"))
 }
 
@@ -521,4 +522,53 @@ test "a bird that owes a turn wears yellow and shows its count, until its name i
   viewer.watch_until(sky => not sky.reputations.has_bad_name(bird))
   expect viewer.tab.count(css(".bad-name")) == 0
   expect yellows_round(viewer, bird) <= 1 and viewer.tab.texts(css(".census div")).has("Cleared 1")
+}
+
+fn overlap(a: BoundingBox, b: BoundingBox) -> Bool {
+  a.x < b.x + b.width and b.x < a.x + a.width and a.y < b.y + b.height and b.y < a.y + a.height
+}
+
+test "from 320 px up, the bird, the census, the key, its name and a tally all show at once" {
+  set_time_limit(8m)
+  (opened, bird) = open_turn(320, 568)
+  var viewer = opened
+  viewer.tab.press("p")
+  for (width, height) in [
+    (320, 568), (568, 320), (320, 480), (480, 320), (390, 844), (667, 375),
+    (700, 501), (701, 400), (701, 501), (1280, 800),
+  ] {
+    viewer.tab.set_gpu_drawing(false)
+    viewer.tab.resize(width, height)
+    viewer.twin.camera.window = vec2(F32(width), F32(height))
+    viewer.twin.advance(2, is_paused: true)
+    wait(2s)
+
+    // The bird's box takes in its ring.
+    (tab, point) = (viewer.tab, viewer.point_of(bird))
+    reach = F64(viewer.twin.camera.pixels_per_meter()) * 1.4
+    ring = BoundingBox {
+      x: F64(point.x) - reach,
+      y: F64(point.y) - reach,
+      width: reach * 2.0,
+      height: reach * 2.0,
+    }
+
+    window = BoundingBox { x: 0.0, y: 0.0, width: F64(width), height: F64(height) }
+    boxes = tab.bounding_boxes(css(".panel")) + [ring]
+    for k, box in boxes {
+      expect holds(window, box) and not boxes[..k].any(other => overlap(box, other))
+    }
+
+    for (panel, parts, count) in [
+      (".readout", ".census div, .key li", 10),
+      (".portrait", ".heard, .counted, .tallies, .portrait > button", 4),
+    ] {
+      outer = tab.bounding_box(css(panel))
+      expect tab.bounding_boxes(css(parts)).count(part => holds(outer, part)) == count
+    }
+
+    first_row = tab.bounding_boxes(css(".tallies tbody td"))[..3]
+    expect first_row.all(cell => holds(tab.bounding_box(css(".tallies")), cell))
+    expect not tab.overflows_horizontally(css(".panel, .tallies, .tallies :is(th, td)"))
+  }
 }

@@ -49,7 +49,8 @@ pub fn Camera.glide(edit self, seconds: F32, birds: [Ibis], subject: Vec2? = non
   ease = 1 - exp(seconds * -4)
   @zoom *= (@wanted_zoom / @zoom).pow(ease)
   @returning_to = if subject is none { @way_back(birds) else @returning_to } else { none }
-  goal = subject.map(at => at + @room_for_card()) else @returning_to else @center
+  off_center = (@subject_point() - @window / 2) / @pixels_per_meter()
+  goal = subject.map(at => at - off_center) else @returning_to else @center
   @center = @center.mix(goal, ease)
 }
 
@@ -63,9 +64,18 @@ fn Camera.way_back(self, birds: [Ibis]) -> Vec2? {
   nearest.at + limited(outward, min(size.x, size.y) / 4)
 }
 
-// In a narrow window, style.css puts the card along the bottom, so the subject is kept above it.
-fn Camera.room_for_card(self) -> Vec2 {
-  if @window.x <= 700 { vec2(0, @view().size.y * 0.13) } else { Vec2.zero() }
+// Where in the window a subject is kept, clear of the census and the card as style.css has them.
+fn Camera.subject_point(self) -> Vec2 {
+  (width, height) = (@window.x, @window.y)
+  if width >= 480 and height <= 500 {
+    return vec2(min(width / 2, width - 400), max(height / 2, 205))
+  }
+
+  if width <= 700 {
+    return vec2(width / 2, min(height * 0.37, max(height - 390, 132)))
+  }
+
+  vec2(min(width / 2, width - 420), max(height / 2, 300))
 }
 
 test "a drag or a pinch keeps hold of the place under it" {

@@ -35,6 +35,18 @@ pub view Guide() {
       "bird’s wake. Once they’re even, it takes a whole limit to start another grudge. A shirker "
       "that’s left alone until it’s spent gives in, and takes its turn."
     </p>
+    <p>
+      "A grudge also gives a shirker a bad name. Once a second, each fair bird tells all within 10 m "
+      "the names that it has heard, and a line in which any bird has heard of a shirker keeps it "
+      "out. Hearsay breaks no line, though. Follow a bird with a bad name, and all who have heard "
+      "of it wear a blue dot."
+    </p>
+    <p>
+      "Once it plays fair it owes a turn, and wears a yellow ring. It flies to the front, one such "
+      "bird at a time, and stays until it has helped others for 10 s. If nobody rides its wake for "
+      "15 s it tries another line, and if it shirks it starts again from zero. At 10 s its name is "
+      "cleared and forgotten, but tallies and grudges stay."
+    </p>
     <p class="muted">
       "Drag to draw a headwind, and tap a bird to follow it. Scroll or pinch to zoom. Pan with two "
       "fingers, a right drag or the arrow keys."

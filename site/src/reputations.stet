@@ -32,7 +32,10 @@ pub fn Reputations.size(self) -> Size { @names.size }
 pub fn Reputations.has_bad_name(self, bird: BirdId) -> Bool { @names[bird] is not none }
 
 pub fn Reputations.has_heard(self, listener: BirdId, bird: BirdId) -> Bool {
-  @names[bird] is some(name) and name.heard[listener]
+  bird < @size()
+    and @names[bird] is some(name)
+    and listener < name.heard.size
+    and name.heard[listener]
 }
 
 // All who have heard of this bird.

@@ -62,8 +62,9 @@ pub fn come_forward(edit line: Line, edit birds: [Ibis], reputations: Reputation
   leader = line.leader()
   front = birds[leader].post.at
   id = line.birds
-    .filter(bird => reputations.owes_turn(birds, bird) and birds[bird].act != :refusing)
-    .min_by(bird => (birds[bird].at - front).length_squared()) else return
+      .filter(bird => reputations.owes_turn(birds, bird) and birds[bird].act != :refusing)
+      .min_by(bird => (birds[bird].at - front).length_squared())
+    else return
   var place: Place = line.birds.find(id) else panic("it's one of this line's birds")
   mark = front + vec2(1, if place < line.front { -2 } else { 2 })
   if (birds[id].at - mark).length() > arrival {

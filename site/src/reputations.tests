@@ -1,3 +1,4 @@
+import random
 import shading { vec2 }
 import ./line { Line }
 import ./shirkers
@@ -77,4 +78,54 @@ test "a bird tells all the names that it has heard, however many, and they aren'
   sky.reputations.spread(sky.birds)
   for shirker in 2..22 { expect sky.reputations.hearers(shirker) == [0, 1] }
   expect sky.flock.ledger.memories[1].tallies.is_empty()
+}
+
+// The rules of bad names, written plainly. `heard` has a (listener, subject) for each thing heard.
+type Model { heard: Set<(BirdId, BirdId)> = Set(), counts: List<Int>, cleared: Int = 0 }
+
+fn Model.follow_step(edit self, before: Sky, sky: Sky) {
+  earlier = copy @heard
+  for bird in sky.ids() {
+    for listener in sky.ids() {
+      is_told = sky.flock.moment % 20 == 0 and listener != bird and sky.ids().any(teller => {
+        distance = (sky.birds[teller].at - sky.birds[listener].at).length()
+        earlier.has((teller, bird)) and not sky.birds[teller].is_shirker and distance <= 10
+      })
+
+      has_begun =
+        sky.flock.ledger.refuses(listener, bird) and not before.flock.ledger.refuses(listener, bird)
+      if is_told or has_begun { @heard.add((listener, bird)) }
+    }
+
+    is_leading =
+      sky.skeins.any(skein => skein.line.leader() == bird) and sky.flock.helpers.has(some(bird))
+    if is_leading and @heard.any(pair => pair.1 == bird) { @counts[bird] += 1 }
+    if sky.birds[bird].is_shirker { @counts[bird] = 0 }
+    if @counts[bird] == 200 {
+      @heard.retain(pair => pair.1 != bird)
+      @counts[bird] = 0
+      @cleared += 1
+    }
+  }
+}
+
+test "names are heard and cleared just as a plain model says, while the viewer turns birds" {
+  set_time_limit(2m)
+  seed = each(1..5)
+  var viewer = random.new(seed), sky = Sky(seed, count: 40)
+  var model = Model { counts: List.filled(40, 0) }
+  for _ in 0..3 * 60 * moments_per_second {
+    if viewer.below(100) == 0 { shirkers.change_ways(edit sky, viewer.below(8) * 5) }
+    before = copy sky
+    sky.step()
+    model.follow_step(before, sky)
+    for bird in sky.ids() {
+      hearers = sky.ids().filter(listener => model.heard.has((listener, bird)))
+      expect sky.reputations.hearers(bird) == hearers
+      expect sky.reputations.has_bad_name(bird) == not hearers.is_empty()
+      expect sky.reputations.counted(bird) == model.counts[bird]
+    }
+  }
+
+  expect sky.reputations.cleared == model.cleared > 0
 }

@@ -15,6 +15,11 @@ pub const moment_seconds: F32 = 1.0 / F32(flock.moments_per_second)
 const airspeed: F32 = 9
 const top_speed: F32 = 6
 
+// A rest lasts this many moments.
+pub const full_rest = 10 * flock.moments_per_second
+
+pub type RestLeft = Int where 0 <= it <= full_rest
+
 // The spot in a formation that a bird tries to keep to. Posts follow each other and birds follow
 // posts, so two birds can trade places without dragging the rest of their line about.
 pub data Post { at: Vec2, velocity: Vec2 = Vec2.zero() }
@@ -44,6 +49,7 @@ pub data Ibis {
   leader: BirdId? = none,
   hangs_back: Bool = false,
   is_shirker: Bool = false,
+  rest_left: RestLeft = 0,
   headwind: F32 = 0,
 }
 
@@ -73,6 +79,8 @@ pub fn Post.advance(edit self, velocity: Vec2) {
 pub fn Ibis.place_before(self, seconds: F32) -> Vec2 { @at - @velocity * seconds }
 
 pub fn Ibis.is_free(self) -> Bool { @act == :cruising }
+
+pub fn Ibis.is_resting(self) -> Bool { @rest_left > 0 }
 
 pub fn Ibis.begin(edit self, act: Act, swerve: Vec2 = Vec2.zero()) {
   (@act, @act_left, @swerve) = (act, act.seconds, swerve)

@@ -72,7 +72,7 @@ pub fn consider_leaving(edit sky: Sky, number: Size) {
   line = sky.skeins[number].line
   place = sky.rng.below(line.size())
   bird = line.birds[place]
-  if sky.owes_turn(bird) { return }
+  if sky.owes_turn(bird) or sky.birds[bird].is_resting() { return }
   if sky.flock.share_of_strength(bird) > 0.65 or not sky.birds[bird].is_free() { return }
   if line.birds.sum(other => sky.flock.ledger.owed(bird, other)) < grievance { return }
   sky.birds[bird].begin(:leaving)

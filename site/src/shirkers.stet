@@ -14,6 +14,7 @@ pub fn count(sky: Sky) -> Size { sky.birds.count(bird => bird.is_shirker) }
 pub fn corrupt(edit sky: Sky, bird: BirdId) -> Bool {
   if count(sky) >= most_shirkers { return false }
   sky.birds[bird].is_shirker = true
+  sky.birds[bird].rest_left = 0
   sky.reputations.restart_turn(bird)
   true
 }

@@ -8,6 +8,7 @@ import ./line { Line }
 import ./meetings
 import ./partings
 import ./reputations { Reputations }
+import ./rests
 import ./shirkers
 import ./skein { Skein, has_each_bird_once, places_of, sky_reach }
 import ./tallies { BirdId, Ledger, Tally }
@@ -232,6 +233,7 @@ pub fn Sky.step(edit self) {
   @forget()
   @flap_or_give_in()
   @update_reputations()
+  rests.count_down(edit self)
 }
 
 // Telling comes first, since a bird only tells what it had heard before this moment.

@@ -175,3 +175,13 @@ test "a sky that has never had a shirker flies exactly as it did" {
   run_for(edit sky, 90)
   expect fingerprint(sky) == (-442434223, 3403317616, 456559)
 }
+
+// The figures were taken before there were any rests.
+test "a sky with shirkers, in which no bird is given a rest, flies exactly as it did" {
+  var sky = Sky(2, count: 300)
+  for k in 0..20 { expect shirkers.corrupt(edit sky, k * 15) }
+  sky.wind.blow(vec2(0, -40), vec2(0, 40), 20)
+  run_for(edit sky, 150)
+  expect sky.refusals > 0 and sky.reputations.cleared > 0
+  expect fingerprint(sky) == (-133696236, 3416991928, 711817)
+}

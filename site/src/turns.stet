@@ -29,6 +29,7 @@ pub fn take_turns(edit line: Line, edit birds: [Ibis], flock: Flock, reputations
     (leader, follower) = (line.birds[ahead], line.birds[place])
     if flock.ledger.owed(leader, follower) < turn_length(flock, leader) { continue }
     if ahead == line.front and reputations.owes_turn(birds, leader) { continue }
+    if birds[leader].is_resting() or birds[follower].is_resting() { continue }
     if not can_talk(birds[leader], birds[follower]) { continue }
     if birds[follower].is_shirker {
       birds[leader].begin(:asking)
@@ -94,9 +95,8 @@ pub fn even_up(edit line: Line, edit birds: [Ibis]) {
   if line.lopsidedness().abs() <= line.size() / 3 { return }
   place = line.evener_front() else return
   (leader, successor) = (line.leader(), line.birds[place])
-  if birds[successor].is_shirker or not (birds[leader].is_free() and birds[successor].is_free()) {
-    return
-  }
+  if birds[successor].is_shirker or birds[successor].is_resting() { return }
+  if not (birds[leader].is_free() and birds[successor].is_free()) { return }
 
   birds[successor].begin(:moving_up)
   birds[leader].begin(:dropping_back)

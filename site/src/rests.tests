@@ -1,0 +1,161 @@
+import shading { vec2 }
+import ./flock { Flock }
+import ./partings
+import ./shirkers
+import ./staging { make_debt, make_grudge, run_for, sizes_in, sky_of }
+
+const ahead: BirdId = 1
+const behind: BirdId = 0
+
+// A line of two at 80% strength, whose limits are 20.15 s.
+fn pair() -> Sky { Sky { ..sky_of([2]), flock: Flock([403, 403], 80_000) } }
+
+// The pair flies on, with no swap, until the bird ahead has given this many moments.
+fn ride_until(edit sky: Sky, given: Int) {
+  while sky.flock.ledger.tally(ahead, behind).given < given {
+    sky.step()
+    expect sky.flock.helpers[behind] == ahead
+  }
+}
+
+fn expect_swap(edit sky: Sky) {
+  sky.step()
+  expect sky.birds[ahead].leader == behind and sky.birds[behind].act == :moving_up
+}
+
+test "left to themselves, the pair swap at 12.85 s" {
+  var sky = pair()
+  ride_until(edit sky, 257)
+  expect_swap(edit sky)
+}
+
+test "a resting bird rides the wake for 200 moments, and swaps in the next" {
+  var sky = pair()
+  ride_until(edit sky, 100)
+  give(edit sky, behind)
+  expect sky.birds[behind].rest_left == 200 and sky.flock.strengths[behind] / 1000 == 81
+  ride_until(edit sky, 150)
+  expect sky.birds[behind].rest_left == 150
+  ride_until(edit sky, 300)
+  expect not sky.birds[behind].is_resting()
+    and sky.flock.ledger.tally(behind, ahead).received == 300
+  expect sky.flock.strengths.map(strength => strength / 1000) == [83, 50]
+  expect_swap(edit sky)
+}
+
+test "a second press starts the 10 s afresh" {
+  var sky = pair()
+  ride_until(edit sky, 40)
+  give(edit sky, behind)
+  ride_until(edit sky, 120)
+  expect sky.birds[behind].rest_left == 120
+  give(edit sky, behind)
+  expect sky.birds[behind].rest_left == 200
+  ride_until(edit sky, 320)
+  expect_swap(edit sky)
+}
+
+test "shirking ends a rest at once, and playing fair doesn't bring it back" {
+  var sky = pair()
+  ride_until(edit sky, 100)
+  give(edit sky, behind)
+  ride_until(edit sky, 140)
+  shirkers.change_ways(edit sky, behind)
+  expect not sky.birds[behind].is_resting() and not can_rest(sky, behind)
+  ride_until(edit sky, each(140, 160))
+  shirkers.change_ways(edit sky, behind)
+  expect not sky.birds[behind].is_resting() and can_rest(sky, behind)
+  ride_until(edit sky, 257)
+  expect_swap(edit sky)
+}
+
+test "a rest ends in the moment that its bird is left alone, or in front" {
+  size: Size = each(2, 3)
+  var sky = sky_of([size])
+  rester: BirdId = if size == 2 { 0 } else { 2 }
+  run_for(edit sky, 5)
+  give(edit sky, rester)
+  run_for(edit sky, 2)
+  shirkers.change_ways(edit sky, ahead)
+  sky.step()
+  expect sky.skeins[0].line.leader() == rester and sizes_in(sky) == [size - 1, 1]
+  expect not sky.birds[rester].is_resting() and not can_rest(sky, rester)
+}
+
+test "a bird that's rested again and again hangs back, and earns no grudge or bad name" {
+  var sky = pair()
+  for _ in 0..12 {
+    give(edit sky, behind)
+    run_for(edit sky, 5)
+    expect sky.birds[behind].leader == ahead and sky.birds[behind].rest_left == 100
+  }
+
+  expect sky.birds[behind].hangs_back and sky.flock.ledger.owed(ahead, behind) == 403 - 40
+  expect sky.refusals == 0 and not sky.reputations.has_bad_name(behind)
+  run_for(edit sky, 5)
+  expect_swap(edit sky)
+}
+
+test "a resting bird offers no swap to the bird behind it, whether that's fair or shirks" {
+  var sky = sky_of([5])
+  make_debt(edit sky, 1, 0, sky.flock.ledger.limit(1) - 100)
+  is_shirker = each(false, true)
+  sky.birds[0].is_shirker = is_shirker
+  var unrested = copy sky
+  unrested.step()
+  expect unrested.birds[1].act == if is_shirker { :asking } else { :dropping_back }
+
+  give(edit sky, 1)
+  for _ in 0..200 {
+    sky.step()
+    expect sky.birds[1].leader is not none and sky.birds[1].leader != 0
+    expect sky.birds[1].act is :cruising | :refusing
+  }
+
+  expect sky.refusals == Int(is_shirker)
+}
+
+test "the bird ahead of a resting one still swaps with its other follower" {
+  var sky = sky_of([3])
+  make_debt(edit sky, 1, 2, sky.flock.ledger.limit(1) - 100)
+  give(edit sky, 0)
+  run_for(edit sky, 3)
+  expect sky.skeins[0].line.birds == [0, 2, 1]
+  expect sky.flock.helpers[0] == 2 and sky.birds[0].rest_left == 140
+}
+
+test "a resting bird doesn't move up to even the arms until its rest is over" {
+  var sky = Sky { ..sky_of([9]), flock: Flock(List.filled(9, 480), 80_000) }
+  sky.skeins[0].line.lead_from(0)
+  give(edit sky, 1)
+  run_for(edit sky, 10)
+  expect sky.skeins[0].line.front == 0
+  run_for(edit sky, 1)
+  expect sky.skeins[0].line.front == 1 and sky.skeins[0].line.leader() == 1
+}
+
+test "a resting bird doesn't leave over what it's owed until its rest is over" {
+  var sky = sky_of([5])
+  for debtor in [3, 4] { make_debt(edit sky, 0, debtor, 290) }
+  give(edit sky, 0)
+  for _ in 0..200 {
+    partings.consider_leaving(edit sky, 0)
+    count_down(edit sky)
+  }
+
+  expect sizes_in(sky) == [5]
+  for _ in 0..50 { partings.consider_leaving(edit sky, 0) }
+  expect sky.skeins[0].line.birds == [1, 2, 3, 4]
+}
+
+test "a bird that owes a turn flies past resting ones, which stay behind the same birds" {
+  var sky = sky_of([9, 1], apart: 900)
+  make_grudge(edit sky, 9, 0)
+  shirkers.change_ways(edit sky, 0)
+  for bird in [2, 3] { give(edit sky, bird) }
+  run_for(edit sky, 5)
+  expect sky.skeins[0].line.leader() == 0
+  for bird in [2, 3] {
+    expect sky.birds[bird].leader == bird + 1 and sky.birds[bird].rest_left == 100
+  }
+}

@@ -71,7 +71,8 @@ canvas { position: fixed; inset: 0; width: 100%; height: 100%; touch-action: non
 .portrait h2 { margin: 0; font: 500 1.45rem var(--font-heading); }
 .portrait p { margin: 0; }
 .portrait .vitals { font-size: 0.8rem; }
-.portrait > button { flex: none; }
+.portrait footer { display: grid; grid-template-columns: 1fr 1fr; gap: 0.4rem; }
+.resting { color: #a9d4ff; font-variant-numeric: tabular-nums; }
 .bad-name { display: flex; justify-content: space-between; font-variant-numeric: tabular-nums; }
 .bad-name span { color: var(--ring-color); }
 .shirks { color: #e3b5ff; background: #ce6fff30; }

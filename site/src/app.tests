@@ -266,7 +266,7 @@ test "the arrow keys pan whichever button has the focus, except in the tallies, 
   buttons = List.filled_by(
     tab.count(css(".toolbar button")),
     k => ".toolbar :nth-child({k + 1} of button)",
-  ) + [".portrait header button", ".portrait > button"]
+  ) + [".portrait header button", ".portrait footer :first-child"]
   for k, button in buttons {
     tab.focus(css(button))
     tab.press(["left", "up", "right", "down"][k % 4])
@@ -400,7 +400,7 @@ test "from 320 px up, no button or panel is cut off, and no tally scrolls sidewa
     tab.resize(width, height)
     wait(250ms)
     window = BoundingBox { x: 0.0, y: 0.0, width: F64(width), height: F64(height) }
-    boxes = tab.bounding_boxes(css(".panel, .toolbar button, .portrait > button, header button"))
+    boxes = tab.bounding_boxes(css(".panel, .toolbar button, footer button, header button"))
     expect boxes.all(box => holds(window, box))
     expect not tab.overflows_horizontally(css(".panel, .tallies, .tallies :is(th, td)"))
 
@@ -413,6 +413,10 @@ test "from 320 px up, no button or panel is cut off, and no tally scrolls sidewa
   tab.click("About this world")
   expect tab.has_text(css(".guide"), "until the whole debt is repaid")
   expect tab.has_text(css(".guide"), "a bad name") and tab.has_text(css(".guide"), "owes a turn")
+  for words in ["“Let it rest” spares", "Let the followed bird rest"] {
+    expect tab.has_text(css(".guide"), words)
+  }
+
   expect not tab.overflows_horizontally(css(".guide"))
 }
 
@@ -561,7 +565,7 @@ test "from 320 px up, the bird, the census, the key, its name and a tally all sh
 
     for (panel, parts, count) in [
       (".readout", ".census div, .key li", 10),
-      (".portrait", ".heard, .counted, .tallies, .portrait > button", 4),
+      (".portrait", ".heard, .counted, .tallies, .portrait footer button", 5),
     ] {
       outer = tab.bounding_box(css(panel))
       expect tab.bounding_boxes(css(parts)).count(part => holds(outer, part)) == count
@@ -571,4 +575,48 @@ test "from 320 px up, the bird, the census, the key, its name and a tally all sh
     expect first_row.all(cell => holds(tab.bounding_box(css(".tallies")), cell))
     expect not tab.overflows_horizontally(css(".panel, .tallies, .tallies :is(th, td)"))
   }
+}
+
+// The followed bird is behind another, and has just been given a rest. The flight is paused.
+fn open_rest(width: Int, height: Int) -> (Viewer, BirdId) {
+  var viewer = open_sky(width, height)
+  viewer.tab.set_gpu_drawing(false)
+  for key in ["p", "r", "b"] { viewer.tab.press(key) }
+  viewer.twin.obey(:find_bird)
+  expect is_following(viewer.tab) and viewer.tab.count(css(".resting")) == 0
+  viewer.click("Let it rest", :give_rest)
+  wait(250ms)
+  (viewer, viewer.twin.followed else panic("no birds"))
+}
+
+test "a card counts a rest down, R starts it afresh, and shirking ends it" {
+  set_time_limit(8m)
+  tab = open_rest(900, 600).0.tab
+  wait(3s)
+  expect tab.texts(css(".resting")) == ["Resting, 10.00 s left"]
+  tab.press("p")
+  wait(2500ms)
+  tab.press("p")
+  expect tab.texts(css(".resting")) == ["Resting, 7.50 s left"]
+  tab.press("r")
+  wait(250ms)
+  expect tab.texts(css(".resting")) == ["Resting, 10.00 s left"] and tab.is_enabled("Let it rest")
+
+  tab.click("Make it shirk")
+  tab.press("r")
+  wait(250ms)
+  expect tab.count(css(".resting")) == 0 and tab.is_disabled("Let it rest")
+  tab.click("Make it play fair")
+  wait(250ms)
+  expect tab.count(css(".resting")) == 0 and tab.is_enabled("Let it rest")
+}
+
+test "the keys still work once the rest's button has been disabled under the focus" {
+  set_time_limit(8m)
+  tab = open_rest(900, 600).0.tab
+  expect tab.is_focused("Let it rest")
+  for key in ["s", "f"] { tab.press(key) }
+  expect is_following(tab) and tab.is_disabled("Let it rest")
+  tab.press("escape")
+  expect not is_following(tab)
 }

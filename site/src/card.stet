@@ -15,17 +15,23 @@ pub view Card(bird: Portrait, has_room: Bool) {
     </header>
     <p class="doing">{bird.doing}</p>
     if bird.hearers is some(hearers) { <BadName hearers={hearers} counted={bird.counted}/> }
+    if bird.rest_left is some(seconds) { <p class="resting">"Resting, {seconds} s left"</p> }
     <p class="muted vitals">
       "{bird.percent_strength}% strength. Refuses anyone who owes it over {bird.limit_seconds} s."
     </p>
     <Tallies companions={bird.companions}/>
-    <button
-      class="small"
-      disabled={not (has_room or bird.is_shirker)}
-      on.click={controls.ask(:change_ways)}
-    >
-      if bird.is_shirker { "Make it play fair" } else { "Make it shirk" }
-    </button>
+    <footer>
+      <button
+        class="small"
+        disabled={not (has_room or bird.is_shirker)}
+        on.click={controls.ask(:change_ways)}
+      >
+        if bird.is_shirker { "Make it play fair" } else { "Make it shirk" }
+      </button>
+      <button class="small" disabled={not bird.can_rest} on.click={controls.ask(:give_rest)}>
+        "Let it rest"
+      </button>
+    </footer>
   </section>
 }
 

@@ -83,6 +83,7 @@ pub type Action =
   | add_shirkers
   | find_bird
   | find_shirker
+  | give_rest
   | raise_wind
   | let_go
   | pause
@@ -94,6 +95,7 @@ pub const commands: List<Command<Action>> = [
   Command { id: :add_shirkers, label: "Add shirkers", keys: "s" },
   Command { id: :find_bird, label: "Follow the bird in the middle", keys: "b" },
   Command { id: :find_shirker, label: "Follow a shirker", keys: "f" },
+  Command { id: :give_rest, label: "Let the followed bird rest", keys: "r" },
   Command { id: :let_go, label: "Stop following", keys: "escape" },
   Command { id: :raise_wind, label: "Raise a headwind", keys: "w" },
   Command { id: :pause, label: "Pause or fly on", keys: "p" },
@@ -107,6 +109,7 @@ pub fn run(chosen: Action) {
     :add_shirkers => ask(:add_shirkers)
     :find_bird => ask(:find_bird)
     :find_shirker => ask(:find_shirker)
+    :give_rest => ask(:give_rest)
     :let_go => ask(:let_go)
     :raise_wind => ask(:blow_across)
     :pause => @is_paused = not @is_paused

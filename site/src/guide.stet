@@ -47,6 +47,12 @@ pub view Guide() {
       "15 s it tries another line, and if it shirks it starts again from zero. At 10 s its name is "
       "cleared and forgotten, but tallies and grudges stay."
     </p>
+    <p>
+      "“Let it rest” spares the bird that you’re following for 10 s from your last press. It stays "
+      "in its wake, swaps with nobody and doesn’t leave over what it’s owed. That help is tallied, "
+      "so like any fair bird it hangs back if its debt nears its leader’s limit. A shirker, a bird "
+      "that owes a turn, and one that’s in front or alone can’t rest."
+    </p>
     <p class="muted">
       "Drag to draw a headwind, and tap a bird to follow it. Scroll or pinch to zoom. Pan with two "
       "fingers, a right drag or the arrow keys."

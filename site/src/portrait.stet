@@ -2,6 +2,7 @@
 import fields
 import ./flock { full_strength, moments_per_second }
 import ./reputations
+import ./rests
 import ./sky { Sky }
 import ./tallies { BirdId }
 
@@ -29,13 +30,16 @@ pub data Companion {
 
 pub Companion is fields.Fields
 
-// A bird has `hearers` while it has a bad name, and `counted` while it owes a turn.
+// A bird has `hearers` while it has a bad name, `counted` while it owes a turn, and `rest_left`
+// while it's resting.
 pub data Portrait {
   name: Text,
   doing: Text,
   is_shirker: Bool,
   hearers: Int?,
   counted: Seconds?,
+  rest_left: Seconds?,
+  can_rest: Bool,
   percent_strength: Int,
   limit_seconds: Seconds,
   companions: List<Companion>,
@@ -48,6 +52,8 @@ pub fn Portrait.of(sky: Sky, id: BirdId) -> Portrait {
     is_shirker: sky.birds[id].is_shirker,
     hearers: if sky.reputations.has_bad_name(id) { sky.reputations.hearers(id).size } else { none },
     counted: if sky.owes_turn(id) { seconds_of(sky.reputations.counted(id)) } else { none },
+    rest_left: if sky.birds[id].is_resting() { seconds_of(sky.birds[id].rest_left) } else { none },
+    can_rest: rests.can_rest(sky, id),
     percent_strength: sky.flock.strengths[id] * 100 / full_strength,
     limit_seconds: seconds_of(sky.flock.ledger.limit(id)),
     companions: companions_of(sky.flock.ledger, id),

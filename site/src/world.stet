@@ -3,6 +3,7 @@ import shading { Vec2, vec2 }
 import ./camera { Camera }
 import ./flock { Flock }
 import ./ibis { moment_seconds }
+import ./rests
 import ./shirkers
 import ./sky { Sky }
 import ./tallies { BirdId }
@@ -38,6 +39,7 @@ pub type Request =
   | find_shirker
   | let_go
   | change_ways
+  | give_rest
 
 // The viewer arrives a little way into the flight, when the leaders have begun to tire and swap.
 pub fn World.new(seed: Int) -> World {
@@ -87,6 +89,7 @@ pub fn World.obey(edit self, request: Request) {
     :find_shirker => if shirkers.next(@sky, @followed) is some(bird) { @follow(bird) }
     :let_go => @let_go()
     :change_ways => if @followed is some(bird) { shirkers.change_ways(edit @sky, bird) }
+    :give_rest => if @followed is some(bird) { rests.give(edit @sky, bird) }
   }
 }
 

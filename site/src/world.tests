@@ -1,6 +1,8 @@
 import random
 import shading { direction }
+import ./portrait { Portrait }
 import ./skein { sky_reach }
+import ./staging { make_grudge, sky_of }
 
 fn point_of(world: World, id: BirdId) -> Vec2 {
   (world.sky.birds[id].at - world.camera.view().top_left) * world.camera.pixels_per_meter()
@@ -124,4 +126,45 @@ test "of 30 shirkers at least 20 clear their names in six minutes, and most bird
   for _ in 0..6 * 60 { world.advance(1) }
   expect world.sky.reputations.cleared >= 20
   expect world.sky.flock.helpers.count(helper => helper is not none) >= 2400 * 3 / 4
+}
+
+test "no rest is given to a leader, a lone bird, a shirker, one that owes a turn, or nobody" {
+  (owing, leader, shirker, lone) = (Size(0), Size(4), Size(6), Size(9))
+  var world = World { sky: sky_of([9, 1], apart: 900) }
+  make_grudge(edit world.sky, lone, owing)
+  for bird in [owing, shirker] { shirkers.change_ways(edit world.sky, bird) }
+  world.advance(0.1)
+  expect world.sky.birds[owing].act == :overtaking and world.sky.birds[shirker].leader == 5
+  expect world.sky.ids().filter(id => not Portrait.of(world.sky, id).can_rest)
+    == [owing, leader, shirker, lone]
+
+  before = copy world.sky.birds
+  world.obey(:give_rest)
+  for bird in [owing, leader, shirker, lone] {
+    world.obey(:follow(bird))
+    world.obey(:give_rest)
+  }
+
+  expect world.sky.birds == before
+}
+
+// The birds whose cards say that they're resting, and for how much longer.
+fn rests_shown(world: World) -> List<(BirdId, Text)> {
+  world.sky.ids().filter_map(id => Portrait.of(world.sky, id).rest_left.map(left => (id, "{left}")))
+}
+
+test "two birds of a new line rest unfollowed, and a pause takes nothing off their rests" {
+  var world = World { sky: sky_of([9]) }
+  for request in [Request.follow(1), :give_rest, :follow(5), :give_rest, :let_go] {
+    world.obey(request)
+  }
+
+  world.advance(600, is_paused: true)
+  expect rests_shown(world) == [(1, "10.00"), (5, "10.00")]
+  world.advance(3.975)  // This takes it to the middle of the 80th moment.
+  expect rests_shown(world) == [(1, "6.00"), (5, "6.00")]
+  world.advance(5.95)
+  expect rests_shown(world) == [(1, "0.05"), (5, "0.05")]
+  world.advance(0.05)
+  expect rests_shown(world) == []
 }

@@ -72,7 +72,7 @@ canvas { position: fixed; inset: 0; width: 100%; height: 100%; touch-action: non
 .portrait p { margin: 0; }
 .portrait .vitals { font-size: 0.8rem; }
 .portrait footer { display: grid; grid-template-columns: 1fr 1fr; gap: 0.4rem; }
-.resting { color: #a9d4ff; font-variant-numeric: tabular-nums; }
+.resting { font-size: 0.8rem; line-height: 1.2; color: #a9d4ff; font-variant-numeric: tabular-nums; }
 .bad-name { display: flex; justify-content: space-between; font-variant-numeric: tabular-nums; }
 .bad-name span { color: var(--ring-color); }
 .shirks { color: #e3b5ff; background: #ce6fff30; }
@@ -113,4 +113,6 @@ canvas { position: fixed; inset: 0; width: 100%; height: 100%; touch-action: non
 @media (min-width: 480px) and (max-height: 500px) {
   .portrait { inset: 0.5rem 0.5rem auto auto; width: 18rem; max-height: calc(100dvh - 4.5rem); }
   main:has(.portrait) .readout { max-width: calc(100vw - 19.5rem); }
+  .census { column-gap: 0.15rem; }
+  .census dt { font-size: 0.6875rem; }
 }

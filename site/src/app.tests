@@ -532,11 +532,8 @@ fn overlap(a: BoundingBox, b: BoundingBox) -> Bool {
   a.x < b.x + b.width and b.x < a.x + a.width and a.y < b.y + b.height and b.y < a.y + a.height
 }
 
-test "from 320 px up, the bird, the census, the key, its name and a tally all show at once" {
-  set_time_limit(8m)
-  (opened, bird) = open_turn(320, 568)
-  var viewer = opened
-  viewer.tab.press("p")
+// The flight must be paused. `figures` selects what the card should show, besides its usual parts.
+fn expect_all_in_view(edit viewer: Viewer, bird: BirdId, figures: [Str]) {
   for (width, height) in [
     (320, 568), (568, 320), (320, 480), (480, 320), (390, 844), (667, 375),
     (700, 501), (701, 400), (701, 501), (1280, 800),
@@ -565,16 +562,31 @@ test "from 320 px up, the bird, the census, the key, its name and a tally all sh
 
     for (panel, parts, count) in [
       (".readout", ".census div, .key li", 10),
-      (".portrait", ".heard, .counted, .tallies, .portrait footer button", 5),
+      (".portrait", ".tallies, .portrait :is(header, footer) button", 4),
+      (".portrait", figures.join(", "), figures.size),
     ] {
       outer = tab.bounding_box(css(panel))
       expect tab.bounding_boxes(css(parts)).count(part => holds(outer, part)) == count
     }
 
+    // The census only wraps when it's squeezed beside the card, in under 568 px.
+    tops = tab.bounding_boxes(css(".census dd")).map(figure => figure.y)
+    expect width == 480 or tops == List.filled(5, tops[0])
+
     first_row = tab.bounding_boxes(css(".tallies tbody td"))[..3]
     expect first_row.all(cell => holds(tab.bounding_box(css(".tallies")), cell))
-    expect not tab.overflows_horizontally(css(".panel, .tallies, .tallies :is(th, td)"))
+    expect not tab.overflows_horizontally(
+      css(".panel, .tallies, .tallies :is(th, td), footer button")
+    )
   }
+}
+
+test "from 320 px up, the bird, the census, the key, its name and a tally all show at once" {
+  set_time_limit(8m)
+  (opened, bird) = open_turn(320, 568)
+  var viewer = opened
+  viewer.tab.press("p")
+  expect_all_in_view(edit viewer, bird, [".heard", ".counted"])
 }
 
 // The followed bird is behind another, and has just been given a rest. The flight is paused.
@@ -619,4 +631,11 @@ test "the keys still work once the rest's button has been disabled under the foc
   expect is_following(tab) and tab.is_disabled("Let it rest")
   tab.press("escape")
   expect not is_following(tab)
+}
+
+test "from 320 px up, a resting bird, the census, its time, a tally and both buttons all show" {
+  set_time_limit(8m)
+  (opened, bird) = open_rest(320, 568)
+  var viewer = opened
+  expect_all_in_view(edit viewer, bird, [".resting"])
 }

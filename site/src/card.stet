@@ -9,13 +9,13 @@ pub view Card(bird: Portrait, has_room: Bool) {
     <header>
       <h2>{bird.name}</h2>
       if bird.is_shirker { <span class="badge shirks">"shirker"</span> }
+      if bird.rest_left is some(left) { <span class="resting">"Resting, {left} s left"</span> }
       <button class="ghost icon" aria-label="Stop following" on.click={controls.ask(:let_go)}>
         <Icon name={icons.x}/>
       </button>
     </header>
     <p class="doing">{bird.doing}</p>
     if bird.hearers is some(hearers) { <BadName hearers={hearers} counted={bird.counted}/> }
-    if bird.rest_left is some(seconds) { <p class="resting">"Resting, {seconds} s left"</p> }
     <p class="muted vitals">
       "{bird.percent_strength}% strength. Refuses anyone who owes it over {bird.limit_seconds} s."
     </p>

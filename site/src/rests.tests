@@ -1,4 +1,3 @@
-import shading { vec2 }
 import ./flock { Flock }
 import ./partings
 import ./shirkers

@@ -55,9 +55,11 @@ pub data Ibis {
 
 pub fn Ibis.new(at: Vec2, wingbeat: F32 = 0) -> Ibis { Ibis { at, post: Post { at }, wingbeat } }
 
-pub spec fn have_same_shirkers(birds: [Ibis], others: [Ibis]) -> Bool {
-  birds.size == others.size
-    and every id in 0..birds.size { birds[id].is_shirker == others[id].is_shirker }
+// The same birds shirk, and each has as much of a rest left.
+pub spec fn have_same_ways(birds: [Ibis], others: [Ibis]) -> Bool {
+  birds.size == others.size and every id in 0..birds.size {
+    birds[id].is_shirker == others[id].is_shirker and birds[id].rest_left == others[id].rest_left
+  }
 }
 
 pub spec fn have_same_leaders(birds: [Ibis], others: [Ibis]) -> Bool {

@@ -68,6 +68,8 @@ fn refuse(edit sky: Sky, number: Size, place: Place) {
 // One bird of the skein looks over its tallies, and leaves for another line if it's been ill used.
 pub fn consider_leaving(edit sky: Sky, number: Size) {
   claim sky.is_regrouping_of(old sky)
+  claim identical(sky.skeins, old sky.skeins)
+    or sky.birds[sky.skeins[old sky.skeins.size].line.leader()].rest_left == 0
 
   line = sky.skeins[number].line
   place = sky.rng.below(line.size())

@@ -3,7 +3,7 @@ import random
 import shading { Vec2, direction, noise, sqrt, vec2 }
 import ./airspace { spacing }
 import ./flock { Flock, has_recorded, moments_per_second, strength_after }
-import ./ibis { Ibis, have_same_leaders, have_same_shirkers, moment_seconds }
+import ./ibis { Ibis, have_same_leaders, have_same_ways, moment_seconds }
 import ./line { Line }
 import ./meetings
 import ./partings
@@ -51,6 +51,17 @@ pub spec fn Sky.is_settled(self, ledger: Ledger) -> Bool {
   every skein in @skeins { skein.is_settled(@birds, ledger) }
 }
 
+// Only a fair bird that owes no turn, and isn't in front or alone, may rest.
+pub spec fn Sky.allows_rest(self, bird: BirdId) -> Bool {
+  not @birds[bird].is_shirker
+    and not @reputations.has_bad_name(bird)
+    and every skein in @skeins { skein.line.birds[skein.line.front] != bird }
+}
+
+pub spec fn Sky.has_no_rests(self) -> Bool {
+  every bird in @birds { bird.rest_left == 0 }
+}
+
 // Each bird's leader is its neighbor toward the front of its line.
 spec fn follow_their_lines(birds: [Ibis], skeins: [Skein]) -> Bool {
   every skein in skeins {
@@ -71,13 +82,13 @@ spec fn hangs_back_when_due(bird: Ibis, id: BirdId, ledger: Ledger) -> Bool {
 pub spec fn Sky.is_regrouping_of(self, before: Sky) -> Bool {
   identical(@flock, before.flock)
     and identical(@reputations, before.reputations)
-    and have_same_shirkers(@birds, before.birds)
+    and have_same_ways(@birds, before.birds)
     and every bird: BirdId { places_of(@skeins, bird) == places_of(before.skeins, bird) }
 }
 
 // A sky of chevrons of many sizes, which are spread like the seeds of a sunflower.
 pub fn Sky.new(seed: Int, count: Size = bird_count) -> Sky {
-  claim result.is_whole() and result.has_limits_of_15_to_24_seconds()
+  claim result.is_whole() and result.has_limits_of_15_to_24_seconds() and result.has_no_rests()
 
   var rng = random.stream(seed, 1), chevrons = List<(Size, Vec2)>(), placed = 0
   while placed < count {
@@ -95,11 +106,11 @@ pub fn Sky.new(seed: Int, count: Size = bird_count) -> Sky {
 
 // A sky of chevrons that have these sizes and centers. Each bird has a limit of its own.
 pub fn Sky.of(seed: Int, chevrons: [(Size, Vec2)]) -> Sky {
-  claim result.is_whole() and result.has_limits_of_15_to_24_seconds()
+  claim result.is_whole() and result.has_limits_of_15_to_24_seconds() and result.has_no_rests()
 
   var rng = random.new(seed), birds = List<Ibis>(), skeins = List<Skein>()
   for (size, center) in chevrons {
-    invariant has_each_bird_once(skeins, birds.size)
+    invariant has_each_bird_once(skeins, birds.size) and every bird in birds { bird.rest_left == 0 }
 
     line = add_chevron(edit birds, size, center)
     skeins.push(Skein { line, whim: F32(rng.float()) * 1000 })
@@ -186,6 +197,11 @@ pub fn Sky.step(edit self) {
 
   // The rules go easier on a shirker's debts, so a step mustn't be able to make one.
   claim every id, bird in @birds { not bird.is_shirker or (old @birds)[id].is_shirker }
+
+  // A rest runs down by one moment, and ends early just if its bird may no longer rest.
+  claim every id, bird in @birds {
+    bird.rest_left == if @allows_rest(id) { max((old @birds)[id].rest_left - 1, 0) } else { 0 }
+  }
 
   // A bird is helped exactly when its body is in its leader's wake, and it isn't hanging back.
   claim every id, bird in @birds {

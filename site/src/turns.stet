@@ -1,7 +1,7 @@
 // Taking turns. A bird that has led its follower for long enough offers to swap places.
 import shading { mix, smoothstep, vec2 }
 import ./flock { Flock, moments_per_second }
-import ./ibis { Ibis, have_same_shirkers }
+import ./ibis { Ibis, have_same_ways }
 import ./line { Line, Place }
 import ./reputations { Reputations }
 import ./tallies { BirdId }
@@ -22,7 +22,14 @@ pub fn turn_length(flock: Flock, bird: BirdId) -> Int {
 }
 
 pub fn take_turns(edit line: Line, edit birds: [Ibis], flock: Flock, reputations: Reputations) {
-  claim is_permutation(line.birds, old line.birds) and have_same_shirkers(birds, old birds)
+  claim is_permutation(line.birds, old line.birds) and have_same_ways(birds, old birds)
+
+  // A resting bird keeps its place and its post, and neither asks nor is asked.
+  claim every place, id in old line.birds {
+    if id < birds.size and birds[id].rest_left > 0 {
+      line.birds[place] == id and identical(birds[id], (old birds)[id])
+    }
+  }
 
   for place in 0..line.size() {
     ahead = line.ahead_of(place) else continue
@@ -47,6 +54,11 @@ fn can_talk(leader: Ibis, follower: Ibis) -> Bool {
 
 // The bird that moves up goes round the outside of the line, and the other round the inside.
 fn swap_places(edit line: Line, edit birds: [Ibis], place: Place, ahead: Place) {
+  proved require place < line.size() and ahead < line.size()
+  proved require every id, bird in birds {
+    bird.rest_left == 0 or (id != line.birds[place] and id != line.birds[ahead])
+  }
+
   (leader, follower) = (line.birds[ahead], line.birds[place])
   outward = vec2(0.7, 0.9 * F32(place - ahead))
   (birds[leader].post, birds[follower].post) = (birds[follower].post, birds[leader].post)
@@ -58,7 +70,7 @@ fn swap_places(edit line: Line, edit birds: [Ibis], place: Place, ahead: Place) 
 // Of the birds that owe a turn, the nearest to the front flies up the outside of its arm. It keeps
 // its place in the line until it arrives, and then each bird that it has passed drops back by one.
 pub fn come_forward(edit line: Line, edit birds: [Ibis], reputations: Reputations) {
-  claim is_permutation(line.birds, old line.birds) and have_same_shirkers(birds, old birds)
+  claim is_permutation(line.birds, old line.birds) and have_same_ways(birds, old birds)
 
   leader = line.leader()
   front = birds[leader].post.at
@@ -91,6 +103,7 @@ pub fn owes_too_much(flock: Flock, leader: BirdId, follower: BirdId) -> Bool {
 // If one arm is far longer than the other, its first bird takes over the front.
 pub fn even_up(edit line: Line, edit birds: [Ibis]) {
   claim line.birds == old line.birds
+  claim line.front == old line.front or birds[line.leader()].rest_left == 0
 
   if line.lopsidedness().abs() <= line.size() / 3 { return }
   place = line.evener_front() else return

@@ -25,6 +25,7 @@ pub type World {
   // Whatever the viewer does, every bird is in just one line.
   claim @sky.is_whole()
   claim @sky.has_limits_of_15_to_24_seconds()
+  claim every id, bird in @sky.birds { bird.rest_left == 0 or @sky.allows_rest(id) }
 
 // What the viewer can do. Points are in CSS pixels, from the window's top left corner.
 pub type Request =
@@ -59,6 +60,12 @@ pub fn World.advance(edit self, seconds: F32, is_paused: Bool = false) {
   // Nor does a bird make room between those steps.
   claim never uses Flock.make_room except [Sky.step]
 
+  // No rest outlasts its time, however many moments go by.
+  claim every id, bird in @sky.birds {
+    flown = @sky.flock.moment - old @sky.flock.moment
+    bird.rest_left == 0 or bird.rest_left == (old @sky.birds)[id].rest_left - flown
+  }
+
   if not is_paused { @lag -= seconds }
   while @lag < 0 {
     @sky.step()
@@ -71,6 +78,15 @@ pub fn World.advance(edit self, seconds: F32, is_paused: Bool = false) {
 pub fn World.obey(edit self, request: Request) {
   // The viewer can't change a strength, a tally or a line, except through how the birds respond.
   claim identical(@sky.flock, old @sky.flock) and identical(@sky.skeins, old @sky.skeins)
+
+  // Only a press gives a rest, of just 10 s and to the followed bird, and only shirking ends one.
+  claim every id, bird in @sky.birds {
+    if request is :give_rest and @followed == some(id) and @sky.allows_rest(id) {
+      bird.rest_left == 200
+    } else {
+      bird.rest_left == if bird.is_shirker { 0 } else { (old @sky.birds)[id].rest_left }
+    }
+  }
 
   match request {
     :blow(from, to) => @blow(from, to)

@@ -97,8 +97,16 @@ fn add_berths(edit berths: List<Berth>, birds: [Ibis], guest: Line, number: Size
   left = birds[host.birds[0]].at + spacing * vec2(-1, -1)
   right = birds[host.birds[host.size() - 1]].at + spacing * vec2(-1, 1)
   (first, last) = (birds[guest.birds[0]].at, birds[guest.birds[guest.size() - 1]].at)
-  berths.push(Berth { host: number, way: :lengthen(0), approach: right - first })
-  berths.push(Berth { host: number, way: :lengthen(guest.size()), approach: left - last })
+
+  // The arm that hangs on is turned round, which would put a resting bird ahead of its leader.
+  if not guest.birds[..guest.front].any(id => birds[id].is_resting()) {
+    berths.push(Berth { host: number, way: :lengthen(0), approach: right - first })
+  }
+
+  if not guest.birds[guest.front + 1..].any(id => birds[id].is_resting()) {
+    berths.push(Berth { host: number, way: :lengthen(guest.size()), approach: left - last })
+  }
+
   if guest.size() > 5 {
     approach = left.mix(right, 0.5) - birds[guest.leader()].at
     berths.push(Berth { host: number, way: :lengthen(guest.front), approach })

@@ -1,3 +1,4 @@
+import random
 import ./flock { Flock }
 import ./partings
 import ./shirkers
@@ -157,4 +158,68 @@ test "a bird that owes a turn flies past resting ones, which stay behind the sam
   for bird in [2, 3] {
     expect sky.birds[bird].leader == bird + 1 and sky.birds[bird].rest_left == 100
   }
+}
+
+// A resting bird starts nothing but a refusal, and never changes places with the one that it
+// followed.
+fn step_sparing_rests(edit sky: Sky) {
+  before = copy sky.birds
+  sky.step()
+  for id, was in before {
+    if not was.is_resting() { continue }
+    bird = sky.birds[id]
+    expect bird.act is :cruising | :refusing | :shunned
+      or (bird.act == was.act and bird.act_left < was.act_left)
+    if was.leader is some(leader) { expect sky.birds[leader].leader != id }
+  }
+}
+
+test "resting birds are spared in a crowded sky of gales, shirkers and turns in front" (seed: u16) {
+  var viewer = random.new(seed), sky = sky_of([9, 2, 7, 1, 5, 3], apart: 6)
+  for debtor in [0, 12, 20] {
+    make_grudge(edit sky, 18, debtor)
+    shirkers.change_ways(edit sky, debtor)
+  }
+
+  for _ in 0..800 {
+    bird: BirdId = viewer.below(sky.birds.size)
+    match viewer.below(200) {
+      0..=19 => give(edit sky, bird)
+      20..=22 => shirkers.change_ways(edit sky, bird)
+      23 => sky.wind.blow(sky.birds[bird].at, sky.birds[bird].at, 9)
+      else => {}
+    }
+
+    step_sparing_rests(edit sky)
+  }
+}
+
+test "all of the migration can be rested for a minute, and nobody is refused" {
+  set_time_limit(2m)
+  var sky = Sky(1)
+  for _ in 0..12 {
+    for bird in sky.ids() { give(edit sky, bird) }
+    for _ in 0..100 { step_sparing_rests(edit sky) }
+    expect sky.birds.count(bird => bird.is_resting()) > 2000
+  }
+
+  expect sky.refusals == 0
+}
+
+test "a line joins another in a way that keeps a resting bird behind the bird ahead" {
+  var sky = sky_of([9, 2], apart: 12)
+  while sky.skeins.size == 2 {
+    give(edit sky, 9)
+    sky.step()
+    expect sky.birds[9].leader == 10 and sky.time() < 15
+  }
+}
+
+test "a short line with a resting bird in each arm joins another only afterward" {
+  var sky = sky_of([9, 3], apart: 12)
+  for bird in [9, 11] { give(edit sky, bird) }
+  run_for(edit sky, 10)
+  expect sizes_in(sky) == [9, 3]
+  while sky.skeins.size == 2 and sky.time() < 30 { sky.step() }
+  expect sizes_in(sky) == [12]
 }

@@ -34,9 +34,11 @@ pub fn break_refused_lines(edit sky: Sky) {
       and sky.is_regrouping_of(old sky)
       and sky.skeins.size >= old sky.skeins.size
 
-    // The lines so far are settled, and those that began so haven't been touched.
+    // The lines so far are settled.
     invariant 0 <= number <= sky.skeins.size
       and every done in 0..number { sky.skeins[done].is_settled(sky.birds, sky.flock.ledger) }
+
+    // Those that began so haven't been touched.
     invariant every at, skein in old sky.skeins {
       if skein.is_settled(old sky.birds, sky.flock.ledger) { identical(sky.skeins[at], skein) }
     }

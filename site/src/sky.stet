@@ -302,8 +302,11 @@ fn Sky.forget(edit self) {
   claim identical(self, Sky { ..old self, flock: @flock })
 
   for id in 0..@birds.size {
+    // No tally has been rewritten, and no time has passed.
     invariant @flock.ledger.has_only_forgotten(old @flock.ledger)
       and @flock.moment == old @flock.moment
+
+    // Only the birds so far have given one up.
     invariant has_only_made_room(@flock, old @flock.ledger, id)
     invariant every bird in 0..@birds.size {
       @flock.ledger.ordinary_count(bird) <= (old @flock.ledger).ordinary_count(bird)

@@ -15,6 +15,10 @@ pub fn run_for(edit sky: Sky, seconds: Int) {
   for _ in 0..seconds * moments_per_second { sky.step() }
 }
 
+pub fn cover_with_gales(edit sky: Sky) {
+  for bird in sky.birds { sky.wind.blow(bird.at, bird.at, 18) }
+}
+
 pub fn sizes_in(sky: Sky) -> List<Int> { sky.skeins.map(skein => Int(skein.line.size())) }
 
 // Has one bird lead another for some moments, without moving any of the bodies in the sky.

@@ -2,7 +2,8 @@ import random
 import shading { direction }
 import ./portrait { Portrait }
 import ./skein { sky_reach }
-import ./staging { make_grudge, sky_of }
+import ./staging { cover_with_gales, make_grudge, sky_of }
+import ./wind
 
 fn point_of(world: World, id: BirdId) -> Vec2 {
   (world.sky.birds[id].at - world.camera.view().top_left) * world.camera.pixels_per_meter()
@@ -167,4 +168,42 @@ test "two birds of a new line rest unfollowed, and a pause takes nothing off the
   expect rests_shown(world) == [(1, "0.05"), (5, "0.05")]
   world.advance(0.05)
   expect rests_shown(world) == []
+}
+
+// The viewer follows the bird, and drags down across it once the wind has died away.
+fn expect_gale_from_drag(take world: World, id: BirdId) {
+  world.sky.wind = wind.Wind()
+  world.obey(:follow(id))
+  world.advance(2, is_paused: true)
+  point = point_of(world, id)
+  world.obey(:blow(point - vec2(0, 100), point + vec2(0, 100)))
+  world.sky.step()
+  expect world.sky.birds[id].headwind > 0.9
+}
+
+test "after 150 s of drags toward the back, a drag across the hindmost bird gives it a gale" {
+  set_time_limit(2m)
+  var world = World(1)
+  for _ in 0..2 { world.obey(:zoom_by(1 / 1.7)) }
+  for _ in 0..30 {
+    world.advance(5)
+    for y in [400, 300, 500] { world.obey(:blow(vec2(640, F32(y)), vec2(10, F32(y)))) }
+  }
+
+  hindmost = world.sky.ids().min_by(id => world.sky.birds[id].at.x) else panic("no birds")
+  expect_gale_from_drag(world, hindmost)
+}
+
+test "after five minutes of gales over every bird, a drag reaches the farthest each way" {
+  set_time_limit(3m)
+  var world = World(1)
+  for _ in 0..5 * 60 {
+    cover_with_gales(edit world.sky)
+    world.advance(1)
+  }
+
+  for way in [vec2(-1, 0), vec2(1, 0), vec2(0, -1), vec2(0, 1)] {
+    farthest = world.sky.ids().max_by(id => world.sky.birds[id].at.dot(way)) else panic("no birds")
+    expect_gale_from_drag(world, farthest)
+  }
 }

@@ -15,6 +15,9 @@ pub const moment_seconds: F32 = 1.0 / F32(flock.moments_per_second)
 const airspeed: F32 = 9
 const top_speed: F32 = 6
 
+// No bird goes farther than this from the middle, so the wind can always reach it.
+pub const bounds: Vec2 = vec2(294, 194)
+
 // A rest lasts this many moments.
 pub const full_rest = 10 * flock.moments_per_second
 
@@ -67,6 +70,14 @@ pub spec fn have_same_leaders(birds: [Ibis], others: [Ibis]) -> Bool {
     birds[id].leader == others[id].leader and birds[id].hangs_back == others[id].hangs_back
   }
 }
+
+pub spec fn have_kept_in_bounds(birds: [Ibis], before: [Ibis]) -> Bool {
+  birds.size == before.size and every id in 0..birds.size {
+    if before[id].is_in_bounds() { birds[id].is_in_bounds() }
+  }
+}
+
+spec fn Ibis.is_in_bounds(self) -> Bool { @at.x.abs() <= bounds.x and @at.y.abs() <= bounds.y }
 
 // A post takes up only half of its leader's velocity at once, so a turn ripples down the line.
 pub fn Post.trail(edit self, ahead: Post, offset: Vec2) {

@@ -3,7 +3,7 @@ import random
 import shading { Vec2, direction, noise, sqrt, vec2 }
 import ./airspace { spacing }
 import ./flock { Flock, has_recorded, moments_per_second, strength_after }
-import ./ibis { Ibis, have_same_leaders, have_same_ways, moment_seconds }
+import ./ibis { Ibis, have_kept_in_bounds, have_same_leaders, have_same_ways, moment_seconds }
 import ./line { Line }
 import ./meetings
 import ./partings
@@ -169,6 +169,9 @@ pub fn Sky.step(edit self) {
 
   claim @is_whole() and @birds.size == old @birds.size and @flock.moment == before.moment + 1
   claim every bird in 0..@birds.size { @flock.ledger.limit(bird) == before.ledger.limit(bird) }
+
+  // However the wind blows, no bird leaves the part of the sky where a drag can reach it.
+  claim have_kept_in_bounds(@birds, old @birds)
 
   // A grudge that was held when this moment began has broken its line by now.
   claim @is_settled(before.ledger) and follow_their_lines(@birds, @skeins)

@@ -1,6 +1,9 @@
+import random
+import shading { direction }
 import ./flock { moments_per_second }
+import ./skein { sky_reach }
 import ./sky { Sky }
-import ./staging { run_for, sky_of }
+import ./staging { cover_with_gales, run_for, sky_of }
 
 test "a stroke raises a wind along itself, and nowhere else" {
   var wind = Wind()
@@ -49,4 +52,45 @@ test "a gale tires a chevron and tears it, and in still air it comes together ag
   run_for(edit blown, 80)
   expect blown.skeins.any(skein => skein.line.size() >= 13)
   expect mean_strength(blown) > 60_000
+}
+
+// The wind that a dab of the widest brush leaves after a moment, from its middle out to each side.
+fn dab_at(at: Vec2) -> List<F32> {
+  var wind = Wind()
+  wind.blow(at, at, 36)
+  wind.step()
+  List.filled_by(40, k => wind.strength_at(at + direction(F32(k) * 1.5708) * F32(k)))
+}
+
+// Lines at the edge of the migration fly one way for a minute, as fast as any bird ever chases.
+fn stampede(seed: u16, look: fn(Sky)) {
+  var chance = random.new(seed)
+  way = direction(F32(chance.below(16)) * 0.3927)
+  chevrons = List.filled_by(
+    chance.between(1, 3),
+    k => (Size(chance.between(1, 40)), way * sky_reach * (1.2 - F32(k) * 0.2)),
+  )
+
+  var sky = Sky.of(seed, chevrons)
+  is_windy = chance.below(2) == 0
+  for moment in 0..60 * moments_per_second {
+    for edit skein in sky.skeins { skein.course = way * 4.5 }
+    if is_windy and moment % 100 == 0 { cover_with_gales(edit sky) }
+    sky.step()
+    if moment % 200 == 199 { look(sky) }
+  }
+}
+
+test "wherever a bird flies or is blown, a drag gives it the wind that it would in the middle" (
+  seed: u16,
+) {
+  set_time_limit(2m)
+  stampede(seed, sky => {
+    for way in [vec2(-1, 0), vec2(1, 0), vec2(0, -1), vec2(0, 1)] {
+      at = (sky.birds.max_by(bird => bird.at.dot(way)) else panic("no birds")).at
+      (there, in_middle) = (dab_at(at), dab_at(at.map(meters => meters % cell_meters)))
+      expect there[0] > 0.99
+      for k, strength in there { expect (strength - in_middle[k]).abs() < 0.001 }
+    }
+  })
 }

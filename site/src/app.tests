@@ -425,6 +425,18 @@ test "the outermost bird can be dragged to the middle, is drawn there, and can b
   var viewer = open_sky()
   id = viewer.twin.sky.ids().max_by(id => viewer.twin.sky.birds[id].at.x) else panic("no birds")
   middle = vec2(320, 240)
+  pan_to_bird(edit viewer, id)
+  viewer.watch(2s)
+  point = viewer.point_of(id)
+  expect (point - middle).length() < 40 and viewer.color_at(point).r > 200
+  viewer.drag(point, point)
+  viewer.watch(250ms)
+  expect viewer.tab.texts(css(".portrait h2")) == [portrait.name_of(id)]
+}
+
+// Drags a bird to the middle of the window in eight strides.
+fn pan_to_bird(edit viewer: Viewer, id: BirdId) {
+  middle = viewer.twin.camera.window / 2
   stride = (middle - viewer.point_of(id)) / 8
   viewer.tab.key_down("shift")
   for _ in 0..8 {
@@ -433,12 +445,37 @@ test "the outermost bird can be dragged to the middle, is drawn there, and can b
   }
 
   viewer.tab.key_up("shift")
+}
+
+fn blues_round(viewer: Viewer, id: BirdId) -> Int {
+  viewer.colors_round(id, 2).count(color => color.b > color.g + 15)
+}
+
+test "after 150 s of drags toward the back, a drag across the hindmost bird shows wind over it" {
+  set_time_limit(8m)
+  var viewer = open_sky(width: 1280, height: 800)
+  for _ in 0..2 { viewer.press("o", :zoom_by(1 / 1.7)) }
+  for _ in 0..30 {
+    viewer.look_away(5s)
+    for y in [400, 300, 500] {
+      (from, to) = (vec2(640, F32(y)), vec2(10, F32(y)))
+      viewer.drag(from, to)
+      viewer.twin.obey(:blow(from, to))
+    }
+  }
+
+  id = viewer.twin.sky.ids().min_by(id => viewer.twin.sky.birds[id].at.x) else panic("no birds")
+  pan_to_bird(edit viewer, id)
+  viewer.press("b", :find_bird)
   viewer.watch(2s)
-  point = viewer.point_of(id)
-  expect (point - middle).length() < 40 and viewer.color_at(point).r > 200
-  viewer.drag(point, point)
-  viewer.watch(250ms)
   expect viewer.tab.texts(css(".portrait h2")) == [portrait.name_of(id)]
+  expect blues_round(viewer, id) <= 3
+
+  (from, to) = (viewer.point_of(id) - vec2(0, 100), viewer.point_of(id) + vec2(0, 100))
+  viewer.drag(from, to)
+  viewer.twin.obey(:blow(from, to))
+  viewer.watch(250ms)
+  expect viewer.twin.sky.birds[id].headwind > 0.9 and blues_round(viewer, id) >= 9
 }
 
 fn follow_shirker(edit viewer: Viewer) -> BirdId {

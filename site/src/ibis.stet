@@ -15,8 +15,10 @@ pub const moment_seconds: F32 = 1.0 / F32(flock.moments_per_second)
 const airspeed: F32 = 9
 const top_speed: F32 = 6
 
-// No bird goes farther than this from the middle, so the wind can always reach it.
-pub const bounds: Vec2 = vec2(294, 194)
+// A line turns back once any of its birds is beyond `free_range`, and no bird goes beyond `bounds`,
+// so the wind can always reach it. A line that lengthens out there needs the room in between.
+pub const free_range: Vec2 = vec2(300, 200)
+pub const bounds: Vec2 = vec2(380, 280)
 
 // A rest lasts this many moments.
 pub const full_rest = 10 * flock.moments_per_second
@@ -107,6 +109,11 @@ pub fn Ibis.fly(edit self, gust: Vec2 = Vec2.zero()) {
 
   wanted = limited(@post.velocity + (@post.at + @swerve + gust - @at) * 1.7, top_speed)
   @velocity = @velocity.mix(wanted, 7 * moment_seconds)
+
+  // Its line turns back well before the bounds, so they only stop a bird that's flung at them.
+  next = @at + @velocity * moment_seconds
+  if not (next.x.abs() <= max(bounds.x, @at.x.abs())) { @velocity.x = 0 }
+  if not (next.y.abs() <= max(bounds.y, @at.y.abs())) { @velocity.y = 0 }
   @at += @velocity * moment_seconds
 }
 
@@ -201,6 +208,13 @@ test "a bird flies to its post and settles there" {
   ibis.post.at = vec2(8, -5)
   for _ in 0..5 * flock.moments_per_second { ibis.fly() }
   expect (ibis.at - ibis.post.at).length() < 0.05
+}
+
+test "a bird whose post is beyond the bounds stops at them" {
+  var ibis = Ibis(vec2(-375, 275))
+  ibis.post.at = vec2(-400, 300)
+  for _ in 0..5 * flock.moments_per_second { ibis.fly() }
+  expect -380 <= ibis.at.x < -379.9 and 279.9 < ibis.at.y <= 280
 }
 
 expect Ibis(vec2(1.5, -2.25)).pose() == Pose { x: 150, y: -225 }

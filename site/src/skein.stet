@@ -1,7 +1,7 @@
 // A skein is a line of birds that fly together, or one bird by itself.
 import shading { Vec2, mix, noise, sin, smoothstep, vec2 }
 import ./airspace { Airspace, spacing }
-import ./ibis { Ibis, moment_seconds }
+import ./ibis { Ibis, free_range, moment_seconds }
 import ./line { Line, Place }
 import ./tallies { BirdId, Ledger }
 
@@ -9,6 +9,8 @@ part proofs/skein
 
 // The migration keeps within about this far of its middle.
 pub const sky_reach: Vec2 = vec2(205, 125)
+
+const roaming_speed: F32 = 2.2
 
 pub data Skein {
   line: Line,
@@ -69,16 +71,27 @@ pub fn Skein.roam(edit self, own: Airspace, others: [Airspace], time: F32) {
     -own.center.normalize_or_zero() * smoothstep(0.85, 1.25, (own.center / sky_reach).length())
   var clearance = Vec2.zero()
   for other in others { clearance += own.push_from(other) }
-  @course = ibis.limited(wander * 1.8 + homeward * 3 + clearance, 2.2)
+  @course = ibis.limited(wander * 1.8 + homeward * 3 + clearance, roaming_speed)
 }
 
-// Moves the leader's post along the course, and then each arm's posts after it.
+// Moves the leader's post along the course, and then each arm's posts after it. Beyond the free
+// range, the way home soon outweighs both the course and the wind.
 pub fn Skein.move_posts(self, edit birds: [Ibis], time: F32) {
+  urgency = smoothstep(0, 15, @overshoot(birds))
   edit leader = birds[@line.leader()]
   drift = vec2(leader.headwind * -1.6, sin(time * 0.9 + @whim) * 0.5)
-  leader.post.advance(leader.post.velocity.mix(@course + drift, 1.5 * moment_seconds))
+  homeward = -leader.post.at.normalize_or_zero() * roaming_speed
+  wanted = (@course + drift).mix(homeward, urgency)
+  leader.post.advance(leader.post.velocity.mix(wanted, 1.5 * moment_seconds))
   for place in reverse 0..@line.front { @trail(edit birds, place, place + 1, time) }
   for place in @line.front + 1..@line.size() { @trail(edit birds, place, place - 1, time) }
+}
+
+// How many meters the line reaches beyond the free range.
+fn Skein.overshoot(self, birds: [Ibis]) -> F32 {
+  var beyond = Vec2.zero()
+  for id in @line.birds { beyond = beyond.max(birds[id].post.at.abs() - free_range) }
+  beyond.max_abs_component()
 }
 
 fn Skein.trail(self, edit birds: [Ibis], place: Place, ahead: Place, time: F32) {

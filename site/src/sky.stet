@@ -78,11 +78,12 @@ spec fn hangs_back_when_due(bird: Ibis, id: BirdId, ledger: Ledger) -> Bool {
 }
 
 // Whether the same birds are in lines as `before`, with the same strengths, tallies, names and
-// ways.
+// ways, and none has left the bounds.
 pub spec fn Sky.is_regrouping_of(self, before: Sky) -> Bool {
   identical(@flock, before.flock)
     and identical(@reputations, before.reputations)
     and have_same_ways(@birds, before.birds)
+    and have_kept_in_bounds(@birds, before.birds)
     and every bird: BirdId { places_of(@skeins, bird) == places_of(before.skeins, bird) }
 }
 

@@ -9,6 +9,10 @@ test "most birds find a wake, and the migration stays together" {
   expect sky.birds.all(bird => (bird.at / sky_reach).length() < 1.5)
 }
 
+test "the migration begins within its bounds" {
+  expect Sky(each(1, 2, 3)).birds.all(bird => (bird.at / ibis.bounds).max_abs_component() < 1)
+}
+
 test "the birds' limits are spread over all of 15 to 24 seconds" {
   limits = Sky(1).flock.ledger.memories.map(memory => memory.limit)
   expect (limits.size, limits.min(), limits.max()) == (2400, 300, 480)

@@ -1,7 +1,7 @@
 // Taking turns. A bird that has led its follower for long enough offers to swap places.
 import shading { mix, smoothstep, vec2 }
 import ./flock { Flock, moments_per_second }
-import ./ibis { Ibis, have_same_ways }
+import ./ibis { Ibis, have_kept_in_bounds, have_same_ways }
 import ./line { Line, Place }
 import ./reputations { Reputations }
 import ./tallies { BirdId }
@@ -23,6 +23,7 @@ pub fn turn_length(flock: Flock, bird: BirdId) -> Int {
 
 pub fn take_turns(edit line: Line, edit birds: [Ibis], flock: Flock, reputations: Reputations) {
   claim is_permutation(line.birds, old line.birds) and have_same_ways(birds, old birds)
+  claim have_kept_in_bounds(birds, old birds)
 
   // A resting bird keeps its place and its post, and neither asks nor is asked.
   claim every place, id in old line.birds {
@@ -71,6 +72,7 @@ fn swap_places(edit line: Line, edit birds: [Ibis], place: Place, ahead: Place) 
 // its place in the line until it arrives, and then each bird that it has passed drops back by one.
 pub fn come_forward(edit line: Line, edit birds: [Ibis], reputations: Reputations) {
   claim is_permutation(line.birds, old line.birds) and have_same_ways(birds, old birds)
+  claim have_kept_in_bounds(birds, old birds)
 
   leader = line.leader()
   front = birds[leader].post.at

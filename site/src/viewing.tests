@@ -31,6 +31,19 @@ pub fn Viewer.watch(edit self, time: Duration) {
   for _ in 0..time.ms() / 250 { @twin.advance(0.25) }
 }
 
+// Nothing is drawn, from now until it's next watched.
+pub fn Viewer.look_away(edit self, time: Duration, is_paused: Bool = false) {
+  @tab.set_gpu_drawing(false)
+  wait(time)
+  for _ in 0..time.ms() / 250 { @twin.advance(0.25, is_paused: is_paused) }
+}
+
+// Presses a key, and gives the twin the request that it should make.
+pub fn Viewer.press(edit self, key: Str, request: Request) {
+  @tab.press(key)
+  @twin.obey(request)
+}
+
 pub fn Viewer.color_at(self, point: Vec2) -> TestColor {
   @tab.color_at(css("canvas"), F64(point.x), F64(point.y))
 }

@@ -1,13 +1,14 @@
 // Headwinds, which drift back through the migration and slowly die away.
-import shading { Vec2, direction, mix, random, saturate, sin, smoothstep, vec2 }
-import ./ibis { moment_seconds }
+import shading { Vec2, direction, floor, fract, mix, random, saturate, sin, smoothstep, vec2 }
+import ./ibis { free_range, moment_seconds }
 
-pub const columns = 150
-pub const rows = 100
 const cell_meters: F32 = 4
 
-// The grid is centered on the migration, and covers all of it but a rare straggler.
-pub const extent: Vec2 = vec2(F32(columns), F32(rows)) * cell_meters
+// The grid covers the birds' free range, and places are measured from that one's corner. A border
+// of this many cells takes in their bounds too, and the widest brush beyond them.
+const border = 30
+const columns = 150 + 2 * border
+const rows = 100 + 2 * border
 
 const drift_speed: F32 = 1.8
 const lifetime_seconds: F32 = 36
@@ -19,26 +20,26 @@ pub type Wind { pub readonly cells: List<F32> } where cells.size == columns * ro
 pub fn Wind.new() -> Wind { Wind { cells: List.filled(columns * rows, 0) } }
 
 fn center_of(column: Int, row: Int) -> Vec2 {
-  (vec2(F32(column), F32(row)) + 0.5) * cell_meters - extent / 2
+  (vec2(F32(column - border), F32(row - border)) + 0.5) * cell_meters - free_range
 }
 
 pub fn Wind.strength_at(self, at: Vec2) -> F32 { strength_in(@cells, at) }
 
 // Blends the four nearest cells. The shaders call this too, so the wind is drawn where it's felt.
 pub fn strength_in(cells: [F32], at: Vec2) -> F32 {
-  spot = (at + extent / 2) / cell_meters - 0.5
-  if not (0 <= spot.x < F32(columns - 1) and 0 <= spot.y < F32(rows - 1)) { return 0 }
-  (column, row) = (spot.x.to_int_clamped(0, columns - 2), spot.y.to_int_clamped(0, rows - 2))
-  (first, across) = (row * columns + column, spot.x - F32(column))
-  above = mix(cells[first], cells[first + 1], across)
-  below = mix(cells[first + columns], cells[first + columns + 1], across)
-  mix(above, below, spot.y - F32(row))
+  spot = (at + free_range) / cell_meters - 0.5
+  (cell, share) = (spot.map(floor) + F32(border), spot.map(fract))
+  if not (0 <= cell.x < F32(columns - 1) and 0 <= cell.y < F32(rows - 1)) { return 0 }
+  first = cell.y.to_int_clamped(0, rows - 2) * columns + cell.x.to_int_clamped(0, columns - 2)
+  above = mix(cells[first], cells[first + 1], share.x)
+  below = mix(cells[first + columns], cells[first + columns + 1], share.x)
+  mix(above, below, share.y)
 }
 
 // Raises a wind along a stroke.
 pub fn Wind.blow(edit self, from: Vec2, to: Vec2, radius: F32, strength: F32 = 1) {
-  low = (from.min(to) - radius + extent / 2) / cell_meters
-  high = (from.max(to) + radius + extent / 2) / cell_meters + 1
+  low = (from.min(to) - radius + free_range) / cell_meters + F32(border)
+  high = (from.max(to) + radius + free_range) / cell_meters + F32(border + 1)
   for row in low.y.to_int_clamped(0, rows)..high.y.to_int_clamped(0, rows) {
     for column in low.x.to_int_clamped(0, columns)..high.x.to_int_clamped(0, columns) {
       distance = distance_to_stroke(center_of(column, row), from, to)

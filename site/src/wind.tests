@@ -62,6 +62,16 @@ fn dab_at(at: Vec2) -> List<F32> {
   List.filled_by(40, k => wind.strength_at(at + direction(F32(k) * 1.5708) * F32(k)))
 }
 
+fn expect_wind_as_in_middle(at: Vec2) {
+  (there, in_middle) = (dab_at(at), dab_at(at.map(meters => meters % cell_meters)))
+  expect there[0] > 0.99
+  for k, strength in there { expect (strength - in_middle[k]).abs() < 0.001 }
+}
+
+test "a drag at any corner of the birds' bounds raises the wind that it would in the middle" {
+  expect_wind_as_in_middle(ibis.bounds * vec2(F32(each(-1, 1)), F32(each(-1, 1))))
+}
+
 // Lines at the edge of the migration fly one way for a minute, as fast as any bird ever chases.
 fn stampede(seed: u16, look: fn(Sky)) {
   var chance = random.new(seed)
@@ -87,10 +97,9 @@ test "wherever a bird flies or is blown, a drag gives it the wind that it would 
   set_time_limit(2m)
   stampede(seed, sky => {
     for way in [vec2(-1, 0), vec2(1, 0), vec2(0, -1), vec2(0, 1)] {
-      at = (sky.birds.max_by(bird => bird.at.dot(way)) else panic("no birds")).at
-      (there, in_middle) = (dab_at(at), dab_at(at.map(meters => meters % cell_meters)))
-      expect there[0] > 0.99
-      for k, strength in there { expect (strength - in_middle[k]).abs() < 0.001 }
+      expect_wind_as_in_middle(
+        (sky.birds.max_by(bird => bird.at.dot(way)) else panic("no birds")).at
+      )
     }
   })
 }

@@ -190,7 +190,9 @@ test "after 150 s of drags toward the back, a drag across the hindmost bird give
     for y in [400, 300, 500] { world.obey(:blow(vec2(640, F32(y)), vec2(10, F32(y)))) }
   }
 
+  // Its line has turned back by itself, and isn't flattened against the bounds.
   hindmost = world.sky.ids().min_by(id => world.sky.birds[id].at.x) else panic("no birds")
+  expect -360 < world.sky.birds[hindmost].at.x < -300
   expect_gale_from_drag(world, hindmost)
 }
 

@@ -1,6 +1,7 @@
 import random
 import ./flock { Flock }
 import ./partings
+import ./portrait { Portrait }
 import ./shirkers
 import ./staging { make_debt, make_grudge, run_for, sizes_in, sky_of }
 
@@ -94,6 +95,41 @@ test "a bird that's rested again and again hangs back, and earns no grudge or ba
   expect sky.refusals == 0 and not sky.reputations.has_bad_name(behind)
   run_for(edit sky, 5)
   expect_swap(edit sky)
+}
+
+test "a rest is over in the moment that its bird hangs back, and it swaps in the next" {
+  var sky = pair()
+  ride_until(edit sky, 240)
+  give(edit sky, behind)
+  ride_until(edit sky, 363)
+  expect Portrait.of(sky, behind).rest_left == 3.85
+
+  sky.step()
+  give(edit sky, behind)
+  card = Portrait.of(sky, behind)
+  expect card.doing.starts_with("Hanging back") and card.rest_left is none and not card.can_rest
+  expect_swap(edit sky)
+  expect Portrait.of(sky, ahead).companions[0].given == 18.15 and not sky.birds[behind].is_resting()
+}
+
+test "a bird that's rested in every moment still swaps at 18.15 s, and can rest once it's back" {
+  var sky = pair(), swaps = List<Int>(), rests_again = false
+  ride_until(edit sky, 100)
+  for _ in 0..1200 {
+    give(edit sky, behind)
+    was_behind = sky.birds[behind].leader == ahead
+    sky.step()
+    if was_behind and sky.birds[ahead].leader == behind {
+      swaps.push(sky.flock.ledger.tally(ahead, behind).given)
+    }
+
+    card = Portrait.of(sky, behind)
+    expect card.rest_left is none or not card.doing.starts_with("Hanging back")
+    expect sky.flock.ledger.owed(ahead, behind) <= 363
+    rests_again = rests_again or (not swaps.is_empty() and card.rest_left is not none)
+  }
+
+  expect swaps.first() == 363 and rests_again
 }
 
 test "a resting bird offers no swap to the bird behind it, whether that's fair or shirks" {

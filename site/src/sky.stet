@@ -207,6 +207,9 @@ pub fn Sky.step(edit self) {
     bird.rest_left == if @allows_rest(id) { max((old @birds)[id].rest_left - 1, 0) } else { 0 }
   }
 
+  // No moment ends with a bird both resting and hanging back, when it could neither ride nor swap.
+  claim every bird in @birds { bird.rest_left == 0 or not bird.hangs_back }
+
   // A bird is helped exactly when its body is in its leader's wake, and it isn't hanging back.
   claim every id, bird in @birds {
     every giver in 0..@birds.size {

@@ -26,6 +26,7 @@ pub type World {
   claim @sky.is_whole()
   claim @sky.has_limits_of_15_to_24_seconds()
   claim every id, bird in @sky.birds { bird.rest_left == 0 or @sky.allows_rest(id) }
+  claim every bird in @sky.birds { bird.rest_left == 0 or not bird.hangs_back }
 
 // What the viewer can do. Points are in CSS pixels, from the window's top left corner.
 pub type Request =

@@ -413,7 +413,7 @@ test "from 320 px up, no button or panel is cut off, and no tally scrolls sidewa
   tab.click("About this world")
   expect tab.has_text(css(".guide"), "until the whole debt is repaid")
   expect tab.has_text(css(".guide"), "a bad name") and tab.has_text(css(".guide"), "owes a turn")
-  for words in ["“Let it rest” spares", "Let the followed bird rest"] {
+  for words in ["“Let it rest” spares", "R does nothing", "Let the followed bird rest"] {
     expect tab.has_text(css(".guide"), words)
   }
 
@@ -658,6 +658,25 @@ test "a card counts a rest down, R starts it afresh, and shirking ends it" {
   tab.click("Make it play fair")
   wait(250ms)
   expect tab.count(css(".resting")) == 0 and tab.is_enabled("Let it rest")
+}
+
+test "while a bird hangs back its rest is over, its button is disabled and R does nothing" {
+  set_time_limit(8m)
+  tab = open_rest(900, 600).0.tab
+  tab.set_frame_rate(20)
+  tab.press("p")
+
+  // It only hangs back for one moment, so R is pressed in each.
+  for _ in 0..1200 {
+    wait(50ms)
+    tab.press("r")
+    if tab.has_text(css(".doing"), "Hanging back") { break }
+  }
+
+  expect tab.has_text(css(".doing"), "Hanging back")
+  expect tab.count(css(".resting")) == 0 and tab.is_disabled("Let it rest")
+  wait(500ms)
+  expect tab.texts(css(".resting, .doing")) == ["Moving up to take a turn."]
 }
 
 test "the keys still work once the rest's button has been disabled under the focus" {

@@ -50,8 +50,9 @@ pub view Guide() {
     <p>
       "“Let it rest” spares the bird that you’re following for 10 s from your last press. It stays "
       "in its wake, swaps with nobody and doesn’t leave over what it’s owed. That help is tallied, "
-      "so like any fair bird it hangs back if its debt nears its leader’s limit. A shirker, a bird "
-      "that owes a turn, and one that’s in front or alone can’t rest."
+      "so like any fair bird it hangs back if its debt nears its leader’s limit. That ends its rest, "
+      "and it swaps as any other would. While a bird hangs back, the button is disabled and R does "
+      "nothing. Nor can a shirker rest, or a bird that owes a turn, or one that’s in front or alone."
     </p>
     <p class="muted">
       "Drag to draw a headwind, and tap a bird to follow it. Scroll or pinch to zoom. Pan with two "

@@ -6,6 +6,7 @@ import ./tallies { BirdId }
 // This asks the lines who is in front, since a bird isn't told its leader until its first moment.
 pub fn can_rest(sky: Sky, bird: BirdId) -> Bool {
   not sky.birds[bird].is_shirker
+    and not sky.birds[bird].hangs_back
     and not sky.owes_turn(bird)
     and sky.skeins.all(skein => skein.line.leader() != bird)
 }

@@ -83,18 +83,17 @@ test "a rest ends in the moment that its bird is left alone, or in front" {
   expect not sky.birds[rester].is_resting() and not can_rest(sky, rester)
 }
 
-test "a bird that's rested again and again hangs back, and earns no grudge or bad name" {
+test "a bird that's rested every 5 s isn't worn out, and earns no grudge or bad name" {
   var sky = pair()
   for _ in 0..12 {
     give(edit sky, behind)
     run_for(edit sky, 5)
-    expect sky.birds[behind].leader == ahead and sky.birds[behind].rest_left == 100
+    expect sky.flock.ledger.owed(ahead, behind) <= 403 - 40
   }
 
-  expect sky.birds[behind].hangs_back and sky.flock.ledger.owed(ahead, behind) == 403 - 40
+  // It has taken turns in front, which are all that has tired it.
+  expect sky.flock.ledger.tally(behind, ahead).given > 363 and sky.flock.strengths[behind] > 50_000
   expect sky.refusals == 0 and not sky.reputations.has_bad_name(behind)
-  run_for(edit sky, 5)
-  expect_swap(edit sky)
 }
 
 test "a rest is over in the moment that its bird hangs back, and it swaps in the next" {
@@ -235,8 +234,16 @@ test "all of the migration can be rested for a minute, and nobody is refused" {
   var sky = Sky(1)
   for _ in 0..12 {
     for bird in sky.ids() { give(edit sky, bird) }
-    for _ in 0..100 { step_sparing_rests(edit sky) }
-    expect sky.birds.count(bird => bird.is_resting()) > 2000
+    var hung_back = Set<BirdId>()
+    for _ in 0..100 {
+      step_sparing_rests(edit sky)
+      for id, bird in sky.birds {
+        if bird.hangs_back { hung_back.add(id) }
+      }
+    }
+
+    expect sky.ids().count(id => sky.birds[id].is_resting() or hung_back.has(id)) > 2000
+    expect not sky.ids().any(id => sky.birds[id].is_resting() and hung_back.has(id))
   }
 
   expect sky.refusals == 0

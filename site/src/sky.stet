@@ -51,9 +51,10 @@ pub spec fn Sky.is_settled(self, ledger: Ledger) -> Bool {
   every skein in @skeins { skein.is_settled(@birds, ledger) }
 }
 
-// Only a fair bird that owes no turn, and isn't in front or alone, may rest.
+// Only a fair bird that owes no turn, and isn't hanging back, in front or alone, may rest.
 pub spec fn Sky.allows_rest(self, bird: BirdId) -> Bool {
   not @birds[bird].is_shirker
+    and not @birds[bird].hangs_back
     and not @reputations.has_bad_name(bird)
     and every skein in @skeins { skein.line.birds[skein.line.front] != bird }
 }

@@ -1,0 +1,96 @@
+#!/usr/bin/env python3
+"""Scrolled tallies pass beneath their headings.
+
+A page test can only read the canvas's colors, so this compares pictures of the whole window.
+"""
+import re
+import subprocess
+import sys
+import zlib
+
+WINDOWS = [(390, 844)]
+SCROLLS = [2000]
+
+# The flight is paused on Paleino, which has eleven tallies.
+OPENING = """tab = open_blank_tab(); tab.add_gpu(); tab.set_gpu_drawing(false); tab.set_frame_rate(4)
+tab.resize(390, 844); tab.visit("/"); wait(120s); tab.press("p"); tab.press("b"); wait(1s)"""
+
+PICTURE = """tab.scroll_by(css(".tallies"), 0.0, -9999.0); wait(1s)
+tab.scroll_by(css(".tallies"), 0.0, SCROLL.0); wait(1s); tab.screenshot("NAME")
+trace("NAME {tab.bounding_boxes(css(".tallies th"))}")"""
+
+
+def name_of(window, scroll):
+    return f"headings-{window[0]}x{window[1]}-{scroll}"
+
+
+def take_pictures():
+    """Returns the boxes of the three headings in each picture, as (x, y, width, height)."""
+    steps = [OPENING]
+    for window in WINDOWS:
+        steps.append(f"tab.resize{window}")
+        for scroll in [0] + SCROLLS:
+            steps.append(PICTURE.replace("SCROLL", str(scroll)).replace("NAME", name_of(window, scroll)))
+
+    printed = subprocess.run(
+        ["stet", "eval", "site/src/app.stet", "-v", "--for", "8m"],
+        input="; ".join("\n".join(steps).splitlines()), stdout=subprocess.PIPE, text=True, check=True,
+    ).stdout
+    box = r"x: (\S+), y: (\S+), width: (\S+), height: (\S+) "
+    return {
+        name: [tuple(map(float, numbers)) for numbers in re.findall(box, boxes)]
+        for name, boxes in re.findall(r"traced (headings-\S+) (.*)", printed)
+    }
+
+
+def read_picture(name):
+    """Returns the rows of an 8-bit RGB or RGBA PNG, each a list of (r, g, b)."""
+    with open(f"tmp/screenshots/{name}.png", "rb") as file:
+        png = file.read()
+    packed, at = b"", 8
+    while at < len(png):
+        size = int.from_bytes(png[at:at + 4], "big")
+        if png[at + 4:at + 8] == b"IDAT":
+            packed += png[at + 8:at + 8 + size]
+        at += size + 12
+
+    step = {(8, 2): 3, (8, 6): 4}[png[24], png[25]]
+    size = int.from_bytes(png[16:20], "big") * step
+    data, above, rows = zlib.decompress(packed), bytes(size + step), []
+    for at in range(0, len(data), size + 1):
+        kind, row = data[at], bytearray(step) + data[at + 1:at + 1 + size]
+        for k in range(step, size + step):
+            row[k] = (row[k] + predicted(kind, row[k - step], above[k], above[k - step])) % 256
+        rows.append(list(zip(row[step::step], row[step + 1::step], row[step + 2::step])))
+        above = row
+    return rows
+
+
+def predicted(kind, left, up, corner):
+    if kind < 4:
+        return (0, left, up, (left + up) // 2)[kind]
+    return min(left, up, corner, key=lambda value: abs(left + up - corner - value))
+
+
+def pixels_in(picture, box):
+    x, y, width, height = map(round, box)
+    return [pixel for row in picture[y:y + height] for pixel in row[x:x + width]]
+
+
+def faults_in(window, headings):
+    boxes, unscrolled = headings[name_of(window, 0)], read_picture(name_of(window, 0))
+    if len(boxes) != 3 or any(max(map(min, pixels_in(unscrolled, box))) < 120 for box in boxes):
+        yield f"{name_of(window, 0)}: the three headings don't show"
+
+    for scroll in SCROLLS:
+        name = name_of(window, scroll)
+        picture = read_picture(name)
+        if picture == unscrolled:
+            yield f"{name}: the tallies didn't scroll"
+        if any(pixels_in(picture, box) != pixels_in(unscrolled, box) for box in boxes):
+            yield f"{name}: the headings don't look as they did before the scroll"
+
+
+headings = take_pictures()
+faults = [fault for window in WINDOWS for fault in faults_in(window, headings)]
+sys.exit("\n".join(faults) or 0)

@@ -8,8 +8,10 @@ import subprocess
 import sys
 import zlib
 
-WINDOWS = [(390, 844)]
-SCROLLS = [2000]
+WINDOWS = [(390, 844), (320, 568), (568, 320), (320, 480), (701, 400)]
+
+# The first few put each part of a row under the headings, and the last is past the end.
+SCROLLS = [9, 18, 27, 68, 110, 2000]
 
 # The flight is paused on Paleino, which has eleven tallies.
 OPENING = """tab = open_blank_tab(); tab.add_gpu(); tab.set_gpu_drawing(false); tab.set_frame_rate(4)
@@ -17,7 +19,7 @@ tab.resize(390, 844); tab.visit("/"); wait(120s); tab.press("p"); tab.press("b")
 
 PICTURE = """tab.scroll_by(css(".tallies"), 0.0, -9999.0); wait(1s)
 tab.scroll_by(css(".tallies"), 0.0, SCROLL.0); wait(1s); tab.screenshot("NAME")
-trace("NAME {tab.bounding_boxes(css(".tallies th"))}")"""
+trace("NAME {tab.bounding_boxes(css(".tallies, .tallies th, .tallies tbody tr"))}")"""
 
 
 def name_of(window, scroll):
@@ -25,7 +27,7 @@ def name_of(window, scroll):
 
 
 def take_pictures():
-    """Returns the boxes of the three headings in each picture, as (x, y, width, height)."""
+    """Returns the boxes of the list, its headings and its rows, as (x, y, width, height)."""
     steps = [OPENING]
     for window in WINDOWS:
         steps.append(f"tab.resize{window}")
@@ -73,24 +75,37 @@ def predicted(kind, left, up, corner):
 
 
 def pixels_in(picture, box):
-    x, y, width, height = map(round, box)
-    return [pixel for row in picture[y:y + height] for pixel in row[x:x + width]]
+    x, y, width, height = box
+    rows = picture[round(y):round(y + height)]
+    return [pixel for row in rows for pixel in row[round(x):round(x + width)]]
 
 
-def faults_in(window, headings):
-    boxes, unscrolled = headings[name_of(window, 0)], read_picture(name_of(window, 0))
-    if len(boxes) != 3 or any(max(map(min, pixels_in(unscrolled, box))) < 120 for box in boxes):
+def bottom_of(box):
+    return box[1] + box[3]
+
+
+def faults_in(window, boxes):
+    tallies, *headings = boxes[name_of(window, 0)][:4]
+    unscrolled = read_picture(name_of(window, 0))
+    if any(max(map(min, pixels_in(unscrolled, box))) < 120 for box in headings):
         yield f"{name_of(window, 0)}: the three headings don't show"
 
+    # A scroll may change nothing from the top of the window to the line under the headings.
+    top = (0, 0, window[0], bottom_of(headings[0]) - 1)
     for scroll in SCROLLS:
         name = name_of(window, scroll)
         picture = read_picture(name)
         if picture == unscrolled:
             yield f"{name}: the tallies didn't scroll"
-        if any(pixels_in(picture, box) != pixels_in(unscrolled, box) for box in boxes):
+        if pixels_in(picture, top) != pixels_in(unscrolled, top):
             yield f"{name}: the headings don't look as they did before the scroll"
 
+    name = name_of(window, SCROLLS[-1])
+    last = boxes[name][-1]
+    if last[1] < bottom_of(headings[0]) or bottom_of(last) > bottom_of(tallies) + 1:
+        yield f"{name}: the last tally isn't whole"
 
-headings = take_pictures()
-faults = [fault for window in WINDOWS for fault in faults_in(window, headings)]
+
+boxes = take_pictures()
+faults = [fault for window in WINDOWS for fault in faults_in(window, boxes)]
 sys.exit("\n".join(faults) or 0)

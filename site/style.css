@@ -80,6 +80,9 @@ canvas { position: fixed; inset: 0; width: 100%; height: 100%; touch-action: non
 
 .tallies { min-height: 0; overflow: auto; --row-background: transparent; }
 
+/* Rows scroll beneath the headings, so those can't be see-through as the rest of the panel is. */
+.tallies thead th { background: #0a141c; }
+
 /* The figures take the width that they need, and the name and its mark wrap in what's left. */
 .tallies table { table-layout: auto; min-width: 0; }
 .tallies :is(th, td) { min-width: 4.4rem; height: auto; padding-block: 0.2rem; }

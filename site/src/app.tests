@@ -216,6 +216,24 @@ test "tapping a bird follows it, and its card gives its tallies" {
   expect viewer.tab.is_visible("Make it play fair")
 }
 
+test "up close, a click on a bird's wing follows it, and one on open sea closes the card" {
+  set_time_limit(8m)
+  viewer = open_sky(width: 1280, height: 800)
+  viewer.tab.set_gpu_drawing(false)
+  for key in ["p", "b", "i", "i"] { viewer.tab.press(key) }
+  wait(3750ms)
+  viewer.tab.set_gpu_drawing(true)
+  wait(250ms)
+  viewer.tab.set_gpu_drawing(false)
+  (wing, sea) = (vec2(737, 287), vec2(300, 400))
+  expect viewer.color_at(wing).r > 200 and viewer.color_at(sea).r < 100
+
+  viewer.drag(wing, wing)
+  expect is_following(viewer.tab) and viewer.tab.texts(css(".portrait h2")) == ["Marysa"]
+  viewer.drag(sea, sea)
+  expect not is_following(viewer.tab)
+}
+
 test "on a phone the controls fit, the hints lead on, and the guide opens and closes" {
   set_time_limit(8m)
   var viewer = open_sky(width: 360, height: 640)

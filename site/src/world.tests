@@ -39,6 +39,30 @@ test "a tap on empty sky lets go, and so does a pan, but a zoom doesn't" {
   expect world.followed is none
 }
 
+// After 1 s the viewer pauses, follows Orino, and zooms in as far as the view goes.
+fn close_up(window: Vec2) -> World {
+  var world = World(1)
+  world.camera.window = window
+  world.advance(1)
+  for request in [Request.find_bird, :zoom_by(1.7), :zoom_by(1.7)] { world.obey(request) }
+  world.advance(4, is_paused: true)
+  world
+}
+
+test "up close, a tap on a wing or a head follows that bird, and one on open sea lets go" {
+  for (window, point, name) in [
+    (vec2(1280, 800), vec2(737, 287), "Marysa"),
+    (vec2(1280, 800), vec2(300, 400), "nobody"),
+    (vec2(1920, 1080), vec2(1099, 395), "Marysa"),
+    (vec2(1920, 1080), vec2(1004, 539), "Orino"),
+  ] {
+    var world = close_up(window)
+    world.obey(:tap(point))
+    expect (world.followed.map(id => portrait.name_of(id)) else "nobody") == name
+    expect world.camera.wanted_zoom == if name == "nobody" { 1 } else { 9 }
+  }
+}
+
 test "looking for a shirker goes through them all in turn" {
   var world = World(1), seen = List<BirdId?>()
   world.obey(:find_shirker)

@@ -49,7 +49,7 @@ fn draw_shadows(
     figures,
     :alpha,
     figure => Figure { ..figure, at: figure.at + fall }.quad(blur),
-    (pixel, figure) => black.with_alpha(figure.coverage(pixel, blur) * day.sun.g * 0.3),
+    (pixel, figure) => black.with_alpha(figure.coverage(pixel.uv, blur) * day.sun.g * 0.3),
   )
 }
 

@@ -41,9 +41,9 @@ pub fn Figure.quad(self, pixel_size: F32) -> Quad {
 // The quad leaves room for the edges to fade.
 fn margin(pixel_size: F32) -> F32 { 1.05 + pixel_size * 1.5 }
 
-// How much of a pixel the bird hides. `pixel_size` is in meters.
-pub fn Figure.coverage(self, pixel: Fragment, pixel_size: F32) -> F32 {
-  at = (pixel.uv * 2 - 1) * margin(pixel_size)
+// How much the bird hides of the pixel at `uv` in its quad. `pixel_size` is in meters.
+pub fn Figure.coverage(self, uv: Vec2, pixel_size: F32) -> F32 {
+  at = (uv * 2 - 1) * margin(pixel_size)
   feathered = min(@wing_distance(at), trunk_distance(at))
   outside = min(feathered, bill_and_legs_distance(at) + pixel_size * 0.55)
 
@@ -52,7 +52,7 @@ pub fn Figure.coverage(self, pixel: Fragment, pixel_size: F32) -> F32 {
 }
 
 pub fn Figure.color_at(self, pixel: Fragment, pixel_size: F32) -> Rgba? {
-  coverage = @coverage(pixel, pixel_size)
+  coverage = @coverage(pixel.uv, pixel_size)
   if coverage <= 0 { return none }
 
   // Details that are smaller than a pixel would only muddy the tint.

@@ -1,5 +1,6 @@
 import random
 import shading { direction }
+import ./plumage { Figure }
 import ./portrait { Portrait }
 import ./skein { sky_reach }
 import ./staging { cover_with_gales, make_grudge, sky_of }
@@ -60,6 +61,48 @@ test "up close, a tap on a wing or a head follows that bird, and one on open sea
     world.obey(:tap(point))
     expect (world.followed.map(id => portrait.name_of(id)) else "nobody") == name
     expect world.camera.wanted_zoom == if name == "nobody" { 1 } else { 9 }
+  }
+}
+
+// Whether the shader paints any of this bird at a place.
+fn is_drawn_at(figure: Figure, at: Vec2, pixel_size: F32) -> Bool {
+  quad = figure.quad(pixel_size)
+  offset = vec2((at - quad.center).dot(quad.across), (at - quad.center).dot(quad.down))
+  uv = offset / quad.across.length_squared() / 2 + 0.5
+  (uv - 0.5).max_abs_component() <= 0.5 and figure.coverage(uv, pixel_size) > 0
+}
+
+// Three lines that cross, caught between two moments, in any window and at any zoom.
+fn tangled_world(edit chance: random.Rng) -> World {
+  var world = World { sky: sky_of([7, 5, 2], apart: 1.3) }
+  world.advance(F32(chance.float()) * 3)
+  world.camera.window = vec2(F32(chance.between(320, 3840)), F32(chance.between(320, 2160)))
+  world.obey(:drag_view(Vec2.zero(), Vec2.zero(), F32(chance.between(-2, 6)).exp2()))
+  world
+}
+
+test "a tap follows the nearest bird that's drawn under it, or else a near one, or else nobody" (
+  seed: u16,
+) {
+  var chance = random.new(seed), world = tangled_world(edit chance)
+  (figures, scale) = (plumage.figures(world.sky, world.lag), world.camera.pixels_per_meter())
+  for _ in 0..300 {
+    stray = any_direction(edit chance) * F32(chance.float()) * [1.1, 80 / scale][chance.below(2)]
+    aim = figures[chance.below(figures.size)].at + stray
+    point = (aim - world.camera.view().top_left) * scale
+    at = world.camera.place_under(point)
+    world.obey(:follow(0))
+    world.obey(:tap(point))
+
+    nearest_first = world.sky.ids().sorted_by(id => (figures[id].at - at).length_squared())
+    distance = (figures[nearest_first[0]].at - at).length()
+    if nearest_first.first_where(id => is_drawn_at(figures[id], at, 1 / scale)) is some(id) {
+      expect world.followed == id
+    } else if distance * scale < 40 or distance < 0.95 {
+      expect world.followed == nearest_first[0]
+    } else {
+      expect world.followed is none
+    }
   }
 }
 

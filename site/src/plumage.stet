@@ -8,6 +8,9 @@ import ./sky { Sky }
 // Half a wingspan, in meters. Shapes here are measured in these, with x toward the bill.
 const reach: F32 = 0.88
 
+// However its wings beat, all of a bird is within this many meters of its middle.
+pub const radius: F32 = 0.95
+
 // A bird as it's drawn. `heading` has a length of 1, and `strength` runs from 0 to 1.
 pub data Figure { at: Vec2, heading: Vec2, wingbeat: F32, stroke: F32, strength: F32 }
 
@@ -49,6 +52,13 @@ pub fn Figure.coverage(self, uv: Vec2, pixel_size: F32) -> F32 {
 
   // A far bird is drawn a little plump, or its wings would be thinner than a pixel.
   smoothstep(pixel_size * 0.85, pixel_size * -0.45, outside)
+}
+
+// Whether any of the bird is drawn at this place in the sky.
+pub fn Figure.covers(self, place: Vec2, pixel_size: F32) -> Bool {
+  offset = place - @at
+  at = vec2(offset.dot(@heading), offset.dot(@heading.perpendicular())) / reach
+  @coverage(at / margin(pixel_size) / 2 + 0.5, pixel_size) > 0
 }
 
 pub fn Figure.color_at(self, pixel: Fragment, pixel_size: F32) -> Rgba? {

@@ -3,6 +3,7 @@ import shading { Vec2, vec2 }
 import ./camera { Camera }
 import ./flock { Flock }
 import ./ibis { moment_seconds }
+import ./plumage
 import ./rests
 import ./shirkers
 import ./sky { Sky }
@@ -12,7 +13,7 @@ const head_start_seconds: F32 = 12
 const shirkers_at_a_time = 3
 const following_zoom: F32 = 3.6
 
-// A tap picks the nearest bird within this many pixels.
+// A tap picks a bird within this many pixels, or farther if the birds are drawn larger than that.
 const tap_reach: F32 = 40
 
 // The sky moves in whole moments, so it's kept `lag` seconds ahead of what's drawn.
@@ -116,9 +117,13 @@ fn World.blow(edit self, from: Vec2, to: Vec2) {
   @sky.wind.blow(@camera.place_under(from), @camera.place_under(to), radius)
 }
 
+// A bird that's drawn under the point comes before one that's only near it.
 fn World.bird_near(self, point: Vec2) -> BirdId? {
-  (at, reach) = (@camera.place_under(point), tap_reach / @camera.pixels_per_meter())
-  @sky.nearest_bird(at, bird => (bird.at - at).length() < reach)
+  (at, pixel_size) = (@camera.place_under(point), 1 / @camera.pixels_per_meter())
+  (figures, reach) = (plumage.figures(@sky, @lag), max(tap_reach * pixel_size, plumage.radius))
+  @sky.ids()
+    .filter(id => (figures[id].at - at).length() < reach)
+    .min_by(id => (not figures[id].covers(at, pixel_size), (figures[id].at - at).length_squared()))
 }
 
 fn World.follow(edit self, bird: BirdId) {

@@ -72,6 +72,19 @@ fn is_drawn_at(figure: Figure, at: Vec2, pixel_size: F32) -> Bool {
   (uv - 0.5).max_abs_component() <= 0.5 and figure.coverage(uv, pixel_size) > 0
 }
 
+test "no part of a bird is drawn beyond a tap's reach, at any zoom or in any beat of its wings" {
+  scale = F32(each(2, 10, 42, 60, 99))
+  reach = max(tap_reach / scale, plumage.radius)
+  var figure = plumage.figures(sky_of([1]), 0)[0]
+  figure.stroke = F32(each(0.09, 0.17))
+  for beat in 0..63 {
+    figure.wingbeat = F32(beat) / 10
+    for angle in 0..630 {
+      expect not is_drawn_at(figure, figure.at + direction(F32(angle) / 100) * reach, 1 / scale)
+    }
+  }
+}
+
 // Three lines that cross, caught between two moments, in any window and at any zoom.
 fn tangled_world(edit chance: random.Rng) -> World {
   var world = World { sky: sky_of([7, 5, 2], apart: 1.3) }

@@ -438,6 +438,44 @@ test "from 320 px up, no button or panel is cut off, and no tally scrolls sidewa
   expect not tab.overflows_horizontally(css(".guide"))
 }
 
+// How many pixels of the tallies have been scrolled out of sight.
+fn scroll_of(tab: BrowserTab) -> F64 {
+  tab.bounding_box(css(".tallies")).y - tab.bounding_box(css(".tallies table")).y
+}
+
+fn scroll_to_end(tab: BrowserTab) {
+  tab.scroll_by(css(".tallies"), 0.0, 2000.0)
+  wait(250ms)
+  expect scroll_of(tab) > 20.0
+}
+
+// The flight is paused on a shirker whose tallies have been scrolled to the end. Nothing is drawn.
+fn open_scrolled() -> Viewer {
+  var viewer = open_sky(width: 320, height: 568)
+  for _ in 0..10 { viewer.press("s", :add_shirkers) }
+  viewer.look_away(59s)
+  viewer.tab.press("p")
+  viewer.press("f", :find_shirker)
+  viewer.look_away(2s, is_paused: true)
+  scroll_to_end(viewer.tab)
+  viewer
+}
+
+fn expect_first_tally_on_top(tab: BrowserTab) {
+  (heading, row) =
+    (tab.bounding_boxes(css(".tallies th"))[0], tab.bounding_boxes(css(".tallies td"))[0])
+  expect (row.y - heading.y - heading.height).abs() < 1.0
+  expect holds(tab.bounding_box(css(".tallies")), row)
+}
+
+test "the next shirker's tallies start at the top" {
+  set_time_limit(8m)
+  tab = open_scrolled().tab
+  tab.press("f")
+  wait(250ms)
+  expect_first_tally_on_top(tab)
+}
+
 test "the outermost bird can be dragged to the middle, is drawn there, and can be tapped" {
   set_time_limit(8m)
   var viewer = open_sky()

@@ -476,6 +476,52 @@ test "the next shirker's tallies start at the top" {
   expect_first_tally_on_top(tab)
 }
 
+test "tallies start at the top whichever way the bird changes, and the keys still scroll them" {
+  set_time_limit(8m)
+  var viewer = open_scrolled()
+  for way in ["name", "tap", "b", "f", "name", "f", "tap"] {
+    was = viewer.twin.followed else panic("no bird")
+    viewer.tab.focus(css(".tallies"))
+    match way {
+      "name" => {
+        companion = Portrait.of(viewer.twin.sky, was).companions.last() else panic("no tallies")
+        viewer.click(companion.name, :follow(Size(companion.id)))
+      }
+      "tap" => {
+        id = viewer.birds_in_view().first_where(id => id != was and viewer.point_of(id).y < 250)
+          else panic("no other bird")
+        viewer.drag(viewer.point_of(id), viewer.point_of(id))
+        viewer.twin.obey(:follow(id))
+      }
+      else => viewer.press(way, if way == "b" { :find_bird } else { :find_shirker })
+    }
+
+    viewer.look_away(2s, is_paused: true)
+    bird = viewer.twin.followed else panic("no bird")
+    expect bird != was and viewer.tab.texts(css(".portrait h2")) == [portrait.name_of(bird)]
+    expect_first_tally_on_top(viewer.tab)
+    expect way.size > 1 or viewer.tab.is_focused(css(".tallies"))
+    scroll_to_end(viewer.tab)
+  }
+}
+
+test "a bird's tallies keep their scroll while their figures and their order change" {
+  set_time_limit(8m)
+  tab = open_scrolled().tab
+  first = tab.texts(css(".tallies tbody button"))
+  tab.press("p")
+  wait(1s)
+  expect scroll_of(tab) > 20.0
+
+  tab.scroll_by(css(".tallies"), 0.0, 40.0 - scroll_of(tab))
+  for _ in 0..60 {
+    wait(1s)
+    expect scroll_of(tab) >= 40.0
+  }
+
+  expect tab.texts(css(".tallies tbody button")) != first
+}
+
 test "the outermost bird can be dragged to the middle, is drawn there, and can be tapped" {
   set_time_limit(8m)
   var viewer = open_sky()

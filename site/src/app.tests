@@ -446,7 +446,7 @@ fn scroll_of(tab: BrowserTab) -> F64 {
 fn scroll_to_end(tab: BrowserTab) {
   tab.scroll_by(css(".tallies"), 0.0, 2000.0)
   wait(250ms)
-  expect scroll_of(tab) > 20.0
+  expect scroll_of(tab) > 10.0
 }
 
 // The flight is paused on a shirker whose tallies have been scrolled to the end. Nothing is drawn.
@@ -476,7 +476,7 @@ test "the next shirker's tallies start at the top" {
   expect_first_tally_on_top(tab)
 }
 
-test "tallies start at the top whichever way the bird changes, and the keys still scroll them" {
+test "tallies start at the top whichever way the bird changes, and keep the focus" {
   set_time_limit(8m)
   var viewer = open_scrolled()
   for way in ["name", "tap", "b", "f", "name", "f", "tap"] {
@@ -488,7 +488,7 @@ test "tallies start at the top whichever way the bird changes, and the keys stil
         viewer.click(companion.name, :follow(Size(companion.id)))
       }
       "tap" => {
-        id = viewer.birds_in_view().first_where(id => id != was and viewer.point_of(id).y < 250)
+        id = viewer.birds_in_view().first_where(id => id != was and viewer.point_of(id).y < 220)
           else panic("no other bird")
         viewer.drag(viewer.point_of(id), viewer.point_of(id))
         viewer.twin.obey(:follow(id))

@@ -1,4 +1,5 @@
 // The card for the bird that's being followed, with its tallies.
+import browser
 import icons { Icon }
 import extra/data_table
 import ./controls
@@ -19,7 +20,7 @@ pub view Card(bird: Portrait, has_room: Bool) {
     <p class="muted vitals">
       "{bird.percent_strength}% strength. Refuses anyone who owes it over {bird.limit_seconds} s."
     </p>
-    <Tallies companions={bird.companions}/>
+    <Tallies owner={bird.name} companions={bird.companions}/>
     <footer>
       <button
         class="small"
@@ -46,7 +47,17 @@ view BadName(hearers: Int, counted: portrait.Seconds?) {
 }
 
 // Here the arrow keys scroll the table, and don't pan.
-view Tallies(companions: List<Companion>) {
+view Tallies(owner: Text, companions: List<Companion>) {
+  var box: HTMLDivElement? = none
+
+  // A key on the table would do this too, but would take the focus out of it.
+  task start_at_top {
+    run while @box is some(scroller)
+    restart on owner
+
+    scroller.scroll_to(top: 0)
+  }
+
   live columns = [
     data_table.column("name", "Companion", sortable: false),
     data_table.column("given", "Gave", sortable: false, numeric: true),
@@ -60,6 +71,7 @@ view Tallies(companions: List<Companion>) {
     empty="No companions yet."
     cards={false}
     class="tallies"
+    on.mount={@box = element}
     on.keydown={if event.key.starts_with("Arrow") { event.stop_propagation() }}
   >
     view cell(companion, field) {

@@ -79,7 +79,7 @@ pub spec fn have_kept_in_bounds(birds: [Ibis], before: [Ibis]) -> Bool {
   }
 }
 
-spec fn Ibis.is_in_bounds(self) -> Bool { @at.x.abs() <= bounds.x and @at.y.abs() <= bounds.y }
+spec fn Ibis.is_in_bounds(self) -> Bool { @at.x.abs() <= 380 and @at.y.abs() <= 280 }
 
 // A post takes up only half of its leader's velocity at once, so a turn ripples down the line.
 pub fn Post.trail(edit self, ahead: Post, offset: Vec2) {

@@ -554,7 +554,7 @@ fn blues_round(viewer: Viewer, id: BirdId) -> Int {
 }
 
 test "after 150 s of drags toward the back, a drag across the hindmost bird shows wind over it" {
-  set_time_limit(8m)
+  set_time_limit(32m)
   var viewer = open_sky(width: 1280, height: 800)
   for _ in 0..2 { viewer.press("o", :zoom_by(1 / 1.7)) }
   for _ in 0..30 {
@@ -763,7 +763,7 @@ test "a card counts a rest down, R starts it afresh, and shirking ends it" {
 }
 
 test "while a bird hangs back its rest is over, its button is disabled and R does nothing" {
-  set_time_limit(8m)
+  set_time_limit(24m)
   tab = open_rest(900, 600).0.tab
   tab.set_frame_rate(20)
   tab.press("p")

@@ -1,6 +1,6 @@
 import ./census { Census }
 import ./shirkers
-import ./staging { make_debt, make_grudge, pass_word, sky_of }
+import ./staging { ahead, behind, make_debt, make_grudge, pair, pass_word, sky_of }
 
 test "every bird has a name of its own" {
   expect Set.of(List.filled_by(sky.bird_count, id => name_of(id))).size == sky.bird_count
@@ -55,6 +55,31 @@ test "a portrait says who is in front, who is in a wake and who is alone" {
   expect doing(scene, 2) == "In front, leading 4 birds."
   expect doing(scene, 0) == "Riding {name_of(1)}’s wake."
   expect doing(scene, 5) == "Alone, and looking for a line."
+}
+
+// Flies the pair on to the end of this moment, and gives what their two cards then say.
+fn doings_after(edit scene: Sky, moment: Int) -> (Text, Text) {
+  while scene.flock.moment < moment { scene.step() }
+  (Portrait.of(scene, ahead).doing, Portrait.of(scene, behind).doing)
+}
+
+test "the portraits of a fair pair tell of their swap" {
+  var scene = pair()
+  expect doings_after(edit scene, 1).0 == "In front, leading 1 bird."
+  expect doings_after(edit scene, 258) == ("Dropping back for a rest.", "Moving up to take a turn.")
+  expect doings_after(edit scene, 298)
+    == ("Riding {name_of(behind)}’s wake.", "In front, leading 1 bird.")
+}
+
+test "the portraits of a shirker and its leader tell of the offer, the refusal and the parting" {
+  var scene = pair()
+  expect shirkers.corrupt(edit scene, behind)
+  expect doings_after(edit scene, 258)
+    == ("Asking a shirker to take a turn.", "Ignoring an offer to swap.")
+  expect doings_after(edit scene, 405)
+    == ("Refusing to lead a debtor any longer.", "Refused, and out of the line.")
+  expect doings_after(edit scene, 455)
+    == ("Alone, and looking for a line.", "Alone, and looking for a line.")
 }
 
 fn standing(scene: Sky, id: BirdId) -> (Int?, Text?) {

@@ -3,13 +3,7 @@ import ./flock { Flock }
 import ./partings
 import ./portrait { Portrait }
 import ./shirkers
-import ./staging { make_debt, make_grudge, run_for, sizes_in, sky_of }
-
-const ahead: BirdId = 1
-const behind: BirdId = 0
-
-// A line of two at 80% strength, whose limits are 20.15 s.
-fn pair() -> Sky { Sky { ..sky_of([2]), flock: Flock([403, 403], 80_000) } }
+import ./staging { ahead, behind, make_debt, make_grudge, pair, run_for, sizes_in, sky_of }
 
 // The pair flies on, with no swap, until the bird ahead has given this many moments.
 fn ride_until(edit sky: Sky, given: Int) {
@@ -265,4 +259,18 @@ test "a short line with a resting bird in each arm joins another only afterward"
   expect sizes_in(sky) == [9, 3]
   while sky.skeins.size == 2 and sky.time() < 30 { sky.step() }
   expect sizes_in(sky) == [12]
+}
+
+test "a line of six with a resting bird at each tip joins another, and both rest on as they were" {
+  var sky = sky_of([15, 6], apart: 15)
+  for tip in [15, 20] { give(edit sky, tip) }
+  while sky.skeins.size == 2 {
+    sky.step()
+    expect sky.time() < 10
+  }
+
+  expect sizes_in(sky) == [21]
+  for (tip, leader) in [(15, 16), (20, 19)] {
+    expect sky.birds[tip].is_resting() and sky.birds[tip].leader == leader
+  }
 }

@@ -1,6 +1,6 @@
 // Small skies for tests.
 import shading { vec2 }
-import ./flock { Flight, moments_per_second }
+import ./flock { Flight, Flock, moments_per_second }
 import ./ibis { Ibis }
 import ./sky { Sky }
 import ./tallies { BirdId }
@@ -10,6 +10,12 @@ import ./wake { Pose }
 pub fn sky_of(sizes: [Size], apart: F32 = 25) -> Sky {
   Sky.of(1, List.filled_by(sizes.size, k => (sizes[k], vec2(0, F32(k) * apart))))
 }
+
+pub const ahead: BirdId = 1
+pub const behind: BirdId = 0
+
+// A line of two at 80% strength, whose limits are 20.15 s.
+pub fn pair() -> Sky { Sky { ..sky_of([2]), flock: Flock([403, 403], 80_000) } }
 
 pub fn run_for(edit sky: Sky, seconds: Int) {
   for _ in 0..seconds * moments_per_second { sky.step() }

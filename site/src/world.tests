@@ -289,3 +289,18 @@ test "after five minutes of gales over every bird, a drag reaches the farthest e
     expect_gale_from_drag(world, farthest)
   }
 }
+
+// Lines have to turn back by themselves for this, since the bounds would only stop them at 380 m.
+test "five minutes of gales push no bird over 360 m back, and five of calm leave none over 300 m" {
+  set_time_limit(5m)
+  var sky = World(1).sky
+  for second in 0..10 * 60 {
+    if second < 5 * 60 { cover_with_gales(edit sky) }
+    for _ in 0..flock.moments_per_second {
+      sky.step()
+      expect sky.birds.all(bird => bird.at.x >= -360)
+    }
+  }
+
+  expect sky.birds.all(bird => bird.at.x >= -300)
+}

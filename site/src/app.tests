@@ -797,3 +797,84 @@ test "from 320 px up, a resting bird, the census, its time, a tally and both but
   var viewer = opened
   expect_all_in_view(edit viewer, bird, [".resting"])
 }
+
+// The flight is paused after a second, in a desktop's window. Nothing is drawn.
+fn open_paused() -> Viewer {
+  viewer = open_sky(width: 1280, height: 800)
+  viewer.tab.set_gpu_drawing(false)
+  viewer.tab.press("p")
+  viewer
+}
+
+test "a bird that's made to shirk reaches for a wake, gets a bad name, and word of it spreads" {
+  set_time_limit(8m)
+  tab = open_paused().tab
+  tab.press("b")
+  expect is_following(tab) and tab.texts(css(".portrait h2")) == ["Orino"]
+  tab.click("Make it shirk")
+  tab.click("Fly on")
+  wait(3s)
+  expect tab.texts(css(".doing, .heard")) == ["Reaching for Beleira’s wake."]
+  wait(22s)
+  expect tab.texts(css(".heard")) == ["1 has heard"]
+  wait(1s)
+  expect tab.texts(css(".heard")) == ["11 have heard"]
+}
+
+test "W raises a gale across the view, and S adds three shirkers to follow" {
+  set_time_limit(8m)
+  var viewer = open_paused()
+  (stroke, middle) = ([vec2(896, 120), vec2(845, 400), vec2(794, 680)], vec2(640, 400))
+  expect viewer.tab.is_disabled("Follow a shirker")
+  calm = viewer.color_at(middle)
+  for color in stroke.map(point => viewer.color_at(point)) { expect color.b < color.g + 5 }
+
+  viewer.press("w", :blow_across)
+  viewer.tab.set_gpu_drawing(true)
+  wait(250ms)
+  viewer.tab.set_gpu_drawing(false)
+  expect stroke.all(point => viewer.wind_at(point) == 1) and viewer.wind_at(middle) == 0
+  for color in stroke.map(point => viewer.color_at(point)) { expect color.b > color.g + 20 }
+  expect viewer.color_at(middle) == calm
+
+  viewer.tab.press("s")
+  wait(250ms)
+  expect viewer.tab.texts(css(".census div")).has("Shirkers 3")
+  expect viewer.tab.is_enabled("Follow a shirker")
+  expect viewer.tab.texts(css(".hint")) == ["Tap a shirker to see who remembers it."]
+}
+
+test "at 30 shirkers no bird can be made to shirk, and turning one fair makes room for just one" {
+  set_time_limit(8m)
+  tab = open_paused().tab
+  for _ in 0..10 { tab.press("s") }
+  tab.press("b")
+  expect is_following(tab) and tab.texts(css(".portrait h2, .badge")) == ["Orino"]
+  expect tab.is_disabled("Make it shirk")
+
+  tab.press("f")
+  wait(250ms)
+  tab.click("Make it play fair")
+  wait(250ms)
+  expect tab.texts(css(".census div")).has("Shirkers 29")
+  expect tab.is_enabled("Make it shirk") and tab.is_enabled("Add shirkers")
+
+  tab.press("s")
+  wait(250ms)
+  expect tab.texts(css(".census div")).has("Shirkers 30")
+}
+
+test "a minute in a hidden tab takes next to nothing off a rest" {
+  set_time_limit(8m)
+  tab = open_paused().tab
+  for key in ["b", "r", "p"] { tab.press(key) }
+  wait(1s)
+  expect tab.texts(css(".portrait h2, .resting")) == ["Orino", "Resting, 9.00 s left"]
+  tab.hide()
+  wait(1m)
+  tab.show()
+  wait(250ms)
+  expect tab.texts(css(".resting")) == ["Resting, 8.50 s left"]
+  wait(1s)
+  expect tab.texts(css(".resting")) == ["Resting, 7.50 s left"]
+}

@@ -80,29 +80,31 @@ test "a cleared bird that shirks again has no bad name until a new grudge begins
   expect sky.reputations.hearers(5) == [9] and sky.reputations.counted(5) == 0
 }
 
-fn leads(sky: Sky, bird: BirdId, followers: Int) -> Bool {
-  sky.skeins.any(skein => skein.line.leader() == bird and skein.line.size() == followers + 1)
+fn is_in_front_of(sky: Sky, bird: BirdId, followers: Int) -> Bool {
+  sky.skeins.any(skein => skein.line.front_bird() == bird and skein.line.size() == followers + 1)
 }
 
 test "a spent bird that its line owes too much keeps the front of it, even of an echelon" {
   front: BirdId = each(2, 5)
   var sky = sky_owing([9], [front])
-  sky.skeins[1].line.lead_from(front - 1)
+  sky.skeins[1].line.move_front_to(front - 1)
   for follower in [1, 7, 8, 9] { make_debt(edit sky, front, follower, 350) }
   expect sky.flock.share_of_strength(front) < 0.2
   deadline = sky.time() + 13  // An echelon takes a little while to get into shape.
   while sky.reputations.cleared == 0 {
     sky.step()
-    expect leads(sky, front, 8) and sky.birds[front].act == :cruising and sky.time() < deadline
+    expect is_in_front_of(sky, front, 8)
+      and sky.birds[front].act == :cruising
+      and sky.time() < deadline
   }
 
-  step_until(edit sky, 1, now => not leads(now, front, 8))
+  step_until(edit sky, 1, now => not is_in_front_of(now, front, 8))
 }
 
-test "a line whose leader is taking its turn joins a longer one only afterward" {
+test "a line whose front bird is taking its turn joins a longer one only afterward" {
   var sky = sky_owing([3, 9], [2])
   run_for(edit sky, 10)
-  expect leads(sky, 2, 2) and sky.reputations.cleared == 1
+  expect is_in_front_of(sky, 2, 2) and sky.reputations.cleared == 1
   step_until(edit sky, 30, now => sizes_in(now).any(size => size >= 11))
 }
 
@@ -112,11 +114,13 @@ test "after 15 s without a rider a bird leaves, and keeps its count" {
   run_for(edit sky, 4)
   for _ in 0..300 {
     sky.step()
-    expect leads(sky, 2, 1) and sky.birds[1].hangs_back and sky.reputations.counted(2) == 80
+    expect is_in_front_of(sky, 2, 1)
+      and sky.birds[1].hangs_back
+      and sky.reputations.counted(2) == 80
   }
 
   sky.step()
-  expect leads(sky, 2, 0) and sky.reputations.counted(2) == 80
+  expect is_in_front_of(sky, 2, 0) and sky.reputations.counted(2) == 80
 }
 
 test "one moment with a rider starts the 15 s again, and time alone is no part of them" {
@@ -124,11 +128,12 @@ test "one moment with a rider starts the 15 s again, and time alone is no part o
   for moment in 1..=599 {
     sky.birds[1] = Ibis(sky.birds[2].at + vec2(if moment == 299 { -1.5 } else { -9 }, -1))
     sky.step()
-    expect leads(sky, 2, 1)
+    expect is_in_front_of(sky, 2, 1)
   }
 
   run_for(edit sky, 20)
-  expect leads(sky, 2, 0) and (sky.reputations.counted(2), sky.reputations.unridden(2)) == (1, 0)
+  expect is_in_front_of(sky, 2, 0)
+    and (sky.reputations.counted(2), sky.reputations.unridden(2)) == (1, 0)
 }
 
 test "a bird that has just given in flies to the front of nine strangers, and clears its name" {
@@ -137,13 +142,15 @@ test "a bird that has just given in flies to the front of nine strangers, and cl
   while sky.flock.share_of_strength(10) >= 0.22 { make_debt(edit sky, lender, 10, 1) }
   sky.step()
   expect sky.owes_turn(10)
-  step_until(edit sky, 30, now => leads(now, 10, 9))
+  step_until(edit sky, 30, now => is_in_front_of(now, 10, 9))
 
   deadline = sky.time() + 15
   while sky.reputations.cleared == 0 {
     (strength, counted) = (sky.flock.strengths[10], sky.reputations.counted(10))
     sky.step()
-    expect leads(sky, 10, 9) and sky.flock.strengths[10] <= strength and sky.time() < deadline
+    expect is_in_front_of(sky, 10, 9)
+      and sky.flock.strengths[10] <= strength
+      and sky.time() < deadline
     due = counted + Int(sky.flock.helpers.has(some(10)))
     expect (sky.reputations.cleared, sky.reputations.counted(10)) == (due / 200, due % 200)
   }
@@ -151,15 +158,15 @@ test "a bird that has just given in flies to the front of nine strangers, and cl
   expect not sky.owes_turn(10) and sky.flock.ledger.owed(lender, 10) == 404
 }
 
-test "a bird gets to the front from anywhere in its line, past a leader that refuses it" (
+test "a bird gets to the front from anywhere in its line, past a front bird that refuses it" (
   seed: u16,
 ) {
   var chance = random.new(seed), sky = sky_owing([25], [])
   debtor: BirdId = 13 + chance.between(2, 12) * (chance.below(2) * 2 - 1)
   make_grudge(edit sky, 13, debtor)
   shirkers.change_ways(edit sky, debtor)
-  step_until(edit sky, 8, now => now.skeins.any(skein => skein.line.leader() == debtor))
-  expect sky.skeins[1].line.leader() == debtor and sky.refusals == 0
+  step_until(edit sky, 8, now => now.skeins.any(skein => skein.line.front_bird() == debtor))
+  expect sky.skeins[1].line.front_bird() == debtor and sky.refusals == 0
   expect sky.skeins[1].line.birds.all(id => sky.birds[id].at.x < sky.birds[debtor].at.x + 1.5)
   step_until(edit sky, 13, now => now.reputations.cleared == 1)
 }
@@ -179,7 +186,7 @@ test "of two birds that owe a turn in one line, one counts nothing until the oth
 test "a bird that left at 4 s needs just 6 s more, even of a line that its follower joins first" {
   var sky = sky_owing([2, 9], [2])
   make_debt(edit sky, 2, 1, 403 - 40 - 80)
-  step_until(edit sky, 19.1, now => leads(now, 2, 0))
+  step_until(edit sky, 19.1, now => is_in_front_of(now, 2, 0))
   var helping = 0
   while sky.reputations.cleared == 0 {
     sky.step()
@@ -188,7 +195,7 @@ test "a bird that left at 4 s needs just 6 s more, even of a line that its follo
   }
 
   expect helping == 120
-  expect sky.skeins.any(skein => skein.line.leader() == 2 and skein.line.birds.has(1))
+  expect sky.skeins.any(skein => skein.line.front_bird() == 2 and skein.line.birds.has(1))
 }
 
 test "a bird gets to the front from the tip of a long line, even in a gale" {

@@ -109,7 +109,7 @@ test "a refusal parts the two birds, whatever the line's shape and whoever else 
 ) {
   var chance = random.new(seed), sky = Sky.of(seed, [(Size(chance.between(2, 9)), vec2(0, 0))])
   edit line = sky.skeins[0].line
-  line.lead_from(chance.below(line.size()))
+  line.move_front_to(chance.below(line.size()))
   pairs: List<(BirdId, BirdId)> = line.birds.filter_map(id => (try line.ahead_of(id), id))
   (refuser, refused) = pairs[chance.below(pairs.size)]
   make_debt(edit sky, refuser, refused, 481)

@@ -43,6 +43,8 @@ pub table Act   | seconds: F32 {
   moving_on     | 3
 }
 
+// A bird's `leader` is the one just ahead of it in its line, whose wake it tries to ride. The
+// line's front bird has none.
 pub data Ibis {
   at: Vec2,
   velocity: Vec2 = Vec2.zero(),

@@ -1,6 +1,6 @@
 // The order of the birds in one formation, from the tip of its left arm to the tip of its right.
-// Each bird follows its neighbor on the side toward the front, so a line whose front is in the
-// middle is a chevron, and one whose front is at an end is an echelon.
+// Each bird follows its leader, which is its neighbor on the side toward the front. So a line whose
+// front bird is in the middle is a chevron, and one whose front bird is at an end is an echelon.
 import ./tallies { BirdId, Ledger }
 
 // A position in a line.
@@ -20,7 +20,7 @@ pub fn Line.new(take birds: List<BirdId>, front: Place = 0) -> Line {
 
 pub fn Line.size(self) -> Size { @birds.size }
 
-pub fn Line.leader(self) -> BirdId { @birds[@front] }
+pub fn Line.front_bird(self) -> BirdId { @birds[@front] }
 
 // The place that this one follows.
 pub fn Line.ahead_of(self, place: Place) -> Place? {
@@ -74,7 +74,7 @@ pub fn Line.trade(edit self, place: Place) {
 pub fn Line.cut(edit self, place: Place) -> Line {
   require place < @size() and place != @front
   claim result.birds + @birds == old @birds or @birds + result.birds == old @birds
-  claim result.leader() == (old @birds)[place] and @leader() == old @leader()
+  claim result.front_bird() == (old @birds)[place] and @front_bird() == old @front_bird()
 
   if place > @front {
     tail = Line(@birds[place..])
@@ -101,7 +101,7 @@ pub fn Line.remove(edit self, place: Place) -> BirdId {
 pub fn Line.insert(edit self, gap: Gap, bird: BirdId) {
   require gap <= @size()
   claim @birds == (old @birds)[..gap] + [bird] + (old @birds)[gap..]
-  claim @leader() == old @leader()
+  claim @front_bird() == old @front_bird()
 
   @birds.insert(gap, bird)
   if gap <= @front { @front += 1 }
@@ -110,7 +110,7 @@ pub fn Line.insert(edit self, gap: Gap, bird: BirdId) {
 // Another line opens at a gap, and its two parts lengthen this one's arms.
 pub fn Line.absorb(edit self, other: Line, gap: Gap) {
   require gap <= other.size()
-  claim is_permutation(@birds, old @birds + other.birds) and @leader() == old @leader()
+  claim is_permutation(@birds, old @birds + other.birds) and @front_bird() == old @front_bird()
 
   self = Line(other.birds[..gap] + @birds + other.birds[gap..], front: @front + gap)
 }
@@ -118,14 +118,14 @@ pub fn Line.absorb(edit self, other: Line, gap: Gap) {
 // How many more birds the right arm has than the left.
 pub fn Line.lopsidedness(self) -> Int { @size() - 1 - 2 * @front }
 
-// The place beside the front, on the longer arm. Leading from there would even the arms up.
+// The place beside the front, on the longer arm. A front there would even the arms up.
 pub fn Line.evener_front(self) -> Place? {
   claim if result is some(place) { place < @size() }
 
   if @lopsidedness() > 1 { @front + 1 } else if @lopsidedness() < -1 { @front - 1 } else { none }
 }
 
-pub fn Line.lead_from(edit self, place: Place) {
+pub fn Line.move_front_to(edit self, place: Place) {
   require place < @size()
   claim @birds == old @birds and @front == place
 

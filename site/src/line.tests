@@ -14,10 +14,10 @@ test "a cut takes the birds behind it, and not those ahead" {
   expect line == Line([12, 13, 14], front: 0)
 }
 
-test "when the leader leaves, the longer arm takes over" {
+test "when the front bird leaves, the longer arm takes over" {
   var right_heavy = chevron(), left_heavy = Line([1, 2, 3, 4], front: 2)
-  expect right_heavy.remove(2) == 12 and right_heavy.leader() == 13
-  expect left_heavy.remove(2) == 3 and left_heavy.leader() == 2
+  expect right_heavy.remove(2) == 12 and right_heavy.front_bird() == 13
+  expect left_heavy.remove(2) == 3 and left_heavy.front_bird() == 2
 }
 
 test "a newcomer follows the bird before its gap" {
@@ -36,6 +36,6 @@ test "an absorbed line lengthens both arms" {
 
 test "an echelon evens up into a chevron" {
   var line = Line([1, 2, 3, 4, 5, 6, 7], front: each(0, 6))
-  while line.evener_front() is some(place) { line.lead_from(place) }
-  expect line.leader() == 4
+  while line.evener_front() is some(place) { line.move_front_to(place) }
+  expect line.front_bird() == 4
 }

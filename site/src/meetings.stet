@@ -42,18 +42,18 @@ pub fn nearest_berth(sky: Sky, guest: Size, airspaces: [Airspace]) -> Berth? {
   line = sky.skeins[guest].line
 
   // A shirker cuts in by itself, so one that has only just turned has to leave its line first.
-  if line.size() > 1 and sky.birds[line.leader()].is_shirker { return none }
+  if line.size() > 1 and sky.birds[line.front_bird()].is_shirker { return none }
 
-  // A guest's leader gives up the front, which one that's taking its turn there mustn't.
-  if line.size() > 1 and sky.owes_turn(line.leader()) { return none }
+  // A guest's front bird gives up the front, which one that's taking its turn there mustn't.
+  if line.size() > 1 and sky.owes_turn(line.front_bird()) { return none }
   var berths = List<Berth>()
   for host, airspace in airspaces {
     invariant every berth in berths { berth.suits(sky, guest) }
 
     distance = (airspace.center - airspaces[guest].center).length() - airspace.radius
     if host == guest or distance > sight or not would_join(sky, guest, host) { continue }
-    if sky.birds[line.leader()].is_shirker {
-      add_cuts(edit berths, sky.birds, line.leader(), host, sky.skeins[host].line)
+    if sky.birds[line.front_bird()].is_shirker {
+      add_cuts(edit berths, sky.birds, line.front_bird(), host, sky.skeins[host].line)
     } else {
       add_berths(edit berths, sky.birds, line, host, sky.skeins[host].line)
     }
@@ -69,10 +69,10 @@ fn would_join(sky: Sky, guest_number: Size, host_number: Size) -> Bool {
   if (guest.line.size(), guest.whim) >= (host.line.size(), host.whim) { return false }
 
   // A bird that owes a turn needs riders, so it doesn't shun a line for a few old companions in it.
-  owes_turn = sky.owes_turn(guest.line.leader())
+  owes_turn = sky.owes_turn(guest.line.front_bird())
   shuns_host = if owes_turn { guest.has_left_most_of(host) } else { guest.has_left(host) }
   if shuns_host or host.has_left(guest) { return false }
-  if sky.birds[host.line.leader()].is_shirker { return false }
+  if sky.birds[host.line.front_bird()].is_shirker { return false }
   if guest.line.birds.any(bird => is_barred(sky, bird, host.line)) { return false }
   guest.line.size() == 1 or guest.line.size() + host.line.size() <= host.liked_size(sky.time())
 }
@@ -108,7 +108,7 @@ fn add_berths(edit berths: List<Berth>, birds: [Ibis], guest: Line, number: Size
   }
 
   if guest.size() > 5 {
-    approach = left.mix(right, 0.5) - birds[guest.leader()].at
+    approach = left.mix(right, 0.5) - birds[guest.front_bird()].at
     berths.push(Berth { host: number, way: :lengthen(guest.front), approach })
   }
 }
@@ -130,8 +130,8 @@ pub fn join(edit sky: Sky, guest: Size, berth: Berth) {
     :lengthen(gap) => host.line.absorb(line, gap)
     :cut_in(gap) => {
       // Its post starts on the line, so the birds behind make room without swinging out to meet it.
-      sky.birds[line.leader()].post = sky.birds[host.line.bird_before(gap)].post
-      host.line.insert(gap, line.leader())
+      sky.birds[line.front_bird()].post = sky.birds[host.line.bird_before(gap)].post
+      host.line.insert(gap, line.front_bird())
     }
   }
 

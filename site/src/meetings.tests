@@ -25,7 +25,7 @@ test "chevrons that are already long stay apart" {
   expect nearest_berth(sky, each(0, 1), sky.skeins.map(skein => skein.airspace(sky.birds))) is none
 }
 
-test "a line loses nobody if its leader turns shirker just as it passes another's arm" {
+test "a line loses nobody if its front bird turns shirker just as it passes another's arm" {
   var sky = Sky.of(1, [(9, vec2(0, 0)), (3, vec2(0, 5))])
   make_debt(edit sky, 1, 0, each(0..20))  // This runs the clock on, to each moment of a second.
   expect shirkers.corrupt(edit sky, 10)

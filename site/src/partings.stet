@@ -44,7 +44,7 @@ pub fn break_refused_lines(edit sky: Sky) {
     }
 
     line = sky.skeins[number].line
-    if line.size() > 1 and sky.birds[line.leader()].is_shirker {
+    if line.size() > 1 and sky.birds[line.front_bird()].is_shirker {
       drop_out(edit sky, number, line.front)
     } else if line.refused_place(sky.flock.ledger) is some(place) {
       refuse(edit sky, number, place)
@@ -71,7 +71,7 @@ fn refuse(edit sky: Sky, number: Size, place: Place) {
 pub fn consider_leaving(edit sky: Sky, number: Size) {
   claim sky.is_regrouping_of(old sky)
   claim identical(sky.skeins, old sky.skeins)
-    or sky.birds[sky.skeins[old sky.skeins.size].line.leader()].rest_left == 0
+    or sky.birds[sky.skeins[old sky.skeins.size].line.front_bird()].rest_left == 0
 
   line = sky.skeins[number].line
   place = sky.rng.below(line.size())
@@ -88,8 +88,8 @@ pub fn move_on_if_unridden(edit sky: Sky, number: Size) {
   claim sky.is_regrouping_of(old sky)
 
   line = sky.skeins[number].line
-  if line.size() == 1 or sky.reputations.unridden(line.leader()) < patience { return }
-  sky.birds[line.leader()].begin(:moving_on)
+  if line.size() == 1 or sky.reputations.unridden(line.front_bird()) < patience { return }
+  sky.birds[line.front_bird()].begin(:moving_on)
   drop_out(edit sky, number, line.front)
 }
 
@@ -142,7 +142,7 @@ fn drop_out(edit sky: Sky, number: Size, place: Place) {
 spec fn has_split(sky: Sky, before: Sky, number: Size, place: Place) -> Bool {
   sky.skeins.size == before.skeins.size + 1
     and followers_in(sky.skeins) == followers_in(before.skeins) - 1
-    and sky.skeins[before.skeins.size].line.leader() == before.skeins[number].line.birds[place]
+    and sky.skeins[before.skeins.size].line.front_bird() == before.skeins[number].line.birds[place]
     and every other, skein in before.skeins {
       other == number or identical(sky.skeins[other], skein)
     }
@@ -156,7 +156,7 @@ fn set_off(
   take shuns: List<BirdId> = [],
 ) {
   veer = vec2(-1.6, side * 2.6)
-  sky.birds[line.leader()].post.velocity += veer
+  sky.birds[line.front_bird()].post.velocity += veer
   sky.skeins.push(Skein {
     line,
     whim: F32(sky.rng.float()) * 1000,

@@ -77,7 +77,7 @@ test "a bird that has left joins none of those that it left, however their line 
     line = sky.skeins[number].line
     place = chance.below(line.size())
     match chance.below(30) {
-      0 => shirkers.change_ways(edit sky, line.leader())
+      0 => shirkers.change_ways(edit sky, line.front_bird())
       1 if place != line.front => break_off(edit sky, number, place)
       else => {}
     }

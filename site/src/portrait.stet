@@ -97,7 +97,8 @@ fn cruising(sky: Sky, id: BirdId) -> Text {
     return "Reaching for {name_of(leader)}’s wake."
   }
 
-  followers = (sky.skeins.first_where(skein => skein.line.leader() == id)?.line.size() else 1) - 1
+  followers =
+    (sky.skeins.first_where(skein => skein.line.front_bird() == id)?.line.size() else 1) - 1
   if followers == 0 {
     "Alone, and looking for a line."
   } else {

@@ -97,9 +97,9 @@ fn Model.follow_step(edit self, before: Sky, sky: Sky) {
       if is_told or has_begun { @heard.add((listener, bird)) }
     }
 
-    is_leading =
-      sky.skeins.any(skein => skein.line.leader() == bird) and sky.flock.helpers.has(some(bird))
-    if is_leading and @heard.any(pair => pair.1 == bird) { @counts[bird] += 1 }
+    is_helping_in_front =
+      sky.skeins.any(skein => skein.line.front_bird() == bird) and sky.flock.helpers.has(some(bird))
+    if is_helping_in_front and @heard.any(pair => pair.1 == bird) { @counts[bird] += 1 }
     if sky.birds[bird].is_shirker { @counts[bird] = 0 }
     if @counts[bird] == 200 {
       @heard.retain(pair => pair.1 != bird)

@@ -8,7 +8,7 @@ pub fn can_rest(sky: Sky, bird: BirdId) -> Bool {
   not sky.birds[bird].is_shirker
     and not sky.birds[bird].hangs_back
     and not sky.owes_turn(bird)
-    and sky.skeins.all(skein => skein.line.leader() != bird)
+    and sky.skeins.all(skein => skein.line.front_bird() != bird)
 }
 
 // A bird that's resting already starts afresh.

@@ -73,7 +73,7 @@ test "a rest ends in the moment that its bird is left alone, or in front" {
   run_for(edit sky, 2)
   shirkers.change_ways(edit sky, ahead)
   sky.step()
-  expect sky.skeins[0].line.leader() == rester and sizes_in(sky) == [size - 1, 1]
+  expect sky.skeins[0].line.front_bird() == rester and sizes_in(sky) == [size - 1, 1]
   expect not sky.birds[rester].is_resting() and not can_rest(sky, rester)
 }
 
@@ -155,12 +155,12 @@ test "the bird ahead of a resting one still swaps with its other follower" {
 
 test "a resting bird doesn't move up to even the arms until its rest is over" {
   var sky = Sky { ..sky_of([9]), flock: Flock(List.filled(9, 480), 80_000) }
-  sky.skeins[0].line.lead_from(0)
+  sky.skeins[0].line.move_front_to(0)
   give(edit sky, 1)
   run_for(edit sky, 10)
   expect sky.skeins[0].line.front == 0
   run_for(edit sky, 1)
-  expect sky.skeins[0].line.front == 1 and sky.skeins[0].line.leader() == 1
+  expect sky.skeins[0].line.front == 1 and sky.skeins[0].line.front_bird() == 1
 }
 
 test "a resting bird doesn't leave over what it's owed until its rest is over" {
@@ -183,7 +183,7 @@ test "a bird that owes a turn flies past resting ones, which stay behind the sam
   shirkers.change_ways(edit sky, 0)
   for bird in [2, 3] { give(edit sky, bird) }
   run_for(edit sky, 5)
-  expect sky.skeins[0].line.leader() == 0
+  expect sky.skeins[0].line.front_bird() == 0
   for bird in [2, 3] {
     expect sky.birds[bird].leader == bird + 1 and sky.birds[bird].rest_left == 100
   }

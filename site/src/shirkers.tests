@@ -8,7 +8,7 @@ test "a shirker is asked to swap, ignores it, and is thrown out just past the li
   var sky = sky_of([2]), was_asked = false
   expect corrupt(edit sky, 0)
   while sky.refusals == 0 {
-    expect sky.skeins[0].line.leader() == 1 and sky.time() < 30
+    expect sky.skeins[0].line.front_bird() == 1 and sky.time() < 30
     was_asked = was_asked or (sky.birds[1].act == :asking and sky.birds[0].act == :ignoring)
     sky.step()
   }

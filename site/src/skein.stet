@@ -15,7 +15,7 @@ const roaming_speed: F32 = 2.2
 pub data Skein {
   line: Line,
   whim: F32,                   // This seeds its wandering, and the size that it likes to be.
-  course: Vec2 = Vec2.zero(),  // Its leader is easing toward this velocity.
+  course: Vec2 = Vec2.zero(),  // Its front bird is easing toward this velocity.
   aloof_until: Int = 0,        // It joins no other skein before this moment.
   shuns: List<BirdId> = [],    // A lone bird has just left the line of these.
 }
@@ -40,7 +40,7 @@ pub spec fn has_each_bird_once(skeins: [Skein], count: Int) -> Bool {
 
 // No bird is just behind one that refuses it, and no shirker is in front of another bird's line.
 pub spec fn Skein.is_settled(self, birds: [Ibis], ledger: Ledger) -> Bool {
-  (@line.size() == 1 or not birds[@line.leader()].is_shirker)
+  (@line.size() == 1 or not birds[@line.front_bird()].is_shirker)
     and every place in 0..@line.size() { not @line.is_refused(place, ledger) }
 }
 
@@ -61,7 +61,7 @@ pub fn Skein.has_left_most_of(self, other: Skein) -> Bool {
 
 pub fn Skein.airspace(self, birds: [Ibis]) -> Airspace {
   (left_tip, right_tip) = (@line.birds[0], @line.birds[@line.size() - 1])
-  Airspace(birds[@line.leader()].at, birds[left_tip].at, birds[right_tip].at)
+  Airspace(birds[@line.front_bird()].at, birds[left_tip].at, birds[right_tip].at)
 }
 
 // It wanders, keeps clear of the other skeins, and turns back at the edge of the migration.
@@ -74,15 +74,15 @@ pub fn Skein.roam(edit self, own: Airspace, others: [Airspace], time: F32) {
   @course = ibis.limited(wander * 1.8 + homeward * 3 + clearance, roaming_speed)
 }
 
-// Moves the leader's post along the course, and then each arm's posts after it. Beyond the free
+// Moves the front bird's post along the course, and then each arm's posts after it. Beyond the free
 // range, the way home soon outweighs both the course and the wind.
 pub fn Skein.move_posts(self, edit birds: [Ibis], time: F32) {
   urgency = smoothstep(0, 15, @overshoot(birds))
-  edit leader = birds[@line.leader()]
-  drift = vec2(leader.headwind * -1.6, sin(time * 0.9 + @whim) * 0.5)
-  homeward = -leader.post.at.normalize_or_zero() * roaming_speed
+  edit front_bird = birds[@line.front_bird()]
+  drift = vec2(front_bird.headwind * -1.6, sin(time * 0.9 + @whim) * 0.5)
+  homeward = -front_bird.post.at.normalize_or_zero() * roaming_speed
   wanted = (@course + drift).mix(homeward, urgency)
-  leader.post.advance(leader.post.velocity.mix(wanted, 1.5 * moment_seconds))
+  front_bird.post.advance(front_bird.post.velocity.mix(wanted, 1.5 * moment_seconds))
   for place in reverse 0..@line.front { @trail(edit birds, place, place + 1, time) }
   for place in @line.front + 1..@line.size() { @trail(edit birds, place, place - 1, time) }
 }

@@ -251,7 +251,7 @@ pub fn Sky.step(edit self) {
   @steer()
   @take_turns()
   @part()
-  @choose_leaders()
+  @assign_leaders()
   @move_birds()
   @flock.fly(@birds.map(bird => bird.flight()))
   @forget()
@@ -352,7 +352,7 @@ fn Sky.take_turns(edit self) {
     // This line is about to break, and a swap mustn't smooth that over.
     if @skeins[number].line.refused_place(@flock.ledger) is not none { continue }
     turns.take_turns(edit @skeins[number].line, edit @birds, @flock, @reputations)
-    if @owes_turn(@skeins[number].line.leader()) { continue }
+    if @owes_turn(@skeins[number].line.front_bird()) { continue }
     turns.come_forward(edit @skeins[number].line, edit @birds, @reputations)
     if @is_due(number, moments_per_second) { turns.even_up(edit @skeins[number].line, edit @birds) }
   }
@@ -373,7 +373,7 @@ fn Sky.part(edit self) {
 }
 
 // Tells each bird whom it follows, now that the lines are settled for this moment.
-fn Sky.choose_leaders(edit self) {
+fn Sky.assign_leaders(edit self) {
   proved require @is_whole() and @is_settled(@flock.ledger)
   claim @is_regrouping_of(old self) and identical(@skeins, old @skeins)
   claim every id, bird in @birds {
@@ -413,7 +413,7 @@ fn Sky.steer(edit self) {
         _ = airspaces.swap_remove(number)
       }
       some(berth) => {
-        host_velocity = @birds[@skeins[berth.host].line.leader()].post.velocity
+        host_velocity = @birds[@skeins[berth.host].line.front_bird()].post.velocity
         @skeins[number].course = berth.course(host_velocity, @skeins[number].line.size())
       }
       none => @skeins[number].roam(airspaces[number], airspaces, @time())

@@ -92,7 +92,7 @@ fn expect_rules_kept(sky: Sky) {
   in_lines = sky.skeins.flat_map(skein => skein.line.birds).sorted()
   expect in_lines == List.filled_by(sky.birds.size, id => Size(id))
   expect sky.skeins.all(
-    skein => skein.line.size() == 1 or not sky.birds[skein.line.leader()].is_shirker
+    skein => skein.line.size() == 1 or not sky.birds[skein.line.front_bird()].is_shirker
   )
 }
 
@@ -135,7 +135,9 @@ test "five minutes of gales and shirkers break no rule, and the chevrons re-form
 }
 
 // The proofs are about steps that return, so this looks for one that panics, too.
-test "a crowded sky breaks no rule while the viewer turns its leaders and blows at it" (seed: u16) {
+test "a crowded sky breaks no rule while the viewer turns its front birds and blows at it" (
+  seed: u16,
+) {
   var viewer = random.new(seed)
   var sky = Sky.of(
     seed,
@@ -144,11 +146,11 @@ test "a crowded sky breaks no rule while the viewer turns its leaders and blows 
 
   for _ in 0..40 * moments_per_second {
     line = sky.skeins[viewer.below(sky.skeins.size)].line
-    (leader, anyone) = (line.leader(), line.birds[viewer.below(line.size())])
+    (front_bird, anyone) = (line.front_bird(), line.birds[viewer.below(line.size())])
     match viewer.below(60) {
-      0..=2 => shirkers.change_ways(edit sky, leader)
+      0..=2 => shirkers.change_ways(edit sky, front_bird)
       3..=5 => shirkers.change_ways(edit sky, anyone)
-      6 => sky.wind.blow(sky.birds[leader].at, sky.birds[anyone].at, 9)
+      6 => sky.wind.blow(sky.birds[front_bird].at, sky.birds[anyone].at, 9)
       else => {}
     }
 

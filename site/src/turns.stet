@@ -74,21 +74,21 @@ pub fn come_forward(edit line: Line, edit birds: [Ibis], reputations: Reputation
   claim is_permutation(line.birds, old line.birds) and have_same_ways(birds, old birds)
   claim have_kept_in_bounds(birds, old birds)
 
-  leader = line.leader()
-  front = birds[leader].post.at
+  front_bird = line.front_bird()
+  front_post = birds[front_bird].post.at
   id = line.birds
       .filter(bird => reputations.owes_turn(birds, bird) and birds[bird].act != :refusing)
-      .min_by(bird => (birds[bird].at - front).length_squared())
+      .min_by(bird => (birds[bird].at - front_post).length_squared())
     else return
   var place: Place = line.birds.find(id) else panic("it's one of this line's birds")
-  mark = front + vec2(1, if place < line.front { -2 } else { 2 })
+  mark = front_post + vec2(1, if place < line.front { -2 } else { 2 })
   if (birds[id].at - mark).length() > arrival {
     birds[id].begin(:overtaking, swerve: mark - birds[id].post.at)
     return
   }
 
   birds[id].begin(:moving_up)
-  birds[leader].begin(:dropping_back)
+  birds[front_bird].begin(:dropping_back)
   while line.ahead_of(place) is some(ahead) {
     passed = line.birds[ahead]
     (birds[passed].post, birds[id].post) = (birds[id].post, birds[passed].post)
@@ -105,15 +105,15 @@ pub fn owes_too_much(flock: Flock, leader: BirdId, follower: BirdId) -> Bool {
 // If one arm is far longer than the other, its first bird takes over the front.
 pub fn even_up(edit line: Line, edit birds: [Ibis]) {
   claim line.birds == old line.birds
-  claim line.front == old line.front or birds[line.leader()].rest_left == 0
+  claim line.front == old line.front or birds[line.front_bird()].rest_left == 0
 
   if line.lopsidedness().abs() <= line.size() / 3 { return }
   place = line.evener_front() else return
-  (leader, successor) = (line.leader(), line.birds[place])
+  (front_bird, successor) = (line.front_bird(), line.birds[place])
   if birds[successor].is_shirker or birds[successor].is_resting() { return }
-  if not (birds[leader].is_free() and birds[successor].is_free()) { return }
+  if not (birds[front_bird].is_free() and birds[successor].is_free()) { return }
 
   birds[successor].begin(:moving_up)
-  birds[leader].begin(:dropping_back)
-  line.lead_from(place)
+  birds[front_bird].begin(:dropping_back)
+  line.move_front_to(place)
 }

@@ -4,7 +4,7 @@ test "two birds share the front, and neither gets far into debt" {
   var sky = sky_of([2]), moments_in_front = 0
   for _ in 0..200 * moments_per_second {
     sky.step()
-    if sky.skeins[0].line.leader() == 0 { moments_in_front += 1 }
+    if sky.skeins[0].line.front_bird() == 0 { moments_in_front += 1 }
     expect not sky.flock.ledger.is_grudge(0, 1)
   }
 
@@ -14,7 +14,7 @@ test "two birds share the front, and neither gets far into debt" {
 test "birds that swap really do pass each other" {
   var sky = sky_of([2])
   expect sky.birds[1].at.x > sky.birds[0].at.x
-  while sky.skeins[0].line.leader() == 1 { sky.step() }
+  while sky.skeins[0].line.front_bird() == 1 { sky.step() }
   run_for(edit sky, 2)
   expect sky.birds[0].at.x > sky.birds[1].at.x and sky.flock.helpers[1] == 0
 }
@@ -50,7 +50,7 @@ test "a fair bird that hangs back takes no help while it's still in the wake, bu
 
 test "an echelon evens up as it flies" {
   var sky = sky_of([9])
-  sky.skeins[0].line.lead_from(0)
+  sky.skeins[0].line.move_front_to(0)
   run_for(edit sky, 15)
   expect sky.skeins[0].line.lopsidedness().abs() <= 3
 }

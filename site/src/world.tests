@@ -209,19 +209,19 @@ test "of 30 shirkers at least 20 clear their names in six minutes, and most bird
   expect world.sky.flock.helpers.count(helper => helper is not none) >= 2400 * 3 / 4
 }
 
-test "no rest is given to a leader, a lone bird, a shirker, one that owes a turn, or nobody" {
-  (owing, leader, shirker, lone) = (Size(0), Size(4), Size(6), Size(9))
+test "no rest is given to a front bird, a lone bird, a shirker, one that owes a turn, or nobody" {
+  (owing, in_front, shirker, lone) = (Size(0), Size(4), Size(6), Size(9))
   var world = World { sky: sky_of([9, 1], apart: 900) }
   make_grudge(edit world.sky, lone, owing)
   for bird in [owing, shirker] { shirkers.change_ways(edit world.sky, bird) }
   world.advance(0.1)
   expect world.sky.birds[owing].act == :overtaking and world.sky.birds[shirker].leader == 5
   expect world.sky.ids().filter(id => not Portrait.of(world.sky, id).can_rest)
-    == [owing, leader, shirker, lone]
+    == [owing, in_front, shirker, lone]
 
   before = copy world.sky.birds
   world.obey(:give_rest)
-  for bird in [owing, leader, shirker, lone] {
+  for bird in [owing, in_front, shirker, lone] {
     world.obey(:follow(bird))
     world.obey(:give_rest)
   }

@@ -1,4 +1,4 @@
-// A turn in front, from when a bird with a bad name plays fair until that name is cleared.
+// Amends, from when a bird with a bad name plays fair until that name is cleared.
 import random
 import shading { vec2 }
 import ./flock { Flock }
@@ -101,7 +101,7 @@ test "a spent bird that its line owes too much keeps the front of it, even of an
   step_until(edit sky, 1, now => not is_in_front_of(now, front, 8))
 }
 
-test "a line whose front bird is taking its turn joins a longer one only afterward" {
+test "a line whose front bird is making amends joins a longer one only afterward" {
   var sky = sky_owing([3, 9], [2])
   run_for(edit sky, 10)
   expect is_in_front_of(sky, 2, 2) and sky.reputations.cleared == 1
@@ -141,7 +141,7 @@ test "a bird that has just given in flies to the front of nine strangers, and cl
   make_grudge(edit sky, lender, 10)
   while sky.flock.share_of_strength(10) >= 0.22 { make_debt(edit sky, lender, 10, 1) }
   sky.step()
-  expect sky.owes_turn(10)
+  expect sky.owes_amends(10)
   step_until(edit sky, 30, now => is_in_front_of(now, 10, 9))
 
   deadline = sky.time() + 15
@@ -155,7 +155,7 @@ test "a bird that has just given in flies to the front of nine strangers, and cl
     expect (sky.reputations.cleared, sky.reputations.counted(10)) == (due / 200, due % 200)
   }
 
-  expect not sky.owes_turn(10) and sky.flock.ledger.owed(lender, 10) == 404
+  expect not sky.owes_amends(10) and sky.flock.ledger.owed(lender, 10) == 404
 }
 
 test "a bird gets to the front from anywhere in its line, past a front bird that refuses it" (
@@ -171,7 +171,7 @@ test "a bird gets to the front from anywhere in its line, past a front bird that
   step_until(edit sky, 13, now => now.reputations.cleared == 1)
 }
 
-test "of two birds that owe a turn in one line, one counts nothing until the other is cleared" {
+test "of two birds that owe amends in one line, one counts nothing until the other is cleared" {
   debtors: List<BirdId> = each([1, 9], [3, 4], [5, 6], [8, 2])
   var sky = sky_owing([9], debtors)
   while sky.reputations.cleared == 0 {

@@ -640,8 +640,8 @@ test "at every zoom, just those who have heard of the followed bird are marked, 
   expect not hearers[..12].any(id => is_marked(viewer, id))
 }
 
-// The followed bird has a bad name, has been turned fair, and is at least a second into its turn.
-fn open_turn(width: Int, height: Int) -> (Viewer, BirdId) {
+// The followed bird has a bad name, has been turned fair, and is at least a second into its amends.
+fn open_amends(width: Int, height: Int) -> (Viewer, BirdId) {
   var viewer = open_sky(width, height)
   bird = follow_shirker(edit viewer)
   viewer.watch_until(sky => sky.reputations.has_bad_name(bird))
@@ -654,9 +654,9 @@ fn yellows_round(viewer: Viewer, id: BirdId) -> Int {
   viewer.colors_round(id, 1.4).count(color => color.r > 190 and color.g > 170 and color.b < 120)
 }
 
-test "a bird that owes a turn wears yellow and shows its count, until its name is cleared" {
+test "a bird that owes amends wears yellow and shows its count, until its name is cleared" {
   set_time_limit(8m)
-  (opened, bird) = open_turn(320, 568)
+  (opened, bird) = open_amends(320, 568)
   var viewer = opened
   count = (F64(viewer.twin.sky.reputations.counted(bird)) / 20.0).to_fixed(2)
   expect viewer.tab.texts(css(".counted, .key .owing")) == ["owes a turn", "{count} of 10 s"]
@@ -722,7 +722,7 @@ fn expect_all_in_view(edit viewer: Viewer, bird: BirdId, figures: [Str]) {
 
 test "from 320 px up, the bird, the census, the key, its name and a tally all show at once" {
   set_time_limit(8m)
-  (opened, bird) = open_turn(320, 568)
+  (opened, bird) = open_amends(320, 568)
   var viewer = opened
   viewer.tab.press("p")
   expect_all_in_view(edit viewer, bird, [".heard", ".counted"])

@@ -41,7 +41,7 @@ view BadName(hearers: Int, counted: portrait.Seconds?) {
     verb = if hearers == 1 { "has" } else { "have" }
     <span class="heard">"{hearers.with_commas()} {verb} heard"</span>
     if counted is some(seconds) {
-      <span class="counted">"{seconds} of {portrait.turn_seconds} s"</span>
+      <span class="counted">"{seconds} of {portrait.amends_seconds} s"</span>
     }
   </p>
 }

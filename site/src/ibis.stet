@@ -83,7 +83,7 @@ pub spec fn have_kept_in_bounds(birds: [Ibis], before: [Ibis]) -> Bool {
 
 spec fn Ibis.is_in_bounds(self) -> Bool { @at.x.abs() <= 380 and @at.y.abs() <= 280 }
 
-// A post takes up only half of its leader's velocity at once, so a turn ripples down the line.
+// A post takes up only half of its leader's velocity at once, so a swing ripples down the line.
 pub fn Post.trail(edit self, ahead: Post, offset: Vec2) {
   @advance(limited(ahead.velocity * 0.5 + (ahead.at + offset - @at) * 3, top_speed - 1))
 }

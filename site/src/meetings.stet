@@ -44,8 +44,8 @@ pub fn nearest_berth(sky: Sky, guest: Size, airspaces: [Airspace]) -> Berth? {
   // A shirker cuts in by itself, so one that has only just turned has to leave its line first.
   if line.size() > 1 and sky.birds[line.front_bird()].is_shirker { return none }
 
-  // A guest's front bird gives up the front, which one that's taking its turn there mustn't.
-  if line.size() > 1 and sky.owes_turn(line.front_bird()) { return none }
+  // A guest's front bird gives up the front, which one that's making amends there mustn't.
+  if line.size() > 1 and sky.owes_amends(line.front_bird()) { return none }
   var berths = List<Berth>()
   for host, airspace in airspaces {
     invariant every berth in berths { berth.suits(sky, guest) }
@@ -68,9 +68,9 @@ fn would_join(sky: Sky, guest_number: Size, host_number: Size) -> Bool {
   // Of two that are the same size only one may chase, or they'd circle each other.
   if (guest.line.size(), guest.whim) >= (host.line.size(), host.whim) { return false }
 
-  // A bird that owes a turn needs riders, so it doesn't shun a line for a few old companions in it.
-  owes_turn = sky.owes_turn(guest.line.front_bird())
-  shuns_host = if owes_turn { guest.has_left_most_of(host) } else { guest.has_left(host) }
+  // A bird that owes amends needs riders, so it doesn't shun a line for a few old companions in it.
+  owes_amends = sky.owes_amends(guest.line.front_bird())
+  shuns_host = if owes_amends { guest.has_left_most_of(host) } else { guest.has_left(host) }
   if shuns_host or host.has_left(guest) { return false }
   if sky.birds[host.line.front_bird()].is_shirker { return false }
   if guest.line.birds.any(bird => is_barred(sky, bird, host.line)) { return false }

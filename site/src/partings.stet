@@ -12,7 +12,7 @@ const grievance = 22 * moments_per_second
 // A skein puts up with this many more birds than it likes.
 const crowding = 14
 
-// A bird that owes a turn waits this long in front of a line for a rider.
+// A bird that owes amends waits this long in front of a line for a rider.
 const patience = 15 * moments_per_second
 
 pub fn break_refused_lines(edit sky: Sky) {
@@ -26,7 +26,7 @@ pub fn break_refused_lines(edit sky: Sky) {
     if skein.is_settled(old sky.birds, sky.flock.ledger) { identical(sky.skeins[number], skein) }
   }
 
-  // Each break adds a skein to the end of the list, where it's looked at in its turn.
+  // Each break adds a skein to the end of the list, where it's looked at later.
   var number = 0
   while number < sky.skeins.size {
     decreases (followers_in(sky.skeins), sky.skeins.size - number)
@@ -76,14 +76,14 @@ pub fn consider_leaving(edit sky: Sky, number: Size) {
   line = sky.skeins[number].line
   place = sky.rng.below(line.size())
   bird = line.birds[place]
-  if sky.owes_turn(bird) or sky.birds[bird].is_resting() { return }
+  if sky.owes_amends(bird) or sky.birds[bird].is_resting() { return }
   if sky.flock.share_of_strength(bird) > 0.65 or not sky.birds[bird].is_free() { return }
   if line.birds.sum(other => sky.flock.ledger.owed(bird, other)) < grievance { return }
   sky.birds[bird].begin(:leaving)
   drop_out(edit sky, number, place)
 }
 
-// A turn in front only counts while it's of help, so a bird that gets no rider tries another line.
+// Amends only count while they're of help, so a bird that gets no rider tries another line.
 pub fn move_on_if_unridden(edit sky: Sky, number: Size) {
   claim sky.is_regrouping_of(old sky)
 

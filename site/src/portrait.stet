@@ -15,7 +15,7 @@ fn seconds_of(moments: Int) -> Seconds {
   Seconds.units(moments * (100 / moments_per_second))
 }
 
-pub const turn_seconds = reputations.full_turn / moments_per_second
+pub const amends_seconds = reputations.full_amends / moments_per_second
 
 // One tally. `is_refused` means that the followed bird won't lead this companion, and `refuses`
 // that the companion won't lead it.
@@ -30,7 +30,7 @@ pub data Companion {
 
 pub Companion is fields.Fields
 
-// A bird has `hearers` while it has a bad name, `counted` while it owes a turn, and `rest_left`
+// A bird has `hearers` while it has a bad name, `counted` while it owes amends, and `rest_left`
 // while it's resting.
 pub data Portrait {
   name: Text,
@@ -51,7 +51,7 @@ pub fn Portrait.of(sky: Sky, id: BirdId) -> Portrait {
     doing: doing(sky, id),
     is_shirker: sky.birds[id].is_shirker,
     hearers: if sky.reputations.has_bad_name(id) { sky.reputations.hearers(id).size } else { none },
-    counted: if sky.owes_turn(id) { seconds_of(sky.reputations.counted(id)) } else { none },
+    counted: if sky.owes_amends(id) { seconds_of(sky.reputations.counted(id)) } else { none },
     rest_left: if sky.birds[id].is_resting() { seconds_of(sky.birds[id].rest_left) } else { none },
     can_rest: rests.can_rest(sky, id),
     percent_strength: sky.flock.strengths[id] * 100 / full_strength,

@@ -6,11 +6,11 @@ import ./ibis { Ibis }
 import ./tallies { BirdId }
 
 // A name is cleared once this many moments in front have counted.
-pub const full_turn = 10 * moments_per_second
+pub const full_amends = 10 * moments_per_second
 
 data BadName {
   heard: List<Bool>,  // Whether each bird has heard of this one.
-  counted: Int = 0,   // The moments of its turn so far.
+  counted: Int = 0,   // The moments of its amends so far.
   unridden: Int = 0,  // The moments on end that it has been in front of others, and helped none.
 }
 
@@ -52,7 +52,7 @@ pub fn Reputations.counted(self, bird: BirdId) -> Int { @names[bird]?.counted el
 
 pub fn Reputations.unridden(self, bird: BirdId) -> Int { @names[bird]?.unridden else 0 }
 
-pub fn Reputations.owes_turn(self, birds: [Ibis], bird: BirdId) -> Bool {
+pub fn Reputations.owes_amends(self, birds: [Ibis], bird: BirdId) -> Bool {
   @has_bad_name(bird) and not birds[bird].is_shirker
 }
 
@@ -88,8 +88,8 @@ fn after_telling(heard: [Bool], subject: BirdId, tellers: [List<BirdId>]) -> Lis
   })
 }
 
-// Counts the latest moment toward each turn in front, and clears the names whose turns are done.
-pub fn Reputations.count_turns(edit self, birds: [Ibis], helpers: [BirdId?]) {
+// Counts the latest moment toward each bird's amends, and clears the names of those that are done.
+pub fn Reputations.count_amends(edit self, birds: [Ibis], helpers: [BirdId?]) {
   require birds.size == @size()
 
   for id, bird in birds {
@@ -99,7 +99,7 @@ pub fn Reputations.count_turns(edit self, birds: [Ibis], helpers: [BirdId?]) {
       is_spurned = is_in_front and not is_helping and birds.any(other => other.leader == some(id))
       name.unridden = if is_spurned { name.unridden + 1 } else { 0 }
       if is_in_front and is_helping { name.counted += 1 }
-      if name.counted == full_turn {
+      if name.counted == full_amends {
         @names[id] = none
         @cleared += 1
       }
@@ -107,6 +107,6 @@ pub fn Reputations.count_turns(edit self, birds: [Ibis], helpers: [BirdId?]) {
   }
 }
 
-pub fn Reputations.restart_turn(edit self, bird: BirdId) {
+pub fn Reputations.restart_amends(edit self, bird: BirdId) {
   if edit @names[bird] is some(name) { (name.counted, name.unridden) = (0, 0) }
 }

@@ -7,7 +7,7 @@ import ./tallies { BirdId }
 pub fn can_rest(sky: Sky, bird: BirdId) -> Bool {
   not sky.birds[bird].is_shirker
     and not sky.birds[bird].hangs_back
-    and not sky.owes_turn(bird)
+    and not sky.owes_amends(bird)
     and sky.skeins.all(skein => skein.line.front_bird() != bird)
 }
 

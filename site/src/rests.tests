@@ -177,7 +177,7 @@ test "a resting bird doesn't leave over what it's owed until its rest is over" {
   expect sky.skeins[0].line.birds == [1, 2, 3, 4]
 }
 
-test "a bird that owes a turn flies past resting ones, which stay behind the same birds" {
+test "a bird that owes amends flies past resting ones, which stay behind the same birds" {
   var sky = sky_of([9, 1], apart: 900)
   make_grudge(edit sky, 9, 0)
   shirkers.change_ways(edit sky, 0)
@@ -203,7 +203,7 @@ fn step_sparing_rests(edit sky: Sky) {
   }
 }
 
-test "resting birds are spared in a crowded sky of gales, shirkers and turns in front" (seed: u16) {
+test "resting birds are spared in a crowded sky of gales, shirkers and amends" (seed: u16) {
   var viewer = random.new(seed), sky = sky_of([9, 2, 7, 1, 5, 3], apart: 6)
   for debtor in [0, 12, 20] {
     make_grudge(edit sky, 18, debtor)

@@ -15,7 +15,7 @@ pub fn corrupt(edit sky: Sky, bird: BirdId) -> Bool {
   if count(sky) >= most_shirkers { return false }
   sky.birds[bird].is_shirker = true
   sky.birds[bird].rest_left = 0
-  sky.reputations.restart_turn(bird)
+  sky.reputations.restart_amends(bird)
   true
 }
 

@@ -1,4 +1,4 @@
-// Rings and dots that mark the shirkers, the birds that owe a turn and those who have heard, and
+// Rings and dots that mark the shirkers, the birds that owe amends and those who have heard, and
 // show what the birds are saying to each other.
 import graphics { Fragment }
 import shading { Quad, Rgb, Rgba, Vec2, abs, black, fract, mix, rgb, smoothstep, sqrt, vec2, white }
@@ -23,7 +23,7 @@ pub fn rings(sky: Sky, figures: [Figure], time: F32, lag: F32) -> List<Ring> {
     at = figures[id].at
     if bird.is_shirker {
       rings.push(Ring { at, radius: 1.3, color: shirker_violet, opacity: 1, fill: 0.3 })
-    } else if sky.owes_turn(id) {
+    } else if sky.owes_amends(id) {
       rings.push(Ring { at, radius: 1.4, color: owing_yellow, opacity: 1, fill: 0.08 })
     }
 

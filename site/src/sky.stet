@@ -2,6 +2,7 @@
 import random
 import shading { Vec2, direction, noise, sqrt, vec2 }
 import ./airspace { spacing }
+import ./amends
 import ./flock { Flock, has_recorded, moments_per_second, strength_after }
 import ./ibis { Ibis, have_kept_in_bounds, have_same_leaders, have_same_ways, moment_seconds }
 import ./line { Line }
@@ -51,7 +52,7 @@ pub spec fn Sky.is_settled(self, ledger: Ledger) -> Bool {
   every skein in @skeins { skein.is_settled(@birds, ledger) }
 }
 
-// Only a fair bird that owes no turn, and isn't hanging back, in front or alone, may rest.
+// Only a fair bird that owes no amends, and isn't hanging back, in front or alone, may rest.
 pub spec fn Sky.allows_rest(self, bird: BirdId) -> Bool {
   not @birds[bird].is_shirker
     and not @birds[bird].hangs_back
@@ -154,12 +155,12 @@ fn add_chevron(edit birds: List<Ibis>, size: Size, center: Vec2) -> Line {
 
 pub fn Sky.time(self) -> F32 { F32(@flock.moment) * moment_seconds }
 
-// Whether it's this one's turn, when each of many things is to be done once in `period` moments.
+// Whether this one is due now, when each of many things is to be done once in `period` moments.
 pub fn Sky.is_due(self, number: Int, period: Int) -> Bool { (@flock.moment + number) % period == 0 }
 
 pub fn Sky.ids(self) -> List<BirdId> { List.filled_by(@birds.size, id => id) }
 
-pub fn Sky.owes_turn(self, bird: BirdId) -> Bool { @reputations.owes_turn(@birds, bird) }
+pub fn Sky.owes_amends(self, bird: BirdId) -> Bool { @reputations.owes_amends(@birds, bird) }
 
 pub fn Sky.nearest_bird(self, at: Vec2, is_wanted: fn(Ibis) -> Bool) -> BirdId? {
   @ids().filter(id => is_wanted(@birds[id])).min_by(id => (@birds[id].at - at).length_squared())
@@ -249,7 +250,7 @@ pub fn Sky.step(edit self) {
   @wind.make_weather(@time())
   @wind.step()
   @steer()
-  @take_turns()
+  @reorder_lines()
   @part()
   @assign_leaders()
   @move_birds()
@@ -264,7 +265,7 @@ pub fn Sky.step(edit self) {
 fn Sky.update_reputations(edit self) {
   if @flock.moment % moments_between_tellings == 0 { @reputations.spread(@birds) }
   @reputations.note_grudges(@flock)
-  @reputations.count_turns(@birds, @flock.helpers)
+  @reputations.count_amends(@birds, @flock.helpers)
 }
 
 // A bird makes room once in five seconds, if it then has more than 12 ordinary tallies.
@@ -345,15 +346,15 @@ spec fn have_stayed_put(birds: [Ibis], before: [Ibis]) -> Bool {
   }
 }
 
-fn Sky.take_turns(edit self) {
+fn Sky.reorder_lines(edit self) {
   claim @is_regrouping_of(old self)
 
   for number in 0..@skeins.size {
     // This line is about to break, and a swap mustn't smooth that over.
     if @skeins[number].line.refused_place(@flock.ledger) is not none { continue }
     turns.take_turns(edit @skeins[number].line, edit @birds, @flock, @reputations)
-    if @owes_turn(@skeins[number].line.front_bird()) { continue }
-    turns.come_forward(edit @skeins[number].line, edit @birds, @reputations)
+    if @owes_amends(@skeins[number].line.front_bird()) { continue }
+    amends.come_forward(edit @skeins[number].line, edit @birds, @reputations)
     if @is_due(number, moments_per_second) { turns.even_up(edit @skeins[number].line, edit @birds) }
   }
 }

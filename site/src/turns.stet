@@ -1,4 +1,4 @@
-// Taking turns. A bird that has led its follower for long enough offers to swap places.
+// Taking turns. A turn is the spell for which a bird leads its follower before it offers to swap.
 import shading { mix, smoothstep, vec2 }
 import ./flock { Flock, moments_per_second }
 import ./ibis { Ibis, have_kept_in_bounds, have_same_ways }
@@ -11,9 +11,6 @@ const notice = 6 * moments_per_second
 
 // A fair bird stops taking help this many moments before its debt would reach its leader's limit.
 const tact = 2 * moments_per_second
-
-// A bird that's flying up its line takes the front once it's within this many meters of its mark.
-const arrival: F32 = 2
 
 // How much a bird lets its follower owe before it offers a swap. A tired bird asks sooner.
 pub fn turn_length(flock: Flock, bird: BirdId) -> Int {
@@ -36,7 +33,7 @@ pub fn take_turns(edit line: Line, edit birds: [Ibis], flock: Flock, reputations
     ahead = line.ahead_of(place) else continue
     (leader, follower) = (line.birds[ahead], line.birds[place])
     if flock.ledger.owed(leader, follower) < turn_length(flock, leader) { continue }
-    if ahead == line.front and reputations.owes_turn(birds, leader) { continue }
+    if ahead == line.front and reputations.owes_amends(birds, leader) { continue }
     if birds[leader].is_resting() or birds[follower].is_resting() { continue }
     if not can_talk(birds[leader], birds[follower]) { continue }
     if birds[follower].is_shirker {
@@ -66,35 +63,6 @@ fn swap_places(edit line: Line, edit birds: [Ibis], place: Place, ahead: Place) 
   birds[follower].begin(:moving_up, swerve: outward)
   birds[leader].begin(:dropping_back, swerve: -outward)
   line.trade(place)
-}
-
-// Of the birds that owe a turn, the nearest to the front flies up the outside of its arm. It keeps
-// its place in the line until it arrives, and then each bird that it has passed drops back by one.
-pub fn come_forward(edit line: Line, edit birds: [Ibis], reputations: Reputations) {
-  claim is_permutation(line.birds, old line.birds) and have_same_ways(birds, old birds)
-  claim have_kept_in_bounds(birds, old birds)
-
-  front_bird = line.front_bird()
-  front_post = birds[front_bird].post.at
-  id = line.birds
-      .filter(bird => reputations.owes_turn(birds, bird) and birds[bird].act != :refusing)
-      .min_by(bird => (birds[bird].at - front_post).length_squared())
-    else return
-  var place: Place = line.birds.find(id) else panic("it's one of this line's birds")
-  mark = front_post + vec2(1, if place < line.front { -2 } else { 2 })
-  if (birds[id].at - mark).length() > arrival {
-    birds[id].begin(:overtaking, swerve: mark - birds[id].post.at)
-    return
-  }
-
-  birds[id].begin(:moving_up)
-  birds[front_bird].begin(:dropping_back)
-  while line.ahead_of(place) is some(ahead) {
-    passed = line.birds[ahead]
-    (birds[passed].post, birds[id].post) = (birds[id].post, birds[passed].post)
-    line.trade(place)
-    place = ahead
-  }
 }
 
 // Whether a bird would rather drop out of a wake than run up a debt that it can't yet repay.

@@ -44,8 +44,7 @@ pub type Request =
   | change_ways
   | give_rest
 
-// The viewer arrives a little way into the flight, when the front birds have begun to tire and
-// swap.
+// The viewer arrives a little way into the flight, when the birds have begun to tire and swap.
 pub fn World.new(seed: Int) -> World {
   var world = World { sky: Sky(seed) }
   world.advance(head_start_seconds)

@@ -209,7 +209,7 @@ test "of 30 shirkers at least 20 clear their names in six minutes, and most bird
   expect world.sky.flock.helpers.count(helper => helper is not none) >= 2400 * 3 / 4
 }
 
-test "no rest is given to a front bird, a lone bird, a shirker, one that owes a turn, or nobody" {
+test "no rest is given to a front bird, a lone bird, a shirker, one that owes amends, or nobody" {
   (owing, in_front, shirker, lone) = (Size(0), Size(4), Size(6), Size(9))
   var world = World { sky: sky_of([9, 1], apart: 900) }
   make_grudge(edit world.sky, lone, owing)

@@ -44,86 +44,37 @@ pub fn Sky.nearest_bird(self, at: Vec2, is_wanted: fn(Ibis) -> Bool) -> BirdId? 
   @ids().filter(id => is_wanted(@birds[id])).min_by(id => (@birds[id].at - at).length_squared())
 }
 
+// sky/rules.stet spells out what these claims say, and sky/stages.stet has the stages below them.
 pub fn Sky.step(edit self) {
   proved require @is_whole()
-  spec before = old @flock
+  spec before = old self
 
-  claim @is_whole() and @birds.size == old @birds.size and @flock.moment == before.moment + 1
-  claim every bird in 0..@birds.size { @flock.ledger.limit(bird) == before.ledger.limit(bird) }
+  // The brief's first rule: a bird saves energy only while it's in another's wake.
+  claim @helps_just_those_in_wakes()
+  claim @saves_effort_only_by_help(before.flock)
 
-  // However the wind blows, no bird leaves the part of the sky where a drag can reach it.
-  claim have_kept_in_bounds(@birds, old @birds)
+  // Its second: every moment of help appears equally in the giver's and the receiver's tallies.
+  claim @adds_help_to_both_tallies(before.flock.ledger)
+  claim @forgets_only_to_make_room(before.flock.ledger)
 
-  // A grudge that was held when this moment began has broken its line by now.
-  claim @is_settled(before.ledger) and follow_their_lines(@birds, @skeins)
-  claim every id, bird in @birds { hangs_back_when_due(bird, id, before.ledger) }
+  // Its third: a bird refuses to keep leading a companion whose debt has passed its limit.
+  claim @holds_grudges_until_repaid(before.flock.ledger)
+  claim @leads_no_refused_bird(before.flock.ledger)
+  claim @is_settled(before.flock.ledger) and follow_their_lines(@birds, @skeins)
+  claim every id, bird in @birds { hangs_back_when_due(bird, id, before.flock.ledger) }
 
-  // So nobody goes on leading such a debtor, and only a shirker ever becomes one.
-  claim every id, bird in @birds {
-    every other in 0..@birds.size {
-      if before.ledger.refuses(other, id) {
-        bird.leader != some(other)
-      } else {
-        bird.is_shirker or not @flock.ledger.refuses(other, id)
-      }
-    }
-  }
-
-  // A grudge begins as a debt passes the limit, and lasts until none of the debt is left.
-  claim every id in 0..@birds.size {
-    every other in 0..@birds.size {
-      was = before.ledger.tally(id, other)
-      given = was.given + Int(@flock.helpers[other] == some(id))
-      received = was.received + Int(@flock.helpers[id] == some(other))
-      @flock.ledger.refuses(id, other) == before.ledger.would_refuse(id, other, given - received)
-    }
-  }
-
-  // The rules go easier on a shirker's debts, so a step mustn't be able to make one.
-  claim every id, bird in @birds { not bird.is_shirker or (old @birds)[id].is_shirker }
-
-  // A rest runs down by one moment, and ends early just if its bird may no longer rest.
-  claim every id, bird in @birds {
-    bird.rest_left == if @allows_rest(id) { max((old @birds)[id].rest_left - 1, 0) } else { 0 }
-  }
-
-  // No moment ends with a bird both resting and hanging back, when it could neither ride nor swap.
+  // Rests run down, and no bird is left both resting and hanging back, unable to ride or to swap.
+  claim @runs_rests_down(before.birds)
   claim every bird in @birds { bird.rest_left == 0 or not bird.hangs_back }
 
-  // A bird is helped exactly when its body is in its leader's wake, and it isn't hanging back.
-  claim every id, bird in @birds {
-    every giver in 0..@birds.size {
-      (@flock.helpers[id] == some(giver))
-        == (bird.leader == some(giver)
-          and not bird.hangs_back
-          and @birds[giver].pose().shelters(bird.pose()))
-    }
-  }
+  // However the wind blows, no bird leaves the part of the sky where a drag can reach it.
+  claim have_kept_in_bounds(@birds, before.birds)
 
-  // Only that help saves it any effort.
-  claim every id, bird in @birds {
-    is_helped = any giver in 0..@birds.size { @flock.helpers[id] == some(giver) }
-    @flock.strengths[id] == strength_after(before.strengths[id], bird.flight().headwind, is_helped)
-  }
-
-  // Each tally grows by just this moment's help, unless it's no grudge and is forgotten whole.
-  claim every id in 0..@birds.size {
-    every other in 0..@birds.size {
-      (was, tally) = (before.ledger.tally(id, other), @flock.ledger.tally(id, other))
-      given = was.given + Int(@flock.helpers[other] == some(id))
-      received = was.received + Int(@flock.helpers[id] == some(other))
-      is_ordinary = not before.ledger.would_refuse(id, other, given - received)
-        and not before.ledger.would_refuse(other, id, received - given)
-      (tally.given == given and tally.received == received) or (is_ordinary and tally == Tally {})
-    }
-  }
-
-  // Once this moment's help is written down, a tally goes only if one of its birds makes room.
-  claim any written: Ledger {
-    written.size() == @birds.size
-      and has_recorded(before.ledger, written, @flock.helpers, @birds.size, @flock.moment)
-      and has_only_made_room(@flock, written, @birds.size)
-  }
+  // One moment passes, for the same birds with the same limits. The rules go easier on a shirker's
+  // debts, so a step mustn't be able to make one.
+  claim @is_whole() and @birds.size == old @birds.size and @flock.moment == old @flock.moment + 1
+  claim every id in 0..@birds.size { @flock.ledger.limit(id) == before.flock.ledger.limit(id) }
+  claim every id, bird in @birds { not bird.is_shirker or before.birds[id].is_shirker }
 
   @wind.make_weather(@time())
   @wind.step()

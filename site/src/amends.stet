@@ -2,7 +2,7 @@
 // front of a line. The page says that it "owes a turn", but in the code a turn is the ordinary
 // spell before a swap. This gets the bird to the front, and reputations.stet keeps its count.
 import shading { vec2 }
-import ./ibis { Ibis, have_kept_in_bounds, have_same_ways }
+import ./ibis { Ibis, have_kept_in_bounds, have_same_shirkers_and_rests }
 import ./line { Line, Place }
 import ./reputations { Reputations }
 
@@ -12,7 +12,8 @@ const arrival: F32 = 2
 // Of the birds that owe amends, the nearest to the front flies up the outside of its arm. It keeps
 // its place in the line until it arrives, and then each bird that it has passed drops back by one.
 pub fn come_forward(edit line: Line, edit birds: [Ibis], reputations: Reputations) {
-  claim is_permutation(line.birds, old line.birds) and have_same_ways(birds, old birds)
+  claim is_permutation(line.birds, old line.birds)
+    and have_same_shirkers_and_rests(birds, old birds)
   claim have_kept_in_bounds(birds, old birds)
 
   front_bird = line.front_bird()

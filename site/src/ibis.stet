@@ -62,14 +62,14 @@ pub data Ibis {
 
 pub fn Ibis.new(at: Vec2, wingbeat: F32 = 0) -> Ibis { Ibis { at, post: Post { at }, wingbeat } }
 
-// The same birds shirk, and each has as much of a rest left.
-pub spec fn have_same_ways(birds: [Ibis], others: [Ibis]) -> Bool {
+pub spec fn have_same_shirkers_and_rests(birds: [Ibis], others: [Ibis]) -> Bool {
   birds.size == others.size and every id in 0..birds.size {
     birds[id].is_shirker == others[id].is_shirker and birds[id].rest_left == others[id].rest_left
   }
 }
 
-pub spec fn have_same_leaders(birds: [Ibis], others: [Ibis]) -> Bool {
+// Each bird has the same leader, and takes or spurns its wake as before.
+pub spec fn follow_alike(birds: [Ibis], others: [Ibis]) -> Bool {
   birds.size == others.size and every id in 0..birds.size {
     birds[id].leader == others[id].leader and birds[id].hangs_back == others[id].hangs_back
   }

@@ -121,7 +121,7 @@ pub fn Berth.course(self, host_velocity: Vec2, guest_size: Size) -> Vec2 {
 // The last skein takes the guest's number.
 pub fn join(edit sky: Sky, guest: Size, berth: Berth) {
   proved require berth.suits(sky, guest)
-  claim sky.is_regrouping_of(old sky)
+  claim sky.has_only_moved_in_bounds(old sky)
 
   line = copy sky.skeins[guest].line
   edit host = sky.skeins[berth.host]

@@ -17,7 +17,7 @@ const patience = 15 * moments_per_second
 
 pub fn break_refused_lines(edit sky: Sky) {
   proved require sky.is_whole()
-  claim sky.is_regrouping_of(old sky)
+  claim sky.has_only_moved_in_bounds(old sky)
   claim sky.is_settled(sky.flock.ledger)
   claim terminates
 
@@ -31,7 +31,7 @@ pub fn break_refused_lines(edit sky: Sky) {
   while number < sky.skeins.size {
     decreases (followers_in(sky.skeins), sky.skeins.size - number)
     invariant sky.is_whole()
-      and sky.is_regrouping_of(old sky)
+      and sky.has_only_moved_in_bounds(old sky)
       and sky.skeins.size >= old sky.skeins.size
 
     // The lines so far are settled.
@@ -57,7 +57,7 @@ pub fn break_refused_lines(edit sky: Sky) {
 fn refuse(edit sky: Sky, number: Size, place: Place) {
   proved require number < sky.skeins.size and place < sky.skeins[number].line.size()
   proved require sky.skeins[number].line.is_refused(place, sky.flock.ledger)
-  claim sky.is_regrouping_of(old sky) and has_split(sky, old sky, number, place)
+  claim sky.has_only_moved_in_bounds(old sky) and has_split(sky, old sky, number, place)
 
   line = sky.skeins[number].line
   ahead = line.ahead_of(place) else panic("the front bird has nobody to refuse it")
@@ -69,7 +69,7 @@ fn refuse(edit sky: Sky, number: Size, place: Place) {
 
 // One bird of the skein looks over its tallies, and leaves for another line if it's been ill used.
 pub fn consider_leaving(edit sky: Sky, number: Size) {
-  claim sky.is_regrouping_of(old sky)
+  claim sky.has_only_moved_in_bounds(old sky)
   claim identical(sky.skeins, old sky.skeins)
     or sky.birds[sky.skeins[old sky.skeins.size].line.front_bird()].rest_left == 0
 
@@ -85,7 +85,7 @@ pub fn consider_leaving(edit sky: Sky, number: Size) {
 
 // Amends only count while they're of help, so a bird that gets no rider tries another line.
 pub fn move_on_if_unridden(edit sky: Sky, number: Size) {
-  claim sky.is_regrouping_of(old sky)
+  claim sky.has_only_moved_in_bounds(old sky)
 
   line = sky.skeins[number].line
   if line.size() == 1 or sky.reputations.unridden(line.front_bird()) < patience { return }
@@ -95,7 +95,7 @@ pub fn move_on_if_unridden(edit sky: Sky, number: Size) {
 
 // A skein that has grown too long loses the outer part of its longer arm.
 pub fn thin_out(edit sky: Sky, number: Size) {
-  claim sky.is_regrouping_of(old sky)
+  claim sky.has_only_moved_in_bounds(old sky)
 
   line = sky.skeins[number].line
   if line.size() <= sky.skeins[number].liked_size(sky.time()) + crowding { return }
@@ -109,7 +109,7 @@ pub fn thin_out(edit sky: Sky, number: Size) {
 
 // A tired bird in a strong wind may lose touch with the one ahead of it.
 pub fn tear(edit sky: Sky, number: Size) {
-  claim sky.is_regrouping_of(old sky)
+  claim sky.has_only_moved_in_bounds(old sky)
 
   for place, bird in copy sky.skeins[number].line.birds {
     strain = sky.birds[bird].headwind - sky.flock.share_of_strength(bird) * 0.7
@@ -122,7 +122,7 @@ pub fn tear(edit sky: Sky, number: Size) {
 
 // The bird at this place veers away, with all those behind it.
 pub fn break_off(edit sky: Sky, number: Size, place: Place) {
-  claim sky.is_regrouping_of(old sky) and has_split(sky, old sky, number, place)
+  claim sky.has_only_moved_in_bounds(old sky) and has_split(sky, old sky, number, place)
 
   side = F32(place - sky.skeins[number].line.front).sign()
   tail = sky.skeins[number].line.cut(place)
@@ -131,7 +131,7 @@ pub fn break_off(edit sky: Sky, number: Size, place: Place) {
 
 // The bird at this place goes off by itself, and looks for another line.
 fn drop_out(edit sky: Sky, number: Size, place: Place) {
-  claim sky.is_regrouping_of(old sky) and has_split(sky, old sky, number, place)
+  claim sky.has_only_moved_in_bounds(old sky) and has_split(sky, old sky, number, place)
 
   side = F32(place - sky.skeins[number].line.front).sign()
   bird = sky.skeins[number].line.remove(place)

@@ -4,7 +4,9 @@ import shading { Vec2, direction, noise, sqrt, vec2 }
 import ./airspace { spacing }
 import ./amends
 import ./flock { Flock, has_recorded, moments_per_second, strength_after }
-import ./ibis { Ibis, have_kept_in_bounds, have_same_leaders, have_same_ways, moment_seconds }
+import ./ibis {
+  Ibis, follow_alike, have_kept_in_bounds, have_same_shirkers_and_rests, moment_seconds,
+}
 import ./line { Line }
 import ./meetings
 import ./partings
@@ -85,7 +87,8 @@ pub fn Sky.step(edit self) {
   @move_birds()
   @flock.fly(@birds.map(bird => bird.flight()))
   @forget()
-  @flap_or_give_in()
+  @flap_wings()
+  @let_spent_shirkers_give_in()
   @update_reputations()
   rests.count_down(edit self)
 }

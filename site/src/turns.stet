@@ -1,7 +1,7 @@
 // Taking turns. A turn is the spell for which a bird leads its follower before it offers to swap.
 import shading { mix, smoothstep, vec2 }
 import ./flock { Flock, moments_per_second }
-import ./ibis { Ibis, have_kept_in_bounds, have_same_ways }
+import ./ibis { Ibis, have_kept_in_bounds, have_same_shirkers_and_rests }
 import ./line { Line, Place }
 import ./reputations { Reputations }
 import ./tallies { BirdId }
@@ -19,7 +19,8 @@ pub fn turn_length(flock: Flock, bird: BirdId) -> Int {
 }
 
 pub fn take_turns(edit line: Line, edit birds: [Ibis], flock: Flock, reputations: Reputations) {
-  claim is_permutation(line.birds, old line.birds) and have_same_ways(birds, old birds)
+  claim is_permutation(line.birds, old line.birds)
+    and have_same_shirkers_and_rests(birds, old birds)
   claim have_kept_in_bounds(birds, old birds)
 
   // A resting bird keeps its place and its post, and neither asks nor is asked.

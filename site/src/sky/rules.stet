@@ -132,12 +132,12 @@ pub spec fn Sky.has_limits_of_15_to_24_seconds(self) -> Bool {
   }
 }
 
-// Whether the same birds are in lines as `before`, with the same strengths, tallies, names and
-// ways, and none has left the bounds.
-pub spec fn Sky.is_regrouping_of(self, before: Sky) -> Bool {
+// Whether birds have only moved about the sky and its lines, and none has left the bounds. So no
+// strength, tally, name or rest has changed, the same birds shirk, and none is lost or doubled.
+pub spec fn Sky.has_only_moved_in_bounds(self, before: Sky) -> Bool {
   identical(@flock, before.flock)
     and identical(@reputations, before.reputations)
-    and have_same_ways(@birds, before.birds)
+    and have_same_shirkers_and_rests(@birds, before.birds)
     and have_kept_in_bounds(@birds, before.birds)
     and every bird: BirdId { places_of(@skeins, bird) == places_of(before.skeins, bird) }
 }

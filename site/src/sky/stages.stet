@@ -5,7 +5,7 @@ const moments_between_tellings = 20
 
 // Each skein looks about it a few times a second, and makes for another or else roams.
 fn Sky.steer(edit self) {
-  claim @is_regrouping_of(old self)
+  claim @has_only_moved_in_bounds(old self)
 
   var airspaces = @skeins.map(skein => skein.airspace(@birds))
   for number in reverse 0..@skeins.size {
@@ -25,7 +25,7 @@ fn Sky.steer(edit self) {
 }
 
 fn Sky.reorder_lines(edit self) {
-  claim @is_regrouping_of(old self)
+  claim @has_only_moved_in_bounds(old self)
 
   for number in 0..@skeins.size {
     // This line is about to break, and a swap mustn't smooth that over.
@@ -39,7 +39,7 @@ fn Sky.reorder_lines(edit self) {
 
 fn Sky.part(edit self) {
   proved require @is_whole()
-  claim @is_regrouping_of(old self) and @is_settled(@flock.ledger)
+  claim @has_only_moved_in_bounds(old self) and @is_settled(@flock.ledger)
 
   for number in 0..@skeins.size {
     partings.move_on_if_unridden(edit self, number)
@@ -54,7 +54,7 @@ fn Sky.part(edit self) {
 // Tells each bird whom it follows, now that the lines are settled for this moment.
 fn Sky.assign_leaders(edit self) {
   proved require @is_whole() and @is_settled(@flock.ledger)
-  claim @is_regrouping_of(old self) and identical(@skeins, old @skeins)
+  claim @has_only_moved_in_bounds(old self) and identical(@skeins, old @skeins)
   claim every id, bird in @birds {
     if bird.leader is some(leader) {
       leader < @birds.size and not @flock.ledger.refuses(leader, id)
@@ -80,8 +80,8 @@ fn Sky.assign_leaders(edit self) {
 }
 
 fn Sky.move_birds(edit self) {
-  claim @is_regrouping_of(old self) and identical(@skeins, old @skeins)
-  claim have_same_leaders(@birds, old @birds)
+  claim @has_only_moved_in_bounds(old self) and identical(@skeins, old @skeins)
+  claim follow_alike(@birds, old @birds)
 
   time = @time()
   for skein in @skeins { skein.move_posts(edit @birds, time) }
@@ -98,22 +98,26 @@ fn turbulence(at: Vec2, time: F32) -> Vec2 {
   (vec2(noise(eddy), noise(eddy + 31)) - 0.5) * 3.6
 }
 
-// Nothing moves here, so the birds stay where the rules saw them.
-fn Sky.flap_or_give_in(edit self) {
-  claim identical(self, Sky { ..old self, birds: @birds }) and have_stayed_put(@birds, old @birds)
-
-  for id in 0..@birds.size {
-    @birds[id].flap(@flock.helpers[id] is not none)
-    if @birds[id].is_shirker { shirkers.give_in_if_spent(edit self, id) }
+// Only the wings move, so the birds stay where the rules saw them.
+fn Sky.flap_wings(edit self) {
+  claim identical(self, Sky { ..old self, birds: @birds }) and @birds.size == old @birds.size
+  claim every id, was in old @birds {
+    identical(@birds[id], Ibis { ..was, wingbeat: @birds[id].wingbeat })
   }
+
+  for id, helper in @flock.helpers { @birds[id].flap(helper is not none) }
 }
 
-// Whether all that has changed is the birds' wings, and that some who follow nobody now play fair.
-spec fn have_stayed_put(birds: [Ibis], before: [Ibis]) -> Bool {
-  birds.size == before.size and every id, was in before {
-    bird = birds[id]
-    identical(bird, Ibis { ..was, wingbeat: bird.wingbeat, is_shirker: bird.is_shirker })
-      and (bird.is_shirker == was.is_shirker or (was.is_shirker and was.leader is none))
+// All that changes is that some shirkers who follow nobody now play fair.
+fn Sky.let_spent_shirkers_give_in(edit self) {
+  claim identical(self, Sky { ..old self, birds: @birds }) and @birds.size == old @birds.size
+  claim every id, was in old @birds {
+    identical(@birds[id], was)
+      or (was.leader is none and identical(@birds[id], Ibis { ..was, is_shirker: false }))
+  }
+
+  for id in 0..@birds.size {
+    if @birds[id].is_shirker { shirkers.give_in_if_spent(edit self, id) }
   }
 }
 

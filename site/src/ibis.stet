@@ -3,6 +3,7 @@
 // velocity.
 import math { tau }
 import shading { Vec2, vec2 }
+import ./extents { bounds }
 import ./flock { Flight }
 import ./tallies { BirdId }
 import ./wake { Pose }
@@ -14,11 +15,6 @@ pub const moment_seconds: F32 = 1.0 / F32(flock.moments_per_second)
 // How fast the migration moves through the air, in meters a second.
 const airspeed: F32 = 9
 const top_speed: F32 = 6
-
-// A line turns back once any of its birds is beyond `free_range`, and no bird goes beyond `bounds`,
-// so the wind can always reach it. A line that lengthens out there needs the room in between.
-pub const free_range: Vec2 = vec2(300, 200)
-pub const bounds: Vec2 = vec2(380, 280)
 
 // A rest lasts this many moments.
 pub const full_rest = 10 * flock.moments_per_second
@@ -114,10 +110,15 @@ pub fn Ibis.fly(edit self, gust: Vec2 = Vec2.zero()) {
 
   // Its line turns back well before the bounds, so they only stop a bird that's flung at them.
   next = @at + @velocity * moment_seconds
-  if not (next.x.abs() <= max(bounds.x, @at.x.abs())) { @velocity.x = 0 }
-  if not (next.y.abs() <= max(bounds.y, @at.y.abs())) { @velocity.y = 0 }
+  if not may_move(@at.x, next.x, bounds.x) { @velocity.x = 0 }
+  if not may_move(@at.y, next.y, bounds.y) { @velocity.y = 0 }
   @at += @velocity * moment_seconds
 }
+
+// Whether a move along one axis keeps to its bound. Tests put some birds beyond it, and those may
+// go no farther out, but aren't held still. This asks what's allowed, rather than what isn't, so
+// that a NaN fails it too, and the proof of the bounds needn't rule one out.
+fn may_move(from: F32, to: F32, bound: F32) -> Bool { to.abs() <= max(bound, from.abs()) }
 
 // A bird that has no wake to ride beats its wings faster.
 pub fn beats_a_second(is_helped: Bool) -> F32 {
@@ -148,13 +149,13 @@ pub fn Ibis.flight(self) -> Flight {
 
 pub fn Ibis.pose(self) -> Pose {
   // The rules see a bird where it is, to about a centimeter.
-  claim if @is_in_range() {
+  claim if @is_within_proofs() {
     (F64(result.x) - F64(@at.x) * 100.0).abs() <= 1.1
       and (F64(result.y) - F64(@at.y) * 100.0).abs() <= 1.1
   }
 
   // They see it heading the way that it moves through the air, to about one part in 100.
-  claim if @is_in_range() { (F64(result.slope) - @true_slope() * 100.0).abs() <= 1.01 }
+  claim if @is_within_proofs() { (F64(result.slope) - @true_slope() * 100.0).abs() <= 1.01 }
 
   Pose {
     x: centimeters(@at.x),
@@ -165,7 +166,7 @@ pub fn Ibis.pose(self) -> Pose {
 
 // This is the wake in meters, between two bodies. The rules get it right to 10 cm at its edges.
 pub proof fn wakes_lie_behind_wingtips(giver: Ibis, rider: Ibis) {
-  require giver.is_in_range() and rider.is_in_range()
+  require giver.is_within_proofs() and rider.is_within_proofs()
 
   spec behind = F64(giver.at.x) - F64(rider.at.x)
   spec aside = (F64(rider.at.y) - F64(giver.at.y) + behind * giver.true_slope()).abs()
@@ -188,8 +189,9 @@ pub proof fn wakes_lie_behind_wingtips(giver: Ibis, rider: Ibis) {
   }
 }
 
-// The migration keeps well within 9 km of its middle, and no bird strays at over `top_speed`.
-spec fn Ibis.is_in_range(self) -> Bool {
+// The places and speeds that the proofs about wakes cover, which are well beyond a bird's `bounds`
+// and a little beyond its `top_speed`.
+spec fn Ibis.is_within_proofs(self) -> Bool {
   @at.x.abs() <= 9000 and @at.y.abs() <= 9000 and @velocity.x.abs() <= 7 and @velocity.y.abs() <= 7
 }
 
@@ -217,6 +219,13 @@ test "a bird whose post is beyond the bounds stops at them" {
   ibis.post.at = vec2(-400, 300)
   for _ in 0..5 * flock.moments_per_second { ibis.fly() }
   expect -380 <= ibis.at.x < -379.9 and 279.9 < ibis.at.y <= 280
+}
+
+test "a bird that's beyond the bounds can come back, but goes no farther out" {
+  var ibis = Ibis(vec2(400, 300))
+  ibis.post.at = vec2(370, 310)
+  for _ in 0..5 * flock.moments_per_second { ibis.fly() }
+  expect ibis.at.x < 380 and ibis.at.y == 300
 }
 
 expect Ibis(vec2(1.5, -2.25)).pose() == Pose { x: 150, y: -225 }

@@ -1,14 +1,12 @@
 // A skein is a line of birds that fly together, or one bird by itself.
 import shading { Vec2, mix, noise, sin, smoothstep, vec2 }
 import ./airspace { Airspace, spacing }
-import ./ibis { Ibis, free_range, moment_seconds }
+import ./extents { free_range, sky_reach }
+import ./ibis { Ibis, moment_seconds }
 import ./line { Line, Place }
 import ./tallies { BirdId, Ledger }
 
 part proofs/skein
-
-// The migration keeps within about this far of its middle.
-pub const sky_reach: Vec2 = vec2(205, 125)
 
 const roaming_speed: F32 = 2.2
 

@@ -3,6 +3,7 @@ import random
 import shading { Vec2, direction, noise, sqrt, vec2 }
 import ./airspace { spacing }
 import ./amends
+import ./extents { sky_reach }
 import ./flock { Flock, has_recorded, moments_per_second, strength_after }
 import ./ibis {
   Ibis, follow_alike, have_kept_in_bounds, have_same_shirkers_and_rests, moment_seconds,
@@ -13,7 +14,7 @@ import ./partings
 import ./reputations { Reputations }
 import ./rests
 import ./shirkers
-import ./skein { Skein, has_each_bird_once, places_of, sky_reach }
+import ./skein { Skein, has_each_bird_once, places_of }
 import ./tallies { BirdId, Ledger, Tally }
 import ./turns
 import ./wind { Wind }

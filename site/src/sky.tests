@@ -10,7 +10,7 @@ test "most birds find a wake, and the migration stays together" {
 }
 
 test "the migration begins within its bounds" {
-  expect Sky(each(1, 2, 3)).birds.all(bird => (bird.at / ibis.bounds).max_abs_component() < 1)
+  expect Sky(each(1, 2, 3)).birds.all(bird => (bird.at / extents.bounds).max_abs_component() < 1)
 }
 
 test "the birds' limits are spread over all of 15 to 24 seconds" {

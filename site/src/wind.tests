@@ -1,9 +1,19 @@
 import random
 import shading { direction }
+import ./extents { sky_reach }
 import ./flock { moments_per_second }
-import ./skein { sky_reach }
 import ./sky { Sky }
 import ./staging { cover_with_gales, run_for, sky_of }
+
+// center_of and locate only agree if the margin is a whole number of cells.
+test "each cell's center is located in that cell, from one corner of the grid to the other" {
+  expect center_of(0, 0) == vec2(-418, -318) and center_of(columns - 1, rows - 1) == vec2(418, 318)
+  for row in 0..rows {
+    for column in 0..columns {
+      expect locate(center_of(column, row)) == (vec2(F32(column), F32(row)), Vec2.zero())
+    }
+  }
+}
 
 test "a stroke raises a wind along itself, and nowhere else" {
   var wind = Wind()
@@ -69,7 +79,7 @@ fn expect_wind_as_in_middle(at: Vec2) {
 }
 
 test "a drag at any corner of the birds' bounds raises the wind that it would in the middle" {
-  expect_wind_as_in_middle(ibis.bounds * vec2(F32(each(-1, 1)), F32(each(-1, 1))))
+  expect_wind_as_in_middle(bounds * vec2(F32(each(-1, 1)), F32(each(-1, 1))))
 }
 
 // Lines at the edge of the migration fly one way for a minute, as fast as any bird ever chases.

@@ -1,6 +1,7 @@
 // The sky and the viewer's place in it.
 import shading { Vec2, vec2 }
 import ./camera { Camera }
+import ./extents { widest_brush }
 import ./flock { Flock }
 import ./ibis { moment_seconds }
 import ./plumage
@@ -113,7 +114,7 @@ pub fn World.obey(edit self, request: Request) {
 
 // The brush is about the same size on the screen at any zoom.
 fn World.blow(edit self, from: Vec2, to: Vec2) {
-  radius = (120 / @camera.pixels_per_meter()).clamp(9, 36)
+  radius = (120 / @camera.pixels_per_meter()).clamp(9, widest_brush)
   @sky.wind.blow(@camera.place_under(from), @camera.place_under(to), radius)
 }
 

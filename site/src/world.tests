@@ -1,8 +1,8 @@
 import random
 import shading { direction }
+import ./extents { sky_reach }
 import ./plumage { Figure }
 import ./portrait { Portrait }
-import ./skein { sky_reach }
 import ./staging { cover_with_gales, make_grudge, sky_of }
 import ./wind
 

@@ -1,6 +1,5 @@
 import shading { Vec2, fract }
-import test_tabs { BoundingBox, BrowserTab, becomes_true, css, open_tab, wait }
-import extra/gestures
+import test_tabs { BoundingBox, BrowserTab, css, open_tab, wait }
 import ./daylight { Daylight }
 import ./greenery
 import ./tallies { BirdId }
@@ -71,8 +70,7 @@ test "a drag draws a headwind, and the birds that it tires turn from white to re
   var viewer = open_sky(width: 1100)
   (from, to, aside) = (vec2(900, 60), vec2(900, 400), vec2(700, 120))
   expect viewer.color_at(from.mix(to, 0.3)).b < 70
-  viewer.drag(from, to)
-  viewer.twin.obey(:blow(from, to))
+  viewer.blow(from, to)
   viewer.watch(250ms)
   expect viewer.color_at(from.mix(to, 0.3)).b > 90 and viewer.color_at(aside).b < 70
 
@@ -88,14 +86,9 @@ test "a drag draws a headwind, and the birds that it tires turn from white to re
 test "the wheel zooms, and a shifted drag or an arrow pans without raising a wind" {
   set_time_limit(8m)
   var viewer = open_sky()
-  viewer.tab.key_down("shift")
-  viewer.drag(vec2(400, 100), vec2(250, 180))
-  viewer.tab.key_up("shift")
-  viewer.tab.press("left")
-  viewer.twin.obey(:drag_view(vec2(400, 100), vec2(330, 180), 1))
-  viewer.tab.scroll_by(css("canvas"), 0.0, -100.0)
-  scale = gestures.wheel(PointerEvent { dy: -100.0 }, always_zooms: true).scale
-  viewer.twin.obey(:drag_view(vec2(320, 240), vec2(320, 240), F32(scale)))
+  viewer.pan(vec2(400, 100), vec2(250, 180))
+  viewer.press("left")
+  viewer.turn_wheel(-100.0)
   viewer.watch(2s)
   expect viewer.twin.camera.zoom > 1.1
   viewer.expect_birds_drawn()
@@ -104,7 +97,7 @@ test "the wheel zooms, and a shifted drag or an arrow pans without raising a win
 test "up close, a wake shows behind the wingtip that a bird is riding, and not the other" {
   set_time_limit(8m)
   var viewer = open_sky()
-  for _ in 0..2 { viewer.click("Zoom in", :zoom_by(1.7)) }
+  for _ in 0..2 { viewer.click("Zoom in") }
   viewer.watch(2s)
   var lit = 0, tried = 0
   for id in viewer.birds_in_view() {
@@ -123,7 +116,7 @@ test "up close, a wake shows behind the wingtip that a bird is riding, and not t
 test "shirkers wear violet, are called to in green, and are refused in red" {
   set_time_limit(8m)
   var viewer = open_sky()
-  for _ in 0..3 { viewer.click("Add shirkers", :add_shirkers) }
+  for _ in 0..3 { viewer.click("Add shirkers") }
   viewer.watch(250ms)
   shirker = viewer.watch_for((bird, _) => bird.is_shirker)
   expect viewer.colors_round(shirker, 1.3).count(color => color.b > 160 and color.b > color.g + 40)
@@ -142,10 +135,9 @@ test "shirkers wear violet, are called to in green, and are refused in red" {
 test "pausing holds the birds still until they fly on" {
   set_time_limit(8m)
   var viewer = open_sky()
-  viewer.tab.press("p")
-  viewer.tab.set_gpu_drawing(false)
-  wait(3s)
-  viewer.tab.click("Fly on")
+  viewer.press("p")
+  viewer.look_away(3s)
+  viewer.click("Fly on")
   viewer.watch(1s)
   viewer.expect_birds_drawn()
 }
@@ -153,9 +145,9 @@ test "pausing holds the birds still until they fly on" {
 test "the flight goes on from where it was when a lost GPU comes back" {
   set_time_limit(8m)
   var viewer = open_sky()
-  viewer.tab.press("p")
+  viewer.press("p")
   viewer.tab.lose_gpu(missing_for: 1s)
-  wait(3s)
+  for _ in 0..12 { viewer.watch(250ms) }  // Every frame is drawn, while it goes and comes back.
   viewer.expect_birds_drawn()
 }
 
@@ -164,7 +156,7 @@ test "the readout gives the census, and shirkers can be added until there are th
   var viewer = open_sky(width: 800, height: 520)
   expect viewer.tab.is_visible("2,400 ibises, sharing the work")
   expect viewer.tab.is_enabled("Add shirkers")
-  for _ in 0..10 { viewer.click("Add shirkers", :add_shirkers) }
+  for _ in 0..10 { viewer.click("Add shirkers") }
   viewer.watch(15s)
   expected = Census.of(viewer.twin.sky)
   expect expected.refusals > 0
@@ -186,8 +178,7 @@ test "tapping a bird follows it, and its card gives its tallies" {
   var viewer = open_sky(width: 900, height: 600)
   id = viewer.twin.sky.nearest_bird(vec2(5, 5), bird => bird.is_free() and bird.leader is not none)
     else panic("no birds")
-  viewer.drag(viewer.point_of(id), viewer.point_of(id))
-  viewer.twin.obey(:follow(id))
+  viewer.tap_bird(id)
   viewer.watch(8s)
   viewer.expect_birds_drawn()
   expect viewer.colors_round(id, 1.1).count(color => color.r > 150 and color.b > 150) >= 8
@@ -203,74 +194,67 @@ test "tapping a bird follows it, and its card gives its tallies" {
 
   expect not viewer.tab.overflows_horizontally(css(".tallies"))
 
-  viewer.tab.click(bird.companions[0].name)
-  viewer.tab.click("Make it shirk")
+  viewer.click_companion(bird.companions[0])
+  viewer.click("Make it shirk")
   viewer.watch(250ms)
   expect viewer.tab.texts(css(".portrait h2, .badge")) == [bird.companions[0].name, "shirker"]
 
-  viewer.tab.press("escape")
+  viewer.press("escape")
   viewer.watch(250ms)
   expect viewer.tab.count(css(".portrait")) == 0
-  viewer.tab.click("Follow a shirker")
+  viewer.click("Follow a shirker")
   viewer.watch(250ms)
   expect viewer.tab.is_visible("Make it play fair")
 }
 
 test "up close, a click on a bird's wing follows it, and one on open sea closes the card" {
   set_time_limit(8m)
-  viewer = open_sky(width: 1280, height: 800)
-  viewer.tab.set_gpu_drawing(false)
-  for key in ["p", "b", "i", "i"] { viewer.tab.press(key) }
-  wait(3750ms)
-  viewer.tab.set_gpu_drawing(true)
-  wait(250ms)
-  viewer.tab.set_gpu_drawing(false)
+  var viewer = open_paused()
+  for key in ["b", "i", "i"] { viewer.press(key) }
+  viewer.watch(4s)
   (wing, sea) = (vec2(737, 287), vec2(300, 400))
   expect viewer.color_at(wing).r > 200 and viewer.color_at(sea).r < 100
 
-  viewer.drag(wing, wing)
-  expect is_following(viewer.tab) and viewer.tab.texts(css(".portrait h2")) == ["Marysa"]
-  viewer.drag(sea, sea)
-  expect not is_following(viewer.tab)
+  viewer.tap(wing)
+  viewer.look_away(250ms)
+  expect viewer.tab.texts(css(".portrait h2")) == ["Marysa"]
+  viewer.tap(sea)
+  viewer.look_away(250ms)
+  expect viewer.tab.count(css(".portrait")) == 0
 }
 
 test "on a phone the controls fit, the hints lead on, and the guide opens and closes" {
   set_time_limit(8m)
-  var viewer = open_sky(width: 360, height: 640)
-  bar = viewer.tab.bounding_box(css(".toolbar"))
+  tab = open_sky(width: 360, height: 640).tab
+  bar = tab.bounding_box(css(".toolbar"))
   expect bar.x >= 0.0 and bar.x + bar.width <= 360.0
-  expect viewer.tab.texts(css(".hint")) == ["Drag across the sky to draw a headwind."]
-  viewer.tab.click("Raise a headwind")
-  expect viewer.tab.texts(css(".hint")) == ["Tap a bird to see its tallies."]
+  expect tab.texts(css(".hint")) == ["Drag across the sky to draw a headwind."]
+  tab.click("Raise a headwind")
+  expect tab.texts(css(".hint")) == ["Tap a bird to see its tallies."]
 
-  viewer.tab.click("About this world")
-  expect viewer.tab.is_visible("Somebody has to go first")
-  expect viewer.tab.has_text(css(".guide"), "Follow a shirker")
-  viewer.tab.click("Back to the sky")
-  expect not viewer.tab.is_visible("Somebody has to go first")
+  tab.click("About this world")
+  expect tab.is_visible("Somebody has to go first")
+  expect tab.has_text(css(".guide"), "Follow a shirker")
+  tab.click("Back to the sky")
+  expect not tab.is_visible("Somebody has to go first")
 }
 
 test "a pinch zooms, and draws no wind" {
   set_time_limit(8m)
   var viewer = open_sky()
-  viewer.tab.finger_down(css("canvas"), 300.0, 240.0)
-  viewer.tab.finger_down(css("canvas"), 400.0, 240.0, finger: 2)
-  viewer.tab.finger_move(css("canvas"), 450.0, 240.0, finger: 2)
-  viewer.tab.finger_up(finger: 2)
-  viewer.tab.finger_up()
-  viewer.twin.obey(:drag_view(vec2(350, 240), vec2(375, 240), 1.5))
+  viewer.pinch(vec2(300, 240), vec2(400, 240), vec2(450, 240))
   viewer.watch(250ms)
   viewer.expect_birds_drawn()
   expect viewer.tab.is_visible("Drag across the sky to draw a headwind.")
 }
 
-// A pan lets go of the bird, so its card tells whether the view was panned. Nothing is drawn.
-fn open_following() -> BrowserTab {
-  tab = open_sky(width: 900, height: 600).tab
-  tab.set_gpu_drawing(false)
-  for key in ["p", "s", "f"] { tab.press(key) }
-  expect is_following(tab)
-  tab
+// The flight is paused on a new shirker. A pan lets go of it, so its card tells of any pan.
+fn open_following() -> Viewer {
+  var viewer = open_paused(900, 600)
+  for key in ["s", "f"] { viewer.press(key) }
+  viewer.look_away(250ms)
+  expect viewer.tab.count(css(".portrait")) == 1
+  viewer
 }
 
 fn is_following(tab: BrowserTab) -> Bool {
@@ -280,7 +264,7 @@ fn is_following(tab: BrowserTab) -> Bool {
 
 test "the arrow keys pan whichever button has the focus, except in the tallies, which scroll" {
   set_time_limit(8m)
-  tab = open_following()
+  tab = open_following().tab
   buttons = List.filled_by(
     tab.count(css(".toolbar button")),
     k => ".toolbar :nth-child({k + 1} of button)",
@@ -317,7 +301,7 @@ fn slide_fingers(tab: BrowserTab, starts: [Vec2], moves: [Vec2]) {
 
 test "two fingers that travel together let go of a bird, and ones that pinch keep it" {
   set_time_limit(8m)
-  tab = open_following()
+  tab = open_following().tab
   (right, down) = (vec2(70, 0), vec2(0, 70))
   for (first, second, is_pan) in [
     (right, right, true),
@@ -338,11 +322,10 @@ test "two fingers that travel together let go of a bird, and ones that pinch kee
 
 test "the hint to tap a bird stays until a bird has been followed, and no longer" {
   set_time_limit(8m)
-  var viewer = open_sky(width: 900, height: 600)
-  viewer.tab.set_gpu_drawing(false)
-  for key in ["p", "w", "f"] { viewer.tab.press(key) }
-  expect not is_following(viewer.tab)
-  expect viewer.tab.texts(css(".hint")) == ["Tap a bird to see its tallies."]
+  var viewer = open_paused(900, 600)
+  for key in ["w", "f"] { viewer.press(key) }
+  viewer.look_away(250ms)
+  expect viewer.tab.texts(css(".portrait, .hint")) == ["Tap a bird to see its tallies."]
 
   gap = viewer.empty_points().first_where(
     point => point.x > 320
@@ -350,39 +333,39 @@ test "the hint to tap a bird stays until a bird has been followed, and no longer
         bird => (bird.at - viewer.twin.camera.place_under(point)).length() > 9
       )
   ) else panic("no empty sky")
-  viewer.drag(gap, gap)
-  expect not is_following(viewer.tab)
-  expect viewer.tab.texts(css(".hint")) == ["Tap a bird to see its tallies."]
+  viewer.tap(gap)
+  viewer.look_away(250ms)
+  expect viewer.tab.texts(css(".portrait, .hint")) == ["Tap a bird to see its tallies."]
 
-  for key in ["s", "f"] { viewer.tab.press(key) }
-  expect is_following(viewer.tab)
-  viewer.tab.press("escape")
-  expect not is_following(viewer.tab) and viewer.tab.count(css(".hint")) == 0
+  tab = viewer.tab
+  for key in ["s", "f"] { tab.press(key) }
+  expect is_following(tab)
+  tab.press("escape")
+  expect not is_following(tab) and tab.count(css(".hint")) == 0
 }
 
 test "the keys alone can pick a fair bird, read its tallies and make it shirk" {
   set_time_limit(8m)
-  var viewer = open_sky(width: 900, height: 600)
-  viewer.tab.set_gpu_drawing(false)
-  for key in ["p", "left", "b"] { viewer.tab.press(key) }
-  expect is_following(viewer.tab)
-  middle = viewer.twin.camera.place_under(vec2(450 - 80, 300))
-  nearest = viewer.twin.sky.nearest_bird(middle, _ => true) else panic("no birds")
-  expect viewer.tab.texts(css(".portrait h2, .badge")) == [portrait.name_of(nearest)]
+  viewer = open_paused(900, 600)
+  panned_to = viewer.twin.camera.place_under(vec2(450 - 80, 300))
+  nearest = viewer.twin.sky.nearest_bird(panned_to, _ => true) else panic("no birds")
 
-  viewer.tab.press_in("Make it shirk", "enter")
+  tab = viewer.tab
+  for key in ["left", "b"] { tab.press(key) }
+  expect is_following(tab) and tab.texts(css(".portrait h2, .badge")) == [portrait.name_of(nearest)]
+  tab.press_in("Make it shirk", "enter")
   wait(250ms)
-  expect viewer.tab.texts(css(".portrait h2, .badge")) == [portrait.name_of(nearest), "shirker"]
+  expect tab.texts(css(".portrait h2, .badge")) == [portrait.name_of(nearest), "shirker"]
 }
 
-// The flight is paused on a shirker that has just been refused. Nothing is drawn.
-fn open_grudge() -> BrowserTab {
-  tab = open_sky(width: 320, height: 568).tab
-  tab.set_gpu_drawing(false)
-  for key in ["s", "f"] { tab.press(key) }
-  expect becomes_true(1m, () => tab.count(css(".grudge")) > 0)
-  tab.press("p")
-  tab
+// The flight is paused on a shirker that has just been refused.
+fn open_grudge() -> Viewer {
+  var viewer = open_sky(width: 320, height: 568)
+  for key in ["s", "f"] { viewer.press(key) }
+  viewer.watch_until(now => now.twin.sky.reputations.has_bad_name(now.followed()))
+  viewer.press("p")
+  expect viewer.tab.count(css(".grudge")) > 0
+  viewer
 }
 
 fn holds(outer: BoundingBox, inner: BoundingBox) -> Bool {
@@ -394,7 +377,7 @@ fn holds(outer: BoundingBox, inner: BoundingBox) -> Bool {
 
 test "a window of 320 by 568 shows all seven buttons, and the whole of a grudge's tally" {
   set_time_limit(8m)
-  tab = open_grudge()
+  tab = open_grudge().tab
   window = BoundingBox { x: 0.0, y: 0.0, width: 320.0, height: 568.0 }
   expect tab.bounding_boxes(css(".toolbar button")).count(button => holds(window, button)) == 7
 
@@ -410,7 +393,7 @@ test "a window of 320 by 568 shows all seven buttons, and the whole of a grudge'
 
 test "from 320 px up, no button or panel is cut off, and no tally scrolls sideways" {
   set_time_limit(8m)
-  tab = open_grudge()
+  tab = open_grudge().tab
   for (width, height) in [
     (320, 568), (330, 480), (344, 882), (360, 640), (390, 844), (568, 320),
     (700, 500), (701, 400), (1280, 800),
@@ -443,21 +426,21 @@ fn scroll_of(tab: BrowserTab) -> F64 {
   tab.bounding_box(css(".tallies")).y - tab.bounding_box(css(".tallies table")).y
 }
 
-fn scroll_to_end(tab: BrowserTab) {
-  tab.scroll_by(css(".tallies"), 0.0, 2000.0)
-  wait(250ms)
-  expect scroll_of(tab) > 10.0
+fn scroll_to_end(edit viewer: Viewer) {
+  viewer.tab.scroll_by(css(".tallies"), 0.0, 2000.0)
+  viewer.look_away(250ms)
+  expect scroll_of(viewer.tab) > 10.0
 }
 
-// The flight is paused on a shirker whose tallies have been scrolled to the end. Nothing is drawn.
+// The flight is paused on a shirker whose tallies have been scrolled to the end.
 fn open_scrolled() -> Viewer {
   var viewer = open_sky(width: 320, height: 568)
-  for _ in 0..10 { viewer.press("s", :add_shirkers) }
+  for _ in 0..10 { viewer.press("s") }
   viewer.look_away(59s)
-  viewer.tab.press("p")
-  viewer.press("f", :find_shirker)
-  viewer.look_away(2s, is_paused: true)
-  scroll_to_end(viewer.tab)
+  viewer.press("p")
+  viewer.press("f")
+  viewer.look_away(2s)
+  scroll_to_end(edit viewer)
   viewer
 }
 
@@ -480,28 +463,27 @@ test "tallies start at the top whichever way the bird changes, and keep the focu
   set_time_limit(8m)
   var viewer = open_scrolled()
   for way in ["name", "tap", "b", "f", "name", "f", "tap"] {
-    was = viewer.twin.followed else panic("no bird")
+    was = viewer.followed()
     viewer.tab.focus(css(".tallies"))
     match way {
       "name" => {
         companion = Portrait.of(viewer.twin.sky, was).companions.last() else panic("no tallies")
-        viewer.click(companion.name, :follow(Size(companion.id)))
+        viewer.click_companion(companion)
       }
       "tap" => {
         id = viewer.birds_in_view().first_where(id => id != was and viewer.point_of(id).y < 220)
           else panic("no other bird")
-        viewer.drag(viewer.point_of(id), viewer.point_of(id))
-        viewer.twin.obey(:follow(id))
+        viewer.tap_bird(id)
       }
-      else => viewer.press(way, if way == "b" { :find_bird } else { :find_shirker })
+      else => viewer.press(way)
     }
 
-    viewer.look_away(2s, is_paused: true)
-    bird = viewer.twin.followed else panic("no bird")
+    viewer.look_away(2s)
+    bird = viewer.followed()
     expect bird != was and viewer.tab.texts(css(".portrait h2")) == [portrait.name_of(bird)]
     expect_first_tally_on_top(viewer.tab)
     expect way.size > 1 or viewer.tab.is_focused(css(".tallies"))
-    scroll_to_end(viewer.tab)
+    scroll_to_end(edit viewer)
   }
 }
 
@@ -527,26 +509,13 @@ test "the outermost bird can be dragged to the middle, is drawn there, and can b
   var viewer = open_sky()
   id = viewer.twin.sky.ids().max_by(id => viewer.twin.sky.birds[id].at.x) else panic("no birds")
   middle = vec2(320, 240)
-  pan_to_bird(edit viewer, id)
+  viewer.pan_to_bird(id)
   viewer.watch(2s)
   point = viewer.point_of(id)
   expect (point - middle).length() < 40 and viewer.color_at(point).r > 200
-  viewer.drag(point, point)
+  viewer.tap_bird(id)
   viewer.watch(250ms)
   expect viewer.tab.texts(css(".portrait h2")) == [portrait.name_of(id)]
-}
-
-// Drags a bird to the middle of the window in eight strides.
-fn pan_to_bird(edit viewer: Viewer, id: BirdId) {
-  middle = viewer.twin.camera.window / 2
-  stride = (middle - viewer.point_of(id)) / 8
-  viewer.tab.key_down("shift")
-  for _ in 0..8 {
-    viewer.drag(middle, middle + stride)
-    viewer.twin.obey(:drag_view(middle, middle + stride, 1))
-  }
-
-  viewer.tab.key_up("shift")
 }
 
 fn blues_round(viewer: Viewer, id: BirdId) -> Int {
@@ -556,34 +525,22 @@ fn blues_round(viewer: Viewer, id: BirdId) -> Int {
 test "after 150 s of drags toward the back, a drag across the hindmost bird shows wind over it" {
   set_time_limit(32m)
   var viewer = open_sky(width: 1280, height: 800)
-  for _ in 0..2 { viewer.press("o", :zoom_by(1 / 1.7)) }
+  for _ in 0..2 { viewer.press("o") }
   for _ in 0..30 {
     viewer.look_away(5s)
-    for y in [400, 300, 500] {
-      (from, to) = (vec2(640, F32(y)), vec2(10, F32(y)))
-      viewer.drag(from, to)
-      viewer.twin.obey(:blow(from, to))
-    }
+    for y in [400, 300, 500] { viewer.blow(vec2(640, F32(y)), vec2(10, F32(y))) }
   }
 
   id = viewer.twin.sky.ids().min_by(id => viewer.twin.sky.birds[id].at.x) else panic("no birds")
-  pan_to_bird(edit viewer, id)
-  viewer.press("b", :find_bird)
+  viewer.pan_to_bird(id)
+  viewer.press("b")
   viewer.watch(2s)
   expect viewer.tab.texts(css(".portrait h2")) == [portrait.name_of(id)]
   expect blues_round(viewer, id) <= 3
 
-  (from, to) = (viewer.point_of(id) - vec2(0, 100), viewer.point_of(id) + vec2(0, 100))
-  viewer.drag(from, to)
-  viewer.twin.obey(:blow(from, to))
+  viewer.blow(viewer.point_of(id) - vec2(0, 100), viewer.point_of(id) + vec2(0, 100))
   viewer.watch(250ms)
   expect viewer.twin.sky.birds[id].headwind > 0.9 and blues_round(viewer, id) >= 9
-}
-
-fn follow_shirker(edit viewer: Viewer) -> BirdId {
-  viewer.click("Add shirkers", :add_shirkers)
-  viewer.click("Follow a shirker", :find_shirker)
-  viewer.twin.followed else panic("no shirker")
 }
 
 fn mark_point(viewer: Viewer, id: BirdId) -> Vec2 {
@@ -608,14 +565,11 @@ fn birds_with_room(viewer: Viewer) -> List<BirdId> {
 test "at every zoom, just those who have heard of the followed bird are marked, until it's let go" {
   set_time_limit(8m)
   var viewer = open_sky(width: 568, height: 320)
-  shirker = follow_shirker(edit viewer)
-  viewer.watch_until(sky => sky.reputations.hearers(shirker).size > 20)
+  for button in ["Add shirkers", "Follow a shirker"] { viewer.click(button) }
+  shirker = viewer.followed()
+  viewer.watch_until(now => now.twin.sky.reputations.hearers(shirker).size > 20)
   for key in ["", "i", "oo", "oooo"] {
-    for press in key.chars {
-      viewer.tab.press("{press}")
-      viewer.twin.obey(:zoom_by(if press == 'i' { 1.7 } else { 1 / 1.7 }))
-    }
-
+    for press in key.chars { viewer.press("{press}") }
     viewer.watch(if key == "oooo" { 2s } else { 500ms })
     hearers = viewer.twin.sky.reputations.hearers(shirker)
     expect viewer.tab.texts(css(".bad-name")) == ["{hearers.size} have heard"]
@@ -634,20 +588,19 @@ test "at every zoom, just those who have heard of the followed bird are marked, 
     expect key != "oooo" or (unmarked.size > 12 and viewer.twin.camera.zoom < 0.36)
   }
 
-  viewer.click("Stop following", :let_go)
+  viewer.click("Stop following")
   viewer.watch(250ms)
   hearers = birds_with_room(viewer).filter(id => viewer.twin.sky.reputations.has_heard(id, shirker))
   expect not hearers[..12].any(id => is_marked(viewer, id))
 }
 
-// The followed bird has a bad name, has been turned fair, and is at least a second into its amends.
-fn open_amends(width: Int, height: Int) -> (Viewer, BirdId) {
-  var viewer = open_sky(width, height)
-  bird = follow_shirker(edit viewer)
-  viewer.watch_until(sky => sky.reputations.has_bad_name(bird))
-  viewer.click("Make it play fair", :change_ways)
-  viewer.watch_until(sky => sky.reputations.counted(bird) >= 20)
-  (viewer, bird)
+// The flight is paused on a refused shirker that now plays fair, and is a second into its amends.
+fn open_amends() -> Viewer {
+  var viewer = open_grudge()
+  for button in ["Make it play fair", "Fly on"] { viewer.click(button) }
+  viewer.watch_until(now => now.twin.sky.reputations.counted(now.followed()) >= 20)
+  viewer.press("p")
+  viewer
 }
 
 fn yellows_round(viewer: Viewer, id: BirdId) -> Int {
@@ -656,13 +609,14 @@ fn yellows_round(viewer: Viewer, id: BirdId) -> Int {
 
 test "a bird that owes amends wears yellow and shows its count, until its name is cleared" {
   set_time_limit(8m)
-  (opened, bird) = open_amends(320, 568)
-  var viewer = opened
+  var viewer = open_amends()
+  bird = viewer.followed()
   count = (F64(viewer.twin.sky.reputations.counted(bird)) / 20.0).to_fixed(2)
   expect viewer.tab.texts(css(".counted, .key .owing")) == ["owes a turn", "{count} of 10 s"]
   expect yellows_round(viewer, bird) >= 7 and viewer.tab.texts(css(".census div")).has("Cleared 0")
 
-  viewer.watch_until(sky => not sky.reputations.has_bad_name(bird))
+  viewer.press("p")
+  viewer.watch_until(now => not now.twin.sky.reputations.has_bad_name(bird))
   expect viewer.tab.count(css(".bad-name")) == 0
   expect yellows_round(viewer, bird) <= 1 and viewer.tab.texts(css(".census div")).has("Cleared 1")
 }
@@ -672,19 +626,16 @@ fn overlap(a: BoundingBox, b: BoundingBox) -> Bool {
 }
 
 // The flight must be paused. `figures` selects what the card should show, besides its usual parts.
-fn expect_all_in_view(edit viewer: Viewer, bird: BirdId, figures: [Str]) {
+fn expect_all_in_view(take viewer: Viewer, figures: [Str]) {
   for (width, height) in [
     (320, 568), (568, 320), (320, 480), (480, 320), (390, 844), (667, 375),
     (700, 501), (701, 400), (701, 501), (1280, 800),
   ] {
-    viewer.tab.set_gpu_drawing(false)
-    viewer.tab.resize(width, height)
-    viewer.twin.camera.window = vec2(F32(width), F32(height))
-    viewer.twin.advance(2, is_paused: true)
-    wait(2s)
+    viewer.resize(width, height)
+    viewer.look_away(2s)
 
     // The bird's box takes in its ring.
-    (tab, point) = (viewer.tab, viewer.point_of(bird))
+    (tab, point) = (viewer.tab, viewer.point_of(viewer.followed()))
     reach = F64(viewer.twin.camera.pixels_per_meter()) * 1.4
     ring = BoundingBox {
       x: F64(point.x) - reach,
@@ -722,27 +673,25 @@ fn expect_all_in_view(edit viewer: Viewer, bird: BirdId, figures: [Str]) {
 
 test "from 320 px up, the bird, the census, the key, its name and a tally all show at once" {
   set_time_limit(8m)
-  (opened, bird) = open_amends(320, 568)
-  var viewer = opened
-  viewer.tab.press("p")
-  expect_all_in_view(edit viewer, bird, [".heard", ".counted"])
+  expect_all_in_view(open_amends(), [".heard", ".counted"])
 }
 
-// The followed bird is behind another, and has just been given a rest. The flight is paused.
-fn open_rest(width: Int, height: Int) -> (Viewer, BirdId) {
-  var viewer = open_sky(width, height)
-  viewer.tab.set_gpu_drawing(false)
-  for key in ["p", "r", "b"] { viewer.tab.press(key) }
-  viewer.twin.obey(:find_bird)
-  expect is_following(viewer.tab) and viewer.tab.count(css(".resting")) == 0
-  viewer.click("Let it rest", :give_rest)
-  wait(250ms)
-  (viewer, viewer.twin.followed else panic("no birds"))
+// The flight is paused on a bird that's behind another, and has just been given a rest.
+fn open_rest(width: Int = 900, height: Int = 600) -> Viewer {
+  var viewer = open_paused(width, height)
+
+  // R comes first, to see that it does nothing while no bird is followed.
+  for key in ["r", "b"] { viewer.press(key) }
+  viewer.look_away(250ms)
+  expect viewer.tab.count(css(".portrait")) == 1 and viewer.tab.count(css(".resting")) == 0
+  viewer.click("Let it rest")
+  viewer.look_away(250ms)
+  viewer
 }
 
 test "a card counts a rest down, R starts it afresh, and shirking ends it" {
   set_time_limit(8m)
-  tab = open_rest(900, 600).0.tab
+  tab = open_rest().tab
   wait(3s)
   expect tab.texts(css(".resting")) == ["Resting, 10.00 s left"]
   tab.press("p")
@@ -764,7 +713,7 @@ test "a card counts a rest down, R starts it afresh, and shirking ends it" {
 
 test "while a bird hangs back its rest is over, its button is disabled and R does nothing" {
   set_time_limit(24m)
-  tab = open_rest(900, 600).0.tab
+  tab = open_rest().tab
   tab.set_frame_rate(20)
   tab.press("p")
 
@@ -783,7 +732,7 @@ test "while a bird hangs back its rest is over, its button is disabled and R doe
 
 test "the keys still work once the rest's button has been disabled under the focus" {
   set_time_limit(8m)
-  tab = open_rest(900, 600).0.tab
+  tab = open_rest().tab
   expect tab.is_focused("Let it rest")
   for key in ["s", "f"] { tab.press(key) }
   expect is_following(tab) and tab.is_disabled("Let it rest")
@@ -793,16 +742,13 @@ test "the keys still work once the rest's button has been disabled under the foc
 
 test "from 320 px up, a resting bird, the census, its time, a tally and both buttons all show" {
   set_time_limit(8m)
-  (opened, bird) = open_rest(320, 568)
-  var viewer = opened
-  expect_all_in_view(edit viewer, bird, [".resting"])
+  expect_all_in_view(open_rest(320, 568), [".resting"])
 }
 
-// The flight is paused after a second, in a desktop's window. Nothing is drawn.
-fn open_paused() -> Viewer {
-  viewer = open_sky(width: 1280, height: 800)
-  viewer.tab.set_gpu_drawing(false)
-  viewer.tab.press("p")
+// The flight is paused after a second.
+fn open_paused(width: Int = 1280, height: Int = 800) -> Viewer {
+  var viewer = open_sky(width, height)
+  viewer.press("p")
   viewer
 }
 
@@ -829,16 +775,14 @@ test "W raises a gale across the view, and S adds three shirkers to follow" {
   calm = viewer.color_at(middle)
   for color in stroke.map(point => viewer.color_at(point)) { expect color.b < color.g + 5 }
 
-  viewer.press("w", :blow_across)
-  viewer.tab.set_gpu_drawing(true)
-  wait(250ms)
-  viewer.tab.set_gpu_drawing(false)
+  viewer.press("w")
+  viewer.watch(250ms)
   expect stroke.all(point => viewer.wind_at(point) == 1) and viewer.wind_at(middle) == 0
   for color in stroke.map(point => viewer.color_at(point)) { expect color.b > color.g + 20 }
   expect viewer.color_at(middle) == calm
 
-  viewer.tab.press("s")
-  wait(250ms)
+  viewer.press("s")
+  viewer.look_away(250ms)
   expect viewer.tab.texts(css(".census div")).has("Shirkers 3")
   expect viewer.tab.is_enabled("Follow a shirker")
   expect viewer.tab.texts(css(".hint")) == ["Tap a shirker to see who remembers it."]

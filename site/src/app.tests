@@ -391,36 +391,6 @@ test "a window of 320 by 568 shows all seven buttons, and the whole of a grudge'
   }
 }
 
-test "from 320 px up, no button or panel is cut off, and no tally scrolls sideways" {
-  set_time_limit(8m)
-  tab = open_grudge().tab
-  for (width, height) in [
-    (320, 568), (330, 480), (344, 882), (360, 640), (390, 844), (568, 320),
-    (700, 500), (701, 400), (1280, 800),
-  ] {
-    tab.resize(width, height)
-    wait(250ms)
-    window = BoundingBox { x: 0.0, y: 0.0, width: F64(width), height: F64(height) }
-    boxes = tab.bounding_boxes(css(".panel, .toolbar button, footer button, header button"))
-    expect boxes.all(box => holds(window, box))
-    expect not tab.overflows_horizontally(css(".panel, .tallies, .tallies :is(th, td)"))
-
-    // There's room for the headings and at least one whole tally.
-    first_row = tab.bounding_boxes(css(".tallies tbody td"))[..3]
-    expect first_row.all(cell => holds(tab.bounding_box(css(".tallies")), cell))
-  }
-
-  tab.resize(320, 568)
-  tab.click("About this world")
-  expect tab.has_text(css(".guide"), "until the whole debt is repaid")
-  expect tab.has_text(css(".guide"), "a bad name") and tab.has_text(css(".guide"), "owes a turn")
-  for words in ["“Let it rest” spares", "R does nothing", "Let the followed bird rest"] {
-    expect tab.has_text(css(".guide"), words)
-  }
-
-  expect not tab.overflows_horizontally(css(".guide"))
-}
-
 // How many pixels of the tallies have been scrolled out of sight.
 fn scroll_of(tab: BrowserTab) -> F64 {
   tab.bounding_box(css(".tallies")).y - tab.bounding_box(css(".tallies table")).y
@@ -628,8 +598,8 @@ fn overlap(a: BoundingBox, b: BoundingBox) -> Bool {
 // The flight must be paused. `figures` selects what the card should show, besides its usual parts.
 fn expect_all_in_view(take viewer: Viewer, figures: [Str]) {
   for (width, height) in [
-    (320, 568), (568, 320), (320, 480), (480, 320), (390, 844), (667, 375),
-    (700, 501), (701, 400), (701, 501), (1280, 800),
+    (320, 568), (568, 320), (320, 480), (480, 320), (330, 480), (344, 882), (360, 640),
+    (390, 844), (667, 375), (700, 500), (700, 501), (701, 400), (701, 501), (1280, 800),
   ] {
     viewer.resize(width, height)
     viewer.look_away(2s)
@@ -650,6 +620,8 @@ fn expect_all_in_view(take viewer: Viewer, figures: [Str]) {
       expect holds(window, box) and not boxes[..k].any(other => overlap(box, other))
     }
 
+    buttons = tab.bounding_boxes(css(".toolbar button, footer button, header button"))
+    expect buttons.all(button => holds(window, button))
     for (panel, parts, count) in [
       (".readout", ".census div, .key li", 10),
       (".portrait", ".tallies, .portrait :is(header, footer) button", 4),
@@ -663,12 +635,31 @@ fn expect_all_in_view(take viewer: Viewer, figures: [Str]) {
     tops = tab.bounding_boxes(css(".census dd")).map(figure => figure.y)
     expect width == 480 or tops == List.filled(5, tops[0])
 
+    // There's room for the headings and at least one whole tally.
     first_row = tab.bounding_boxes(css(".tallies tbody td"))[..3]
     expect first_row.all(cell => holds(tab.bounding_box(css(".tallies")), cell))
     expect not tab.overflows_horizontally(
       css(".panel, .tallies, .tallies :is(th, td), footer button")
     )
   }
+}
+
+test "from 320 px up, a refused shirker, the census, its bad name and a tally all show at once" {
+  set_time_limit(8m)
+  expect_all_in_view(open_grudge(), [".heard"])
+}
+
+test "at 320 px the guide fits, and explains grudges, bad names and rests" {
+  set_time_limit(8m)
+  tab = open_paused(320, 568).tab
+  tab.click("About this world")
+  expect tab.has_text(css(".guide"), "until the whole debt is repaid")
+  expect tab.has_text(css(".guide"), "a bad name") and tab.has_text(css(".guide"), "owes a turn")
+  for words in ["“Let it rest” spares", "R does nothing", "Let the followed bird rest"] {
+    expect tab.has_text(css(".guide"), words)
+  }
+
+  expect not tab.overflows_horizontally(css(".guide"))
 }
 
 test "from 320 px up, the bird, the census, the key, its name and a tally all show at once" {

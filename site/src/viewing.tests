@@ -1,6 +1,6 @@
 // A viewer of the page, for tests that need to know where things are in its picture.
 import shading { Vec2, direction, vec2 }
-import test_tabs { BrowserTab, TestColor, css, open_blank_tab, wait }
+import test_tabs { BoundingBox, BrowserTab, TestColor, css, open_blank_tab, wait }
 import extra/gestures
 import ./ibis { Ibis }
 import ./portrait { Companion }
@@ -222,4 +222,30 @@ pub fn Viewer.expect_birds_drawn(self) {
   birds = @birds_in_view()
   expect birds.size >= 10
   for id in birds[..10] { expect @color_at(@point_of(id)).r > 200 }
+}
+
+// ## The card
+
+// This waits for the next frame, so it's for a tab that has left its twin behind.
+pub fn is_following(tab: BrowserTab) -> Bool {
+  wait(250ms)
+  tab.count(css(".portrait")) == 1
+}
+
+// How many pixels of the tallies have been scrolled out of sight.
+pub fn scroll_of(tab: BrowserTab) -> F64 {
+  tab.bounding_box(css(".tallies")).y - tab.bounding_box(css(".tallies table")).y
+}
+
+pub fn Viewer.scroll_to_end(edit self) {
+  @tab.scroll_by(css(".tallies"), 0.0, 2000.0)
+  @look_away(250ms)
+  expect scroll_of(@tab) > 10.0
+}
+
+pub fn holds(outer: BoundingBox, inner: BoundingBox) -> Bool {
+  outer.x <= inner.x
+    and inner.x + inner.width <= outer.x + outer.width
+    and outer.y <= inner.y
+    and inner.y + inner.height <= outer.y + outer.height
 }

@@ -1,36 +1,30 @@
 // Amends, from when a bird with a bad name plays fair until that name is cleared.
 import random
 import shading { vec2 }
-import ./flock { Flock }
+import ./flock { moments_per_second }
 import ./ibis { Ibis }
 import ./shirkers
 import ./sky { Sky }
-import ./staging { make_debt, make_grudge, pass_word, run_for, sizes_in }
+import ./staging {
+  all_alike, hanging_back_debt, make_debt, make_grudge, pass_word, refused_debt, run_for, sizes_in,
+  step_until,
+}
 import ./tallies { BirdId }
 
 // This bird is far from all the others.
 const lender: BirdId = 0
 
-// Lines that are 25 m apart, whose birds are numbered from 1. Every limit is 20.15 s. The lender
-// holds a grudge against each debtor, and they've just turned fair.
+// Lines that are 25 m apart, whose birds are numbered from 1. The lender holds a grudge against
+// each debtor, and they've just turned fair.
 fn sky_owing(sizes: [Size], debtors: [BirdId]) -> Sky {
   lines = List.filled_by(sizes.size, k => (sizes[k], vec2(0, F32(k) * 25)))
-  var sky = Sky.of(1, [(Size(1), vec2(0, 2000))] + lines)
-  sky.flock = Flock(List.filled(sky.birds.size, 403), 80_000)
+  var sky = all_alike(Sky.of(1, [(Size(1), vec2(0, 2000))] + lines))
   for debtor in debtors {
     make_grudge(edit sky, lender, debtor)
     shirkers.change_ways(edit sky, debtor)
   }
 
   sky
-}
-
-fn step_until(edit sky: Sky, within_seconds: F32, is_done: fn(Sky) -> Bool) {
-  deadline = sky.time() + within_seconds
-  while not is_done(sky) {
-    expect sky.time() < deadline
-    sky.step()
-  }
 }
 
 test "the 200th moment clears a name, with one rider or two, and leaves the tallies alone" {
@@ -52,7 +46,7 @@ test "the 200th moment clears a name, with one rider or two, and leaves the tall
     expect (ledger.tally(2, rider).given, ledger.tally(rider, 2).received) == (200, 200)
   }
 
-  expect ledger.refuses(lender, 2) and ledger.owed(lender, 2) == 404
+  expect ledger.refuses(lender, 2) and ledger.owed(lender, 2) == refused_debt
 }
 
 test "shirking again takes the count back to zero, even between two moments, and the name stays" {
@@ -90,13 +84,11 @@ test "a spent bird that its line owes too much keeps the front of it, even of an
   sky.skeins[1].line.move_front_to(front - 1)
   for follower in [1, 7, 8, 9] { make_debt(edit sky, front, follower, 350) }
   expect sky.flock.share_of_strength(front) < 0.2
-  deadline = sky.time() + 13  // An echelon takes a little while to get into shape.
-  while sky.reputations.cleared == 0 {
-    sky.step()
-    expect is_in_front_of(sky, front, 8)
-      and sky.birds[front].act == :cruising
-      and sky.time() < deadline
-  }
+
+  // An echelon takes a little while to get into shape.
+  step_until(edit sky, 13, now => now.reputations.cleared > 0, check: now => {
+    expect is_in_front_of(now, front, 8) and now.birds[front].act == :cruising
+  })
 
   step_until(edit sky, 1, now => not is_in_front_of(now, front, 8))
 }
@@ -108,9 +100,14 @@ test "a line whose front bird is making amends joins a longer one only afterward
   step_until(edit sky, 30, now => sizes_in(now).any(size => size >= 11))
 }
 
+// Bird 1 comes to owe bird 2 so much that it will hang back after riding for this long.
+fn leave_room_for(edit sky: Sky, seconds: Int) {
+  make_debt(edit sky, 2, 1, hanging_back_debt - seconds * moments_per_second)
+}
+
 test "after 15 s without a rider a bird leaves, and keeps its count" {
   var sky = sky_owing([2], [2])
-  make_debt(edit sky, 2, 1, 403 - 40 - 80)
+  leave_room_for(edit sky, seconds: 4)
   run_for(edit sky, 4)
   for _ in 0..300 {
     sky.step()
@@ -144,18 +141,15 @@ test "a bird that has just given in flies to the front of nine strangers, and cl
   expect sky.owes_amends(10)
   step_until(edit sky, 30, now => is_in_front_of(now, 10, 9))
 
-  deadline = sky.time() + 15
-  while sky.reputations.cleared == 0 {
-    (strength, counted) = (sky.flock.strengths[10], sky.reputations.counted(10))
-    sky.step()
-    expect is_in_front_of(sky, 10, 9)
-      and sky.flock.strengths[10] <= strength
-      and sky.time() < deadline
-    due = counted + Int(sky.flock.helpers.has(some(10)))
-    expect (sky.reputations.cleared, sky.reputations.counted(10)) == (due / 200, due % 200)
-  }
+  var strength = sky.flock.strengths[10], due = sky.reputations.counted(10)
+  step_until(edit sky, 15, now => now.reputations.cleared > 0, check: now => {
+    expect is_in_front_of(now, 10, 9) and now.flock.strengths[10] <= strength
+    strength = now.flock.strengths[10]
+    due += Int(now.flock.helpers.has(some(10)))
+    expect (now.reputations.cleared, now.reputations.counted(10)) == (due / 200, due % 200)
+  })
 
-  expect not sky.owes_amends(10) and sky.flock.ledger.owed(lender, 10) == 404
+  expect not sky.owes_amends(10) and sky.flock.ledger.owed(lender, 10) == refused_debt
 }
 
 test "a bird gets to the front from anywhere in its line, past a front bird that refuses it" (
@@ -174,10 +168,9 @@ test "a bird gets to the front from anywhere in its line, past a front bird that
 test "of two birds that owe amends in one line, one counts nothing until the other is cleared" {
   debtors: List<BirdId> = each([1, 9], [3, 4], [5, 6], [8, 2])
   var sky = sky_owing([9], debtors)
-  while sky.reputations.cleared == 0 {
-    expect debtors.any(id => sky.reputations.counted(id) == 0) and sky.time() < 60
-    sky.step()
-  }
+  step_until(edit sky, 19, now => now.reputations.cleared > 0, check: now => {
+    expect debtors.any(id => now.reputations.counted(id) == 0)
+  })
 
   expect debtors.all(id => sky.reputations.counted(id) == 0)
   step_until(edit sky, 16, now => now.reputations.cleared == 2)
@@ -185,14 +178,12 @@ test "of two birds that owe amends in one line, one counts nothing until the oth
 
 test "a bird that left at 4 s needs just 6 s more, even of a line that its follower joins first" {
   var sky = sky_owing([2, 9], [2])
-  make_debt(edit sky, 2, 1, 403 - 40 - 80)
+  leave_room_for(edit sky, seconds: 4)
   step_until(edit sky, 19.1, now => is_in_front_of(now, 2, 0))
   var helping = 0
-  while sky.reputations.cleared == 0 {
-    sky.step()
-    if sky.birds[2].leader is none and sky.flock.helpers.has(some(2)) { helping += 1 }
-    expect sky.time() < 90
-  }
+  step_until(edit sky, 36, now => now.reputations.cleared > 0, check: now => {
+    if now.birds[2].leader is none and now.flock.helpers.has(some(2)) { helping += 1 }
+  })
 
   expect helping == 120
   expect sky.skeins.any(skein => skein.line.front_bird() == 2 and skein.line.birds.has(1))

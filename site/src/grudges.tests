@@ -1,25 +1,22 @@
 // A grudge, from the moment that it begins until it's repaid.
 import random
 import shading { vec2 }
-import ./flock { Flock }
 import ./ibis { Ibis }
 import ./line { Line }
 import ./portrait { Portrait }
 import ./shirkers
 import ./sky { Sky }
-import ./staging { make_debt, run_for, sky_of }
+import ./staging { all_alike, make_debt, refused_debt, run_for, sky_of, step_until, usual_limit }
 import ./tallies { BirdId }
 
 const lender: BirdId = 0
 const debtor: BirdId = 9
 
-// The lender's limit is 20.15 s, and it has led a shirker for 20.20 s, which has since led it for
-// `repaid` moments.
+// The lender has led a shirker until it refused it, and has since been led for `repaid` moments.
 fn after_refusal(sizes: [Size], repaid: Int, apart: F32 = 25) -> Sky {
-  var sky = sky_of(sizes, apart)
-  sky.flock = Flock(List.filled(sky.birds.size, 403), 80_000)
+  var sky = all_alike(sky_of(sizes, apart))
   expect shirkers.corrupt(edit sky, debtor)
-  make_debt(edit sky, lender, debtor, 404)
+  make_debt(edit sky, lender, debtor, refused_debt)
   make_debt(edit sky, debtor, lender, repaid)
   sky
 }
@@ -30,10 +27,9 @@ fn share_a_line(sky: Sky) -> Bool {
 
 test "a shirker that has repaid one moment is kept out of the line, until it's spent and gives in" {
   var sky = after_refusal([9, 1], repaid: 1)
-  while sky.birds[debtor].is_shirker {
-    expect not share_a_line(sky) and sky.time() < 150
-    sky.step()
-  }
+  step_until(edit sky, 129, now => not now.birds[debtor].is_shirker, check: now => {
+    expect not share_a_line(now)
+  })
 
   expect sky.flock.share_of_strength(debtor) < 0.22
 }
@@ -45,7 +41,7 @@ fn first_row(sky: Sky, bird: BirdId) -> (Text, Bool, Bool) {
 }
 
 test "both cards mark a grudge until its last moment is repaid, and then the shirker may cut in" {
-  var sky = after_refusal([9, 1], repaid: 403)
+  var sky = after_refusal([9, 1], repaid: refused_debt - 1)
   expect first_row(sky, lender) == ("Gave 20.20, got 20.15", true, false)
   expect first_row(sky, debtor) == ("Gave 20.15, got 20.20", false, true)
 
@@ -57,8 +53,8 @@ test "both cards mark a grudge until its last moment is repaid, and then the shi
 }
 
 test "after a grudge is repaid, it takes a whole limit to start another" {
-  var sky = after_refusal([9, 1], repaid: 404)
-  make_debt(edit sky, lender, debtor, 403)
+  var sky = after_refusal([9, 1], repaid: refused_debt)
+  make_debt(edit sky, lender, debtor, usual_limit)
   expect first_row(sky, lender) == ("Gave 40.35, got 20.20", false, false)
   make_debt(edit sky, lender, debtor, 1)
   expect first_row(sky, lender) == ("Gave 40.40, got 20.20", true, false)
@@ -83,7 +79,7 @@ test "a bird rides the wake of one that it refuses, until that has repaid it" {
   sky.birds[lender] = Ibis(sky.birds[debtor].at + vec2(-1.3, 1))
   sky.skeins[debtor].line = Line([debtor, lender])
   _ = sky.skeins.swap_remove(lender)
-  for _ in 0..204 {
+  for _ in 200..refused_debt {
     expect sky.flock.ledger.refuses(lender, debtor)
     sky.step()
   }

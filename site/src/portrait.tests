@@ -1,6 +1,6 @@
 import ./census { Census }
 import ./shirkers
-import ./staging { ahead, behind, make_debt, make_grudge, pair, pass_word, sky_of }
+import ./staging { ahead, all_alike, behind, make_debt, make_grudge, pair, pass_word, sky_of }
 
 test "every bird has a name of its own" {
   expect Set.of(List.filled_by(sky.bird_count, id => name_of(id))).size == sky.bird_count
@@ -20,8 +20,7 @@ test "a portrait gives each tally in seconds, with a grudge before the latest co
 }
 
 test "a portrait gives a limit that isn't a whole number of seconds as it is" {
-  var scene = sky_of([2])
-  scene.flock = flock.Flock([319, 319], 80_000)
+  var scene = all_alike(sky_of([2]), limit: 319)
   make_debt(edit scene, 1, 0, 310)
   portrait = Portrait.of(scene, 1)
   expect not portrait.companions[0].is_refused
@@ -59,7 +58,7 @@ test "a portrait says who is in front, who is in a wake and who is alone" {
 
 // Flies the pair on to the end of this moment, and gives what their two cards then say.
 fn doings_after(edit scene: Sky, moment: Int) -> (Text, Text) {
-  while scene.flock.moment < moment { scene.step() }
+  for _ in scene.flock.moment..moment { scene.step() }
   (Portrait.of(scene, ahead).doing, Portrait.of(scene, behind).doing)
 }
 

@@ -3,15 +3,14 @@ import shading { vec2 }
 import ./line { Line }
 import ./shirkers
 import ./sky { Sky }
-import ./staging { make_grudge, sky_of }
+import ./staging { all_alike, make_grudge, sky_of, step_until }
 
 test "a shirker gets a bad name in the moment that a grudge begins, and just its leader has heard" {
   var sky = sky_of([2])
   expect shirkers.corrupt(edit sky, 0)
-  while not sky.flock.ledger.refuses(1, 0) {
-    expect not sky.reputations.has_bad_name(0) and sky.time() < 30
-    sky.step()
-  }
+  step_until(edit sky, 30, now => now.flock.ledger.refuses(1, 0), check: now => {
+    expect now.reputations.has_bad_name(0) == now.flock.ledger.refuses(1, 0)
+  })
 
   expect sky.reputations.hearers(0) == [1] and not sky.reputations.has_bad_name(1)
 }
@@ -26,8 +25,7 @@ test "the bird with a second grudge joins those who have heard" {
 const rider: BirdId = 4
 
 fn row_with_grudge_in(moment: Size) -> Sky {
-  var sky = sky_of([1, 1, 1, 1, 1])
-  sky.flock = Flock(List.filled(5, moment - 1), 80_000)
+  var sky = all_alike(sky_of([1, 1, 1, 1, 1]), limit: moment - 1)
   sky.skeins[0].line = Line([0, rider])
   _ = sky.skeins.pop()
   expect shirkers.corrupt(edit sky, rider)

@@ -1,16 +1,20 @@
 import random
-import ./flock { Flock }
 import ./partings
 import ./portrait { Portrait }
 import ./shirkers
-import ./staging { ahead, behind, make_debt, make_grudge, pair, run_for, sizes_in, sky_of }
+import ./staging {
+  ahead, all_alike, behind, hanging_back_debt, make_debt, make_grudge, pair, run_for, sizes_in,
+  sky_of, step_until,
+}
 
 // The pair flies on, with no swap, until the bird ahead has given this many moments.
 fn ride_until(edit sky: Sky, given: Int) {
-  while sky.flock.ledger.tally(ahead, behind).given < given {
-    sky.step()
-    expect sky.flock.helpers[behind] == ahead
-  }
+  step_until(
+    edit sky,
+    20,
+    now => now.flock.ledger.tally(ahead, behind).given >= given,
+    check: now => { expect now.flock.helpers[behind] == ahead },
+  )
 }
 
 fn expect_swap(edit sky: Sky) {
@@ -82,11 +86,12 @@ test "a bird that's rested every 5 s isn't worn out, and earns no grudge or bad 
   for _ in 0..12 {
     give(edit sky, behind)
     run_for(edit sky, 5)
-    expect sky.flock.ledger.owed(ahead, behind) <= 403 - 40
+    expect sky.flock.ledger.owed(ahead, behind) <= hanging_back_debt
   }
 
   // It has taken turns in front, which are all that has tired it.
-  expect sky.flock.ledger.tally(behind, ahead).given > 363 and sky.flock.strengths[behind] > 50_000
+  expect sky.flock.ledger.tally(behind, ahead).given > hanging_back_debt
+    and sky.flock.strengths[behind] > 50_000
   expect sky.refusals == 0 and not sky.reputations.has_bad_name(behind)
 }
 
@@ -94,7 +99,7 @@ test "a rest is over in the moment that its bird hangs back, and it swaps in the
   var sky = pair()
   ride_until(edit sky, 240)
   give(edit sky, behind)
-  ride_until(edit sky, 363)
+  ride_until(edit sky, hanging_back_debt)
   expect Portrait.of(sky, behind).rest_left == 3.85
 
   sky.step()
@@ -118,11 +123,11 @@ test "a bird that's rested in every moment still swaps at 18.15 s, and can rest 
 
     card = Portrait.of(sky, behind)
     expect card.rest_left is none or not card.doing.starts_with("Hanging back")
-    expect sky.flock.ledger.owed(ahead, behind) <= 363
+    expect sky.flock.ledger.owed(ahead, behind) <= hanging_back_debt
     rests_again = rests_again or (not swaps.is_empty() and card.rest_left is not none)
   }
 
-  expect swaps.first() == 363 and rests_again
+  expect swaps.first() == hanging_back_debt and rests_again
 }
 
 test "a resting bird offers no swap to the bird behind it, whether that's fair or shirks" {
@@ -154,7 +159,7 @@ test "the bird ahead of a resting one still swaps with its other follower" {
 }
 
 test "a resting bird doesn't move up to even the arms until its rest is over" {
-  var sky = Sky { ..sky_of([9]), flock: Flock(List.filled(9, 480), 80_000) }
+  var sky = all_alike(sky_of([9]), limit: 480)
   sky.skeins[0].line.move_front_to(0)
   give(edit sky, 1)
   run_for(edit sky, 10)
@@ -257,18 +262,14 @@ test "a short line with a resting bird in each arm joins another only afterward"
   for bird in [9, 11] { give(edit sky, bird) }
   run_for(edit sky, 10)
   expect sizes_in(sky) == [9, 3]
-  while sky.skeins.size == 2 and sky.time() < 30 { sky.step() }
+  step_until(edit sky, 20, now => now.skeins.size != 2)
   expect sizes_in(sky) == [12]
 }
 
 test "a line of six with a resting bird at each tip joins another, and both rest on as they were" {
   var sky = sky_of([15, 6], apart: 15)
   for tip in [15, 20] { give(edit sky, tip) }
-  while sky.skeins.size == 2 {
-    sky.step()
-    expect sky.time() < 10
-  }
-
+  step_until(edit sky, 10, now => now.skeins.size != 2)
   expect sizes_in(sky) == [21]
   for (tip, leader) in [(15, 16), (20, 19)] {
     expect sky.birds[tip].is_resting() and sky.birds[tip].leader == leader

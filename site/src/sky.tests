@@ -166,6 +166,8 @@ test "where all take their turns, nobody is ever refused" {
   expect sky.refusals == 0
 }
 
+// Sums of every bird's place, strength and tallies, which almost any change to the flight alters.
+// Take their figures afresh only for a change that's meant to alter it.
 fn fingerprint(sky: Sky) -> (Int, Int, Int) {
   (
     sky.ids().sum(id => (id + 1) * (Int(sky.birds[id].pose().x) + 3 * sky.birds[id].pose().y)),
@@ -174,16 +176,14 @@ fn fingerprint(sky: Sky) -> (Int, Int, Int) {
   )
 }
 
-// The figures were taken before there were any bad names.
-test "a sky that has never had a shirker flies exactly as it did" {
+test "fair birds have just these places, strengths and tallies 90 s after a gale" {
   var sky = Sky(1, count: 300)
   sky.wind.blow(vec2(0, -40), vec2(0, 40), 20)
   run_for(edit sky, 90)
   expect fingerprint(sky) == (-442434223, 3403317616, 456559)
 }
 
-// The figures were taken before there were any rests.
-test "a sky with shirkers, in which no bird is given a rest, flies exactly as it did" {
+test "refusals and amends leave just these places, strengths and tallies 150 s after a gale" {
   var sky = Sky(2, count: 300)
   for k in 0..20 { expect shirkers.corrupt(edit sky, k * 15) }
   sky.wind.blow(vec2(0, -40), vec2(0, 40), 20)

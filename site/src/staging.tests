@@ -6,20 +6,48 @@ import ./sky { Sky }
 import ./tallies { BirdId }
 import ./wake { Pose }
 
+// These are in moments. The limit is 20.15 s, a fair bird hangs back 2 s short of it, and a shirker
+// is refused one moment past it.
+pub const usual_limit = 403
+pub const hanging_back_debt = usual_limit - 2 * moments_per_second
+pub const refused_debt = usual_limit + 1
+
 // One chevron of each size, side by side. Birds are numbered from the first one's left tip.
 pub fn sky_of(sizes: [Size], apart: F32 = 25) -> Sky {
   Sky.of(1, List.filled_by(sizes.size, k => (sizes[k], vec2(0, F32(k) * apart))))
 }
 
+// The same sky, but every bird has this limit, 80% of its strength and no tallies.
+pub fn all_alike(take sky: Sky, limit: Size = usual_limit) -> Sky {
+  sky.flock = Flock(List.filled(sky.birds.size, limit), 80_000)
+  sky
+}
+
 pub const ahead: BirdId = 1
 pub const behind: BirdId = 0
 
-// A line of two at 80% strength, whose limits are 20.15 s.
-pub fn pair() -> Sky { Sky { ..sky_of([2]), flock: Flock([403, 403], 80_000) } }
+pub fn pair() -> Sky { all_alike(sky_of([2])) }
 
 pub fn run_for(edit sky: Sky, seconds: Int) {
   for _ in 0..seconds * moments_per_second { sky.step() }
 }
+
+// The test fails if it takes too long. `check` is shown the sky after each moment.
+pub fn step_until(
+  edit sky: Sky,
+  within_seconds: F32,
+  is_done: fn(Sky) -> Bool,
+  check: fn(Sky) = no_check,
+) {
+  deadline = sky.time() + within_seconds
+  while not is_done(sky) {
+    sky.step()
+    expect sky.time() < deadline
+    check(sky)
+  }
+}
+
+pub fn no_check(_: Sky) {}
 
 pub fn cover_with_gales(edit sky: Sky) {
   for bird in sky.birds { sky.wind.blow(bird.at, bird.at, 18) }

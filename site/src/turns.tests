@@ -1,4 +1,4 @@
-import ./staging { make_debt, run_for, sky_of }
+import ./staging { make_debt, run_for, sky_of, step_until }
 
 test "two birds share the front, and neither gets far into debt" {
   var sky = sky_of([2]), moments_in_front = 0
@@ -14,7 +14,7 @@ test "two birds share the front, and neither gets far into debt" {
 test "birds that swap really do pass each other" {
   var sky = sky_of([2])
   expect sky.birds[1].at.x > sky.birds[0].at.x
-  while sky.skeins[0].line.front_bird() == 1 { sky.step() }
+  step_until(edit sky, 18, now => now.skeins[0].line.front_bird() == 0)
   run_for(edit sky, 2)
   expect sky.birds[0].at.x > sky.birds[1].at.x and sky.flock.helpers[1] == 0
 }

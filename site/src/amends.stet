@@ -18,12 +18,17 @@ pub fn come_forward(edit line: Line, edit birds: [Ibis], reputations: Reputation
 
   front_bird = line.front_bird()
   front_post = birds[front_bird].post.at
+
+  // A bird that's refusing another finishes first, or its refusal's red ring would vanish at once.
   id = line.birds
       .filter(bird => reputations.owes_amends(birds, bird) and birds[bird].act != :refusing)
       .min_by(bird => (birds[bird].at - front_post).length_squared())
     else return
   var place: Place = line.birds.find(id) else panic("it's one of this line's birds")
   mark = front_post + vec2(1, if place < line.front { -2 } else { 2 })
+
+  // The mark moves, so the bird is aimed afresh in each moment. Nothing has to call it off, since
+  // the act soon lapses if another bird is picked, or this one shirks again.
   if (birds[id].at - mark).length() > arrival {
     birds[id].begin(:overtaking, swerve: mark - birds[id].post.at)
     return

@@ -165,6 +165,14 @@ test "a bird gets to the front from anywhere in its line, past a front bird that
   step_until(edit sky, 13, now => now.reputations.cleared == 1)
 }
 
+test "a bird that's refusing another sets off for the front only once that has shown for 2.5 s" {
+  var sky = sky_owing([9], [1])
+  sky.birds[1].begin(:refusing)
+  run_for(edit sky, 2)
+  expect sky.birds[1].act == :refusing
+  step_until(edit sky, 0.7, now => now.birds[1].act == :overtaking)
+}
+
 test "of two birds that owe amends in one line, one counts nothing until the other is cleared" {
   debtors: List<BirdId> = each([1, 9], [3, 4], [5, 6], [8, 2])
   var sky = sky_owing([9], debtors)

@@ -25,7 +25,8 @@ pub type RestLeft = Int where 0 <= it <= full_rest
 // posts, so two birds can trade places without dragging the rest of their line about.
 pub data Post { at: Vec2, velocity: Vec2 = Vec2.zero() }
 
-// What a bird is busy with, and for how many seconds.
+// What a bird is busy with, and for how many seconds. `amends.come_forward` begins `overtaking`
+// again in each moment, so that only has to last into the next, to keep the bird out of any swap.
 pub table Act   | seconds: F32 {
   cruising      | 0
   moving_up     | 2
@@ -103,6 +104,9 @@ pub fn Ibis.begin(edit self, act: Act, swerve: Vec2 = Vec2.zero()) {
 pub fn Ibis.fly(edit self, gust: Vec2 = Vec2.zero()) {
   @act_left = max(@act_left - moment_seconds, 0)
   if @act_left == 0 { @act = :cruising }
+
+  // A swerve fades, but an overtaking bird's is the whole way from its post to its mark. If that
+  // faded before it was flown, a bird from far back would stall short of the front.
   if @act != :overtaking { @swerve *= 1 - 2 * moment_seconds }
 
   wanted = limited(@post.velocity + (@post.at + @swerve + gust - @at) * 1.7, top_speed)

@@ -70,8 +70,8 @@ fn would_join(sky: Sky, guest_number: Size, host_number: Size) -> Bool {
 
   // A bird that owes amends needs riders, so it doesn't shun a line for a few old companions in it.
   owes_amends = sky.owes_amends(guest.line.front_bird())
-  shuns_host = if owes_amends { guest.has_left_most_of(host) } else { guest.has_left(host) }
-  if shuns_host or host.has_left(guest) { return false }
+  shuns_host = if owes_amends { guest.shuns_narrowly(host) } else { guest.shuns_broadly(host) }
+  if shuns_host or host.shuns_broadly(guest) { return false }
   if sky.birds[host.line.front_bird()].is_shirker { return false }
   if guest.line.birds.any(bird => is_barred(sky, bird, host.line)) { return false }
   guest.line.size() == 1 or guest.line.size() + host.line.size() <= host.liked_size(sky.time())
@@ -125,7 +125,7 @@ pub fn join(edit sky: Sky, guest: Size, berth: Berth) {
 
   line = copy sky.skeins[guest].line
   edit host = sky.skeins[berth.host]
-  host.shuns.clear()
+  host.old_companions.clear()
   match berth.way {
     :lengthen(gap) => host.line.absorb(line, gap)
     :cut_in(gap) => {

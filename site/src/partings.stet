@@ -135,7 +135,13 @@ fn drop_out(edit sky: Sky, number: Size, place: Place) {
 
   side = F32(place - sky.skeins[number].line.front).sign()
   bird = sky.skeins[number].line.remove(place)
-  set_off(edit sky, Line([bird]), side, aloof_seconds: 2, shuns: sky.skeins[number].line.birds)
+  set_off(
+    edit sky,
+    Line([bird]),
+    side,
+    aloof_seconds: 2,
+    old_companions: sky.skeins[number].line.birds,
+  )
 }
 
 // Whether the bird that was at this place now heads a new line, and no other line has changed.
@@ -153,7 +159,7 @@ fn set_off(
   take line: Line,
   side: F32,
   aloof_seconds: Int,
-  take shuns: List<BirdId> = [],
+  take old_companions: List<BirdId> = [],
 ) {
   veer = vec2(-1.6, side * 2.6)
   sky.birds[line.front_bird()].post.velocity += veer
@@ -162,6 +168,6 @@ fn set_off(
     whim: F32(sky.rng.float()) * 1000,
     course: veer,
     aloof_until: sky.flock.moment + aloof_seconds * moments_per_second,
-    shuns,
+    old_companions,
   })
 }

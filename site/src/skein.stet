@@ -12,10 +12,10 @@ const roaming_speed: F32 = 2.2
 
 pub data Skein {
   line: Line,
-  whim: F32,                   // This seeds its wandering, and the size that it likes to be.
-  course: Vec2 = Vec2.zero(),  // Its front bird is easing toward this velocity.
-  aloof_until: Int = 0,        // It joins no other skein before this moment.
-  shuns: List<BirdId> = [],    // A lone bird has just left the line of these.
+  whim: F32,                          // This seeds its wandering, and the size that it likes to be.
+  course: Vec2 = Vec2.zero(),         // Its front bird is easing toward this velocity.
+  aloof_until: Int = 0,               // It joins no other skein before this moment.
+  old_companions: List<BirdId> = [],  // A lone bird has just left the line of these.
 }
 
 // How many places this bird has, in all of the lines together.
@@ -47,14 +47,19 @@ pub fn Skein.liked_size(self, time: F32) -> Int {
   mix(15, 80, noise(vec2(@whim + 80, time * 0.012)).powi(2)).to_int_clamped()
 }
 
-// Whether the other is the line that it left. Lines split and merge, so that's any line that has
-// most of those birds, or is mostly made of them.
-pub fn Skein.has_left(self, other: Skein) -> Bool {
-  2 * @shuns.count(bird => other.line.birds.has(bird)) > min(@shuns.size, other.line.size())
+// A lone bird won't go back to the line that it left. Lines split and merge, so in the narrow sense
+// that's any line that's mostly made of its old companions.
+pub fn Skein.shuns_narrowly(self, other: Skein) -> Bool {
+  2 * @old_companions_in(other) > other.line.size()
 }
 
-pub fn Skein.has_left_most_of(self, other: Skein) -> Bool {
-  2 * @shuns.count(bird => other.line.birds.has(bird)) > other.line.size()
+// The broad sense adds any line that has most of them, among however many strangers.
+pub fn Skein.shuns_broadly(self, other: Skein) -> Bool {
+  2 * @old_companions_in(other) > min(other.line.size(), @old_companions.size)
+}
+
+fn Skein.old_companions_in(self, other: Skein) -> Int {
+  @old_companions.count(bird => other.line.birds.has(bird))
 }
 
 pub fn Skein.airspace(self, birds: [Ibis]) -> Airspace {

@@ -163,7 +163,7 @@ pub fn Ledger.make_room(edit self, bird: BirdId) {
     }
   }
 
-  // A shirker can't wait out its reputation.
+  // A shirker can't wait out a grudge.
   claim every a in 0..@size() {
     every b in 0..@size() {
       if before.refuses(a, b) { @tally(a, b) == before.tally(a, b) }

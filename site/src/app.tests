@@ -1,10 +1,44 @@
 // The page as a whole. Its parts are tested in scene.tests, controls.tests, card.tests and
 // layout.tests.
-import test_tabs { css, open_tab, wait }
+import test_tabs { BrowserTab, becomes_true, css, open_tab, wait }
 import ./openings { open_paused }
 import ./viewing { is_following, open_sky }
 
 with test_tabs
+
+fn census_figure(tab: BrowserTab, label: Str) -> Int {
+  tab.texts(css(".census div")).filter_map(text => try text.strip_prefix("{label} ")?.to_int())[0]
+}
+
+test "the first flight in README.md goes as it says" {
+  set_time_limit(16m)
+  tab = open_sky(width: 1280, height: 800).tab
+  tab.press("b")
+  expect is_following(tab) and tab.count(css(".doing")) == 1 and tab.count(css(".tallies td")) > 0
+  tab.press("r")
+  wait(1s)
+  expect tab.texts(css(".resting")) == ["Resting, 9.00 s left"]
+
+  tab.press("escape")
+  for _ in 0..10 { tab.press("s") }
+  expect not is_following(tab) and census_figure(tab, "Shirkers") == 30
+  wait(30s)
+  expect census_figure(tab, "Refusals") >= 10
+
+  for _ in 0..30 {
+    tab.press("f")
+    if is_following(tab) and tab.has_text(css(".portrait"), "have heard") { break }
+  }
+
+  tab.click("Make it play fair")
+  wait(250ms)
+  expect tab.texts(css(".counted")) == ["0.00 of 10 s"] and census_figure(tab, "Cleared") == 0
+  expect becomes_true(30s, () => tab.count(css(".bad-name")) == 0)
+  expect census_figure(tab, "Cleared") == 1
+
+  for key in ["escape", "w"] { tab.press(key) }
+  expect not is_following(tab) and tab.count(css(".hint")) == 0
+}
 
 // ## The census and the hints
 
